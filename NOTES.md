@@ -1,0 +1,19 @@
+# Notes
+
+## Open questions
+- SPEC.md names no chat platform or stock service. The worker reads and writes JSON lines, and asks
+  for stock over HTTP, in shapes that we chose. Do the real ones fit?
+- Do cards expire at the very moment that the product changes? We give them a short while longer,
+  since delayed viewers are still watching that product and asking about it.
+- Can the studio's report of a change arrive after comments from viewers who have already seen it?
+  We assume not, since every picture lags the studio.
+
+## Rules that must always hold
+1. If I name no product, my question is about the one that was on my screen when I typed it.
+2. I count once on a card, however often I repeat myself.
+3. I'm never sent a stock answer that has expired.
+4. My question is never lost. It gets a reply, or the host answers it, or support gets it with my
+   name on it, and only one of those happens.
+5. Replies never flood the chat.
+6. As the host, I see only a few cards, the most wanted first, and none that has expired.
+7. A slow or broken stock service holds up nothing but the stock answers.
