@@ -17,3 +17,6 @@
 5. Replies never flood the chat.
 6. As the host, I see only a few cards, the most wanted first, and none that has expired.
 7. A slow or broken stock service holds up nothing but the stock answers.
+
+## Other rules
+- When two reports from the studio cover the same part of the stream, the newer one wins.
