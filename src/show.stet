@@ -5,7 +5,16 @@ import unicode
 // Questions on this topic are answered by the stock service, and never from the show file.
 pub const stock_topic = "stock"
 
-pub data Show is Json { products: List<Product>, topics: List<Topic> }
+pub data Show is Json {
+  products: List<Product>,
+  topics: List<Topic>,
+
+  // A comment on none of the topics is a question only if it has one of these.
+  question_words: List<Text> = [
+    "?", "吗", "呢", "什么", "怎么", "啥", "哪", "多少", "多久", "有没有", "能不能", "是不是",
+    "会不会", "请问",
+  ],
+}
 
 pub data Product is Json {
   id: Text,
@@ -94,6 +103,10 @@ pub fn Show.check(self) {
       if topic == stock_topic { fail Mistake.stock_as_fact(product.id) }
       if not topics.has(topic) { fail Mistake.unknown_topic(topic) }
     }
+  }
+
+  if @question_words.any(word => fold(word).is_empty()) {
+    fail Mistake.blank_keyword("question_words")
   }
 
   _ = @vocabulary()

@@ -37,3 +37,7 @@ test "a fact is about a listed topic, and never about stock" {
   expect with_product(Product { ..hat(), facts: Map.of_pairs([("stock", "有")]) })
     .check() fails :stock_as_fact("hat")
 }
+
+test "a blank question word, which every comment has, is refused" {
+  expect Show { ..sample_show(), question_words: [""] }.check() fails :blank_keyword(_)
+}

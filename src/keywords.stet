@@ -1,0 +1,57 @@
+// Finds the show's keywords in a comment. Chinese has no spaces, so this searches for substrings.
+import extra/multi_search
+import ./show { Meaning, Show }
+
+pub type Keywords { searcher: multi_search.Searcher, meanings: List<Meaning> }
+
+// What a comment names, each once, in the order that it was first named.
+pub data Mentions { products: List<Text> = [], topics: List<Text> = [] }
+
+pub fn Keywords.new(show: Show) -> Keywords {
+  vocabulary = show.vocabulary()
+  words = vocabulary.keys()
+  searcher = multi_search.compile(words.map(word => word.bytes), :overlapping, ignore_case: false)
+    else panic("no keyword is blank, and they fit in memory")
+  Keywords { searcher, meanings: vocabulary.values() }
+}
+
+// The kinds of character that run together into one number or word.
+type Run = digits | numerals | letters
+
+table run_of(char: Char) -> Run? {
+  '0'..='9' => :digits
+  'a'..='z' => :letters
+  '零' or '一' or '二' or '三' or '四' or '五' or '六' or '七' or '八' or '九' or '十' or '百' => :numerals
+  else      => none
+}
+
+// Whether a keyword can't begin or end at this offset. It keeps "1号" from being found in "21号".
+fn splits_a_word(text: Str, offset: Int) -> Bool {
+  before = text[..offset].last_bytes(4).chars.last() else return false
+  (after, _) = text.decode_char(offset) else return false
+  run_of(before) is some(run) and run_of(after) == run
+}
+
+// Where keywords overlap, the first one wins, and then the longest. `text` has been folded.
+pub fn Keywords.find(self, text: Str) -> Mentions {
+  var found = List<multi_search.Match>()
+  @searcher.each_end(text, (end, index) => {
+    start = end - @searcher.needle_size(index)
+    if not splits_a_word(text, start) and not splits_a_word(text, end) {
+      found.push(multi_search.Match { start, end, index })
+    }
+  })
+
+  found.sort_by(each => (each.start, -each.end))
+  var mentions = Mentions {}, covered = 0
+  for each in found {
+    if each.start < covered { continue }
+    covered = each.end
+    match @meanings[each.index] {
+      :product(id) => mentions.products.push_unique(id)
+      :topic(name) => mentions.topics.push_unique(name)
+    }
+  }
+
+  mentions
+}

@@ -1,0 +1,73 @@
+// Works out what a comment asks, and about which product.
+import unicode
+import ./keywords { Keywords, Mentions }
+import ./show { Show, fold }
+import ./timeline { Position, Timeline }
+
+// `position` is where the viewer's player was when the comment was typed.
+pub data Comment { viewer: Text, position: Position, text: Text }
+
+// A question on none of the show's topics is known by its wording, so that unrelated ones don't
+// share a card.
+pub type About = topic(Text) | wording(Text)
+
+// Questions with the same subject share a card. `product` is none if none was in the picture.
+pub data Subject { product: Text?, about: About }
+
+pub type Classifier { keywords: Keywords, question_words: List<Text> }
+
+pub fn Classifier.new(show: Show) -> Classifier {
+  Classifier {
+    keywords: Keywords.new(show),
+    question_words: show.question_words.map(word => fold(word)),
+  }
+}
+
+// Returns a subject for each topic of each product that the comment asks about, or none for
+// chatter.
+pub fn Classifier.subjects(self, comment: Comment, timeline: Timeline) -> List<Subject> {
+  text = fold(comment.text)
+  mentions = @keywords.find(text)
+  subjects_for(mentions.products, @abouts(text, mentions), timeline, comment.position)
+}
+
+fn Classifier.abouts(self, text: Str, mentions: Mentions) -> List<About> {
+  if not mentions.topics.is_empty() { return mentions.topics.map(name => About.topic(name)) }
+  if not @question_words.any(word => text.contains(word)) { return [] }
+
+  var wording = ""
+  for char in text.chars {
+    if unicode.is_letter(char) or unicode.is_digit(char) { wording.push_char(char) }
+  }
+
+  if wording.is_empty() { [] } else { [:wording(wording)] }
+}
+
+fn subjects_for(
+  named: [Text],
+  abouts: [About],
+  timeline: Timeline,
+  position: Position,
+) -> List<Subject> {
+  // A question that names no product belongs to the one that the viewer was watching.
+  claim if named.is_empty() {
+    result.size == abouts.size
+      and every subject in result { subject.product == timeline.product_at(position) }
+  }
+
+  // One that names products is never put down to another.
+  claim if not named.is_empty() {
+    every subject in result { subject.product is some(id) and named.has(id) }
+  }
+
+  var subjects = List<Subject>()
+  for about in abouts {
+    if named.is_empty() {
+      subjects.push(Subject { product: timeline.product_at(position), about })
+    }
+
+    for id in named { subjects.push(Subject { product: id, about }) }
+  }
+
+  subjects
+}

@@ -1,0 +1,43 @@
+import ./samples { sample_show }
+
+// The coat is in the picture from 1 s, and the tea from 60 s.
+fn subjects_at(position: Position, text: Str) -> List<Subject> {
+  var timeline = Timeline.new()
+  timeline.feature("coat", 1000)
+  timeline.feature("tea", 60_000)
+  Classifier.new(sample_show()).subjects(Comment { viewer: "ann", position, text }, timeline)
+}
+
+fn topic(product: Text?, name: Str) -> Subject { Subject { product, about: :topic(name) } }
+
+test "a question that names no product is about the one that its viewer saw" {
+  expect subjects_at(59_999, "多少钱") == [topic("coat", "price")]
+  expect subjects_at(60_000, "多少钱") == [topic("tea", "price")]
+  expect subjects_at(0, "多少钱") == [topic(none, "price")]
+}
+
+test "a product that's named wins over the picture" {
+  expect subjects_at(60_000, "１号有ＸＬ吗") == [topic("coat", "size")]
+}
+
+test "a comment can ask several questions" {
+  expect subjects_at(0, "1号2号多少钱，有货吗") == [
+    topic("coat", "price"),
+    topic("tea", "price"),
+    topic("coat", "stock"),
+    topic("tea", "stock"),
+  ]
+}
+
+test "a question on no topic is known by its wording, without punctuation" {
+  expect subjects_at(1000, each("会起球吗", "会起球吗？？", " 会 起球吗😭"))
+    == [Subject { product: "coat", about: :wording("会起球吗") }]
+}
+
+test "chatter asks nothing" {
+  expect subjects_at(1000, each("", "666", "大衣真好看", "？？？")).is_empty()
+}
+
+test "any text can be classified" (text: Text) {
+  expect subjects_at(1000, text).all(subject => subject.product is not none)
+}
