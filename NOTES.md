@@ -25,3 +25,4 @@
 - A product that isn't in the show file can't be named, so such a question goes by the picture.
 - A comment that names several products or topics asks about each pair of them.
 - Questions on no topic share a card only if their letters and digits are the same.
+- A card keeps each viewer's first words, and drops their repeats.

@@ -5,6 +5,7 @@ import cli
 import io
 import settings
 import ./show { Show }
+import ./worker
 
 // Boils a live show's comments down to a few question cards.
 data Options {
@@ -21,6 +22,6 @@ fn read_show(file: Path) -> Show {
 
 fn main() -> u8 {
   options = cli.read<Options>("question-cards") catch e { return cli.report(e) }
-  _ = read_show(options.show.path()) catch e { return io.report(2, "question-cards: {e}") }
-  0
+  show = read_show(options.show.path()) catch e { return io.report(2, "question-cards: {e}") }
+  worker.run(show).exit_code
 }

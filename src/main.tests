@@ -1,6 +1,8 @@
 // These tests run the real main on a simulated machine.
+import json
 import server/scenarios { CommandResult, run_command, write_file }
-import ./samples { show_file }
+import ./messages { Event }
+import ./samples { comment, feature, show_file }
 
 with scenarios
 
@@ -21,5 +23,44 @@ test "a show file that's missing or wrong is refused" {
       exit_code: 2,
       stderr: "question-cards: \"hat\" has a blank name or keyword\n",
     }
+  })
+}
+
+fn lines_of(events: [Event]) -> Text { events.map(event => "{json.encode(event)}\n").join("") }
+
+test "support gets each unanswered card with its askers" {
+  input = [
+    `{"type":"feature","product":"coat","position_ms":0}`,
+    `{"type":"feature","product":"tea","position_ms":60000}`,
+    `{"type":"comment","viewer":"ann","position_ms":55000,"text":"尺码准吗"}`,
+    `{"type":"comment","viewer":"bo","position_ms":61000,"text":"1号有XL吗"}`,
+    `{"type":"comment","viewer":"ann","position_ms":56000,"text":"尺码！"}`,
+    `{"type":"comment","viewer":"cy","position_ms":61000,"text":"苦不苦？"}`,
+  ]
+  with_studio(() => {
+    run = run_command("show.json", input: input.join("\n"))
+    expect run.exit_code == 0
+    expect run.stdout.lines().filter(line => line.contains("handoff")) == [
+      `{"type":"handoff","card":1,"product":"coat","topic":"size","askers":[{"viewer":"ann","question":"尺码准吗"},{"viewer":"bo","question":"1号有XL吗"}]}`,
+      `{"type":"handoff","card":2,"product":"tea","askers":[{"viewer":"cy","question":"苦不苦？"}]}`,
+    ]
+  })
+}
+
+test "a bad line is reported, and the show goes on" {
+  bad_line = each(
+    "not json",
+    `{"type":"dance"}`,
+    `{"type":"feature","product":"hat","position_ms":0}`,
+    `{"type":"comment","viewer":"bo","position_ms":-1,"text":"尺码"}`,
+    `{"type":"comment","viewer":"","position_ms":1,"text":"尺码"}`,
+  )
+  input = "{lines_of([feature("coat", 0)])}\n{bad_line}\n{lines_of([comment("ann", 5, "尺码")])}"
+  with_studio(() => {
+    run = run_command("show.json", input: input)
+    expect run.exit_code == 1 and run.stderr.starts_with("question-cards: skipped line 3: ")
+    expect run.stdout.contains(
+      `"product":"coat","topic":"size","askers":[{"viewer":"ann","question":"尺码"}]`
+    )
   })
 }

@@ -1,11 +1,13 @@
 // Works out what a comment asks, and about which product.
+import json { Json }
 import unicode
 import ./keywords { Keywords, Mentions }
 import ./show { Show, fold }
 import ./timeline { Position, Timeline }
 
-// `position` is where the viewer's player was when the comment was typed.
-pub data Comment { viewer: Text, position: Position, text: Text }
+// `position_ms` is where the viewer's player was when the comment was typed.
+pub data Comment is Json { viewer: Viewer, position_ms: Position, text: Text }
+pub type Viewer = Text where not it.is_empty(), "can't be empty"
 
 // A question on none of the show's topics is known by its wording, so that unrelated ones don't
 // share a card.
@@ -13,6 +15,10 @@ pub type About = topic(Text) | wording(Text)
 
 // Questions with the same subject share a card. `product` is none if none was in the picture.
 pub data Subject { product: Text?, about: About }
+
+pub fn Subject.topic(self) -> Text? {
+  if @about is :topic(name) { name } else { none }
+}
 
 pub type Classifier { keywords: Keywords, question_words: List<Text> }
 
@@ -28,7 +34,7 @@ pub fn Classifier.new(show: Show) -> Classifier {
 pub fn Classifier.subjects(self, comment: Comment, timeline: Timeline) -> List<Subject> {
   text = fold(comment.text)
   mentions = @keywords.find(text)
-  subjects_for(mentions.products, @abouts(text, mentions), timeline, comment.position)
+  subjects_for(mentions.products, @abouts(text, mentions), timeline, comment.position_ms)
 }
 
 fn Classifier.abouts(self, text: Str, mentions: Mentions) -> List<About> {

@@ -5,7 +5,8 @@ fn subjects_at(position: Position, text: Str) -> List<Subject> {
   var timeline = Timeline.new()
   timeline.feature("coat", 1000)
   timeline.feature("tea", 60_000)
-  Classifier.new(sample_show()).subjects(Comment { viewer: "ann", position, text }, timeline)
+  Classifier.new(sample_show())
+    .subjects(Comment { viewer: "ann", position_ms: position, text }, timeline)
 }
 
 fn topic(product: Text?, name: Str) -> Subject { Subject { product, about: :topic(name) } }

@@ -1,9 +1,19 @@
-// The show that most tests use.
+// The show and the events that most tests use.
 import json
+import ./messages { Event, Feature }
+import ./questions { Comment }
 import ./show { Show }
 
 pub const show_file: [u8] = embed "../demo/show.json"
 
 pub fn sample_show() -> Show {
   json.decode<Show>(show_file) catch _ { panic("the demo is valid") }
+}
+
+pub fn feature(product: Text?, position_ms: Int) -> Event {
+  :feature(Feature { product, position_ms })
+}
+
+pub fn comment(viewer: Text, position_ms: Int, text: Text) -> Event {
+  :comment(Comment { viewer, position_ms, text })
 }

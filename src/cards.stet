@@ -1,0 +1,55 @@
+// The open question cards, and who asked each one.
+import ./questions { Subject }
+
+pub type CardId = Int where it >= 1
+
+pub type Card {
+  pub readonly id: CardId,
+  pub readonly subject: Subject,
+
+  // Each viewer's first words on the subject, in the order that they asked.
+  pub readonly askers: Map<Text, Text>,
+}
+
+pub type Cards { pub readonly open: Map<Subject, Card> = Map(), next_id: CardId = 1 }
+  claim every subject, card in @open { card.subject == subject and card.id < @next_id }
+
+pub fn Cards.new() -> Cards { Cards {} }
+
+pub spec fn Cards.has_asker(self, subject: Subject, viewer: Text) -> Bool {
+  @open.get(subject) is some(card) and card.askers.has(viewer)
+}
+
+// The number that the host sees on the subject's card.
+pub spec fn Cards.count(self, subject: Subject) -> Int {
+  if @open.get(subject) is some(card) { card.askers.size } else { 0 }
+}
+
+pub fn Cards.ask(edit self, subject: Subject, viewer: Text, words: Text) {
+  // The viewer is now on the card, and nobody else has joined or left any card.
+  claim every other: Subject {
+    every anyone: Text {
+      @has_asker(other, anyone)
+        == ((old self).has_asker(other, anyone) or (other == subject and anyone == viewer))
+    }
+  }
+
+  // A viewer counts once, however often they repeat themselves.
+  claim @count(subject)
+    == (old self).count(subject) + if (old self).has_asker(subject, viewer) { 0 } else { 1 }
+
+  if not @open.has(subject) {
+    @open[subject] = Card { id: @next_id, subject, askers: Map() }
+    @next_id += 1
+  }
+
+  if not @open[subject].askers.has(viewer) { @open[subject].askers[viewer] = words }
+}
+
+pub fn Cards.close_all(edit self) -> List<Card> {
+  claim @open.is_empty() and identical(result, (old @open).values())
+
+  closed = @open.values()
+  @open.clear()
+  closed
+}

@@ -1,0 +1,20 @@
+fn price_of(product: Text?) -> Subject { Subject { product, about: :topic("price") } }
+
+test "a viewer counts once on each card, with their first words" {
+  var cards = Cards.new()
+  cards.ask(price_of("coat"), "ann", "多少钱")
+  cards.ask(price_of("coat"), "bo", "几块")
+  cards.ask(price_of("coat"), "ann", "到底多少钱")
+  cards.ask(price_of("tea"), "ann", "什么价")
+
+  expect cards.close_all().map(card => (card.id, card.askers.into_list()))
+    == [(1, [("ann", "多少钱"), ("bo", "几块")]), (2, [("ann", "什么价")])]
+}
+
+test "a closed card's id isn't used again" {
+  var cards = Cards.new()
+  cards.ask(price_of("coat"), "ann", "多少钱")
+  _ = cards.close_all()
+  cards.ask(price_of("coat"), "ann", "多少钱")
+  expect cards.open[price_of("coat")].id == 2
+}

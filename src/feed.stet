@@ -1,0 +1,39 @@
+// Reads the events on standard input.
+import io
+import json
+import streams
+import system
+import ./desk { Desk }
+import ./messages { Event }
+
+pub unique type Feed {
+  lines: streams.LineReader,
+  pub readonly has_ended: Bool = false,
+  pub readonly had_errors: Bool = false,
+}
+
+pub fn Feed.new() -> Feed { Feed { lines: streams.LineReader.new(system.no_limit) } }
+
+// Waits for more input, and gives each whole line of it to the desk. One bad line mustn't stop a
+// live show, so it's reported and skipped.
+pub fn Feed.read_into(edit self, edit desk: Desk) {
+  var chunk = @read_chunk()
+  while (@lines.next_from_buffer(edit chunk, @has_ended) catch _ { panic("lines have no limit") }) {
+    if @lines.line().trim().is_empty() { continue }
+    desk.handle(json.decode<Event>(@lines.line())) catch e {
+      Log.line("question-cards: skipped line {@lines.number}: {e}")
+      @had_errors = true
+    }
+  }
+}
+
+fn Feed.read_chunk(edit self) -> List<u8> {
+  chunk = io.read_stdin_chunk() catch e {
+    Log.line("question-cards: {e}")
+    @had_errors = true
+    none
+  }
+
+  @has_ended = chunk is none
+  chunk else []
+}
