@@ -26,3 +26,7 @@
 - A comment that names several products or topics asks about each pair of them.
 - Questions on no topic share a card only if their letters and digits are the same.
 - A card keeps each viewer's first words, and drops their repeats.
+- A card that's opened while its product is off air expires `linger` after that. Asking again never
+  extends it. If the product comes back on air first, the card stays.
+- A question that was typed while no product was in the picture has a card with no product, which
+  counts as on air during a break.

@@ -9,6 +9,13 @@ pub type Card {
 
   // Each viewer's first words on the subject, in the order that they asked.
   pub readonly askers: Map<Text, Text>,
+
+  // This is none while the card's product is on air.
+  pub readonly expires_at: MonotonicTime?,
+}
+
+pub fn Card.is_expired(self, now: MonotonicTime) -> Bool {
+  @expires_at is some(deadline) and now >= deadline
 }
 
 pub type Cards { pub readonly open: Map<Subject, Card> = Map(), next_id: CardId = 1 }
@@ -25,7 +32,14 @@ pub spec fn Cards.count(self, subject: Subject) -> Int {
   if @open.get(subject) is some(card) { card.askers.size } else { 0 }
 }
 
-pub fn Cards.ask(edit self, subject: Subject, viewer: Text, words: Text) {
+// `expires_at` is only for a new card, so asking again never keeps a card open longer.
+pub fn Cards.ask(
+  edit self,
+  subject: Subject,
+  viewer: Text,
+  words: Text,
+  expires_at: MonotonicTime?,
+) {
   // The viewer is now on the card, and nobody else has joined or left any card.
   claim every other: Subject {
     every anyone: Text {
@@ -39,11 +53,25 @@ pub fn Cards.ask(edit self, subject: Subject, viewer: Text, words: Text) {
     == (old self).count(subject) + if (old self).has_asker(subject, viewer) { 0 } else { 1 }
 
   if not @open.has(subject) {
-    @open[subject] = Card { id: @next_id, subject, askers: Map() }
+    @open[subject] = Card { id: @next_id, subject, askers: Map(), expires_at }
     @next_id += 1
   }
 
   if not @open[subject].askers.has(viewer) { @open[subject].askers[viewer] = words }
+}
+
+// Keeps the cards of the product that's now on air, and has the others expire by the deadline.
+pub fn Cards.follow(edit self, on_air: Text?, deadline: MonotonicTime) {
+  for subject, edit card in @open {
+    card.expires_at = if subject.product == on_air { none } else { card.expires_at else deadline }
+  }
+}
+
+// Removes the cards that have expired, and returns them.
+pub fn Cards.expire(edit self, now: MonotonicTime) -> List<Card> {
+  expired = @open.filter((_, card) => card.is_expired(now)).values()
+  if not expired.is_empty() { @open.retain((_, card) => not card.is_expired(now)) }
+  expired
 }
 
 pub fn Cards.close_all(edit self) -> List<Card> {

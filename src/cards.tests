@@ -2,10 +2,10 @@ fn price_of(product: Text?) -> Subject { Subject { product, about: :topic("price
 
 test "a viewer counts once on each card, with their first words" {
   var cards = Cards.new()
-  cards.ask(price_of("coat"), "ann", "多少钱")
-  cards.ask(price_of("coat"), "bo", "几块")
-  cards.ask(price_of("coat"), "ann", "到底多少钱")
-  cards.ask(price_of("tea"), "ann", "什么价")
+  cards.ask(price_of("coat"), "ann", "多少钱", none)
+  cards.ask(price_of("coat"), "bo", "几块", none)
+  cards.ask(price_of("coat"), "ann", "到底多少钱", none)
+  cards.ask(price_of("tea"), "ann", "什么价", none)
 
   expect cards.close_all().map(card => (card.id, card.askers.into_list()))
     == [(1, [("ann", "多少钱"), ("bo", "几块")]), (2, [("ann", "什么价")])]
@@ -13,8 +13,8 @@ test "a viewer counts once on each card, with their first words" {
 
 test "a closed card's id isn't used again" {
   var cards = Cards.new()
-  cards.ask(price_of("coat"), "ann", "多少钱")
+  cards.ask(price_of("coat"), "ann", "多少钱", none)
   _ = cards.close_all()
-  cards.ask(price_of("coat"), "ann", "多少钱")
+  cards.ask(price_of("coat"), "ann", "多少钱", none)
   expect cards.open[price_of("coat")].id == 2
 }

@@ -17,17 +17,26 @@ pub fn Desk.new(take show: Show) -> Desk {
   Desk { classifier: Classifier.new(show), show, timeline: Timeline.new(), cards: Cards.new() }
 }
 
-pub fn Desk.handle(edit self, event: Event) {
+pub fn Desk.handle(edit self, event: Event, now: MonotonicTime) {
+  deadline = now + @show.seconds.linger
   match event {
     :feature(feature) => {
       if feature.product is some(id) and @show.product(id) is none { fail UnknownProduct { id } }
       @timeline.feature(feature.product, feature.position_ms)
+      @cards.follow(feature.product, deadline)
     }
     :comment(comment) => for subject in @classifier.subjects(comment, @timeline) {
-      @cards.ask(subject, comment.viewer, comment.text)
+      expires_at = if subject.product == @timeline.on_air() { none } else { some(deadline) }
+      @cards.ask(subject, comment.viewer, comment.text, expires_at)
     }
   }
 }
 
+pub fn Desk.expire(edit self, now: MonotonicTime) -> List<Handoff> {
+  @cards.expire(now).map(card => Handoff.of(card, :expired))
+}
+
 // Passes every card that's still open to support.
-pub fn Desk.close(edit self) -> List<Handoff> { @cards.close_all().map(card => Handoff.of(card)) }
+pub fn Desk.close(edit self) -> List<Handoff> {
+  @cards.close_all().map(card => Handoff.of(card, :show_ended))
+}

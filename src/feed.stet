@@ -3,6 +3,7 @@ import io
 import json
 import streams
 import system
+import tasks
 import ./desk { Desk }
 import ./messages { Event }
 
@@ -14,13 +15,14 @@ pub unique type Feed {
 
 pub fn Feed.new() -> Feed { Feed { lines: streams.LineReader.new(system.no_limit) } }
 
-// Waits for more input, and gives each whole line of it to the desk. One bad line mustn't stop a
-// live show, so it's reported and skipped.
-pub fn Feed.read_into(edit self, edit desk: Desk) {
-  var chunk = @read_chunk()
+// Waits up to `timeout` for more input, and gives each whole line of it to the desk. One bad line
+// mustn't stop a live show, so it's reported and skipped.
+pub fn Feed.read_into(edit self, edit desk: Desk, timeout: Duration) {
+  var chunk = tasks.limit_waits(timeout, () => @read_chunk())
+  now = Clock.monotonic()
   while (@lines.next_from_buffer(edit chunk, @has_ended) catch _ { panic("lines have no limit") }) {
     if @lines.line().trim().is_empty() { continue }
-    desk.handle(json.decode<Event>(@lines.line())) catch e {
+    desk.handle(json.decode<Event>(@lines.line()), now) catch e {
       Log.line("question-cards: skipped line {@lines.number}: {e}")
       @had_errors = true
     }
@@ -29,6 +31,7 @@ pub fn Feed.read_into(edit self, edit desk: Desk) {
 
 fn Feed.read_chunk(edit self) -> List<u8> {
   chunk = io.read_stdin_chunk() catch e {
+    if e.reason is :busy | :canceled { return [] }
     Log.line("question-cards: {e}")
     @had_errors = true
     none

@@ -1,7 +1,7 @@
 // These tests run the real main on a simulated machine.
 import json
-import server/scenarios { CommandResult, run_command, write_file }
-import ./messages { Event }
+import server/scenarios { CommandResult, HostProcess, run_command, start_command, wait, write_file }
+import ./messages { Event, Handoff, Message }
 import ./samples { comment, feature, show_file }
 
 with scenarios
@@ -41,8 +41,8 @@ test "support gets each unanswered card with its askers" {
     run = run_command("show.json", input: input.join("\n"))
     expect run.exit_code == 0
     expect run.stdout.lines().filter(line => line.contains("handoff")) == [
-      `{"type":"handoff","card":1,"product":"coat","topic":"size","askers":[{"viewer":"ann","question":"尺码准吗"},{"viewer":"bo","question":"1号有XL吗"}]}`,
-      `{"type":"handoff","card":2,"product":"tea","askers":[{"viewer":"cy","question":"苦不苦？"}]}`,
+      `{"type":"handoff","card":1,"product":"coat","topic":"size","reason":"show_ended","askers":[{"viewer":"ann","question":"尺码准吗"},{"viewer":"bo","question":"1号有XL吗"}]}`,
+      `{"type":"handoff","card":2,"product":"tea","reason":"show_ended","askers":[{"viewer":"cy","question":"苦不苦？"}]}`,
     ]
   })
 }
@@ -60,7 +60,41 @@ test "a bad line is reported, and the show goes on" {
     run = run_command("show.json", input: input)
     expect run.exit_code == 1 and run.stderr.starts_with("question-cards: skipped line 3: ")
     expect run.stdout.contains(
-      `"product":"coat","topic":"size","askers":[{"viewer":"ann","question":"尺码"}]`
+      `"product":"coat","topic":"size","reason":"show_ended","askers":[{"viewer":"ann","question":"尺码"}]`
     )
+  })
+}
+
+fn type_events(worker: HostProcess, events: [Event]) { worker.type_text(lines_of(events)) }
+
+fn printed(worker: HostProcess) -> List<Message> {
+  worker.stdout().lines().map(line => json.decode<Message>(line))
+}
+
+fn handoffs(worker: HostProcess) -> List<Handoff> {
+  printed(worker).filter_map(message => if message is :handoff(each) { each } else { none })
+}
+
+test "a card expires on time while the feed is silent" {
+  with_studio(() => {
+    worker = start_command("show.json")
+    type_events(worker, [feature("coat", 0), comment("ann", 5, "尺码"), feature("tea", 9000)])
+    wait(29s)
+    expect handoffs(worker).is_empty()
+    wait(2s)
+    expect handoffs(worker).map(handoff => handoff.reason) == [:expired]
+  })
+}
+
+test "a line may arrive in pieces, with a pause inside a character" {
+  line = lines_of([comment("ann", 5, "尺码")])
+  with_studio(() => {
+    worker = start_command("show.json")
+    worker.type_bytes(line.bytes[..line.size - 5])
+    wait(1s)
+    worker.type_bytes(line.bytes[line.size - 5..])
+    worker.close_input()
+    expect worker.wait_for_exit(1s) == 0
+    expect handoffs(worker).map(handoff => handoff.topic) == ["size"]
   })
 }

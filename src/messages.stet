@@ -14,10 +14,11 @@ pub type Message = handoff(Handoff)
 pub Message is Json { tag = :member("type") }
 
 // An unanswered card, for the support staff.
-pub data Handoff { card: CardId, product: Text?, topic: Text?, askers: List<Asker> }
+pub data Handoff { card: CardId, product: Text?, topic: Text?, reason: Reason, askers: List<Asker> }
+pub type Reason = expired | show_ended
 pub data Asker { viewer: Text, question: Text }
 
-pub fn Handoff.of(card: Card) -> Handoff {
+pub fn Handoff.of(card: Card, reason: Reason) -> Handoff {
   // Support gets every asker, once.
   claim result.askers.map(asker => asker.viewer) == card.askers.keys()
 
@@ -25,6 +26,7 @@ pub fn Handoff.of(card: Card) -> Handoff {
     card: card.id,
     product: card.subject.product,
     topic: card.subject.topic(),
+    reason,
     askers: card.askers.keys().map(viewer => Asker { viewer, question: card.askers[viewer] }),
   }
 }

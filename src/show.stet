@@ -1,5 +1,6 @@
 // The show file, which has the products, the topics and the keywords that viewers use for them.
 import json { Json }
+import time
 import unicode
 
 // Questions on this topic are answered by the stock service, and never from the show file.
@@ -8,6 +9,7 @@ pub const stock_topic = "stock"
 pub data Show is Json {
   products: List<Product>,
   topics: List<Topic>,
+  seconds: Timing = Timing {},
 
   // A comment on none of the topics is a question only if it has one of these.
   question_words: List<Text> = [
@@ -24,6 +26,12 @@ pub data Product is Json {
 }
 
 pub data Topic is Json { name: Text, keywords: List<Text> }
+
+pub type Period = time.Seconds where it > 0s, "has to be more than 0"
+
+pub data Timing is Json {
+  linger: Period = 30s,  // how long a card stays open while its product is off air
+}
 
 pub type Mistake =
   | bad_id(Text)
