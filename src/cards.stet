@@ -18,6 +18,11 @@ pub fn Card.is_expired(self, now: MonotonicTime) -> Bool {
   @expires_at is some(deadline) and now >= deadline
 }
 
+// Lower ranks come first: the product on air, then the most askers, and then the oldest card.
+fn Card.rank(self, on_air: Text?) -> (Bool, Int, Int) {
+  (@subject.product != on_air, -@askers.size, @id)
+}
+
 pub type Cards { pub readonly open: Map<Subject, Card> = Map(), next_id: CardId = 1 }
   claim every subject, card in @open { card.subject == subject and card.id < @next_id }
 
@@ -73,6 +78,20 @@ pub fn Cards.expire(edit self, now: MonotonicTime) -> List<Card> {
   if not expired.is_empty() { @open.retain((_, card) => not card.is_expired(now)) }
   expired
 }
+
+// Returns the cards that are wanted, the most pressing first.
+pub fn Cards.ranked(self, on_air: Text?, is_wanted: fn(Card) -> Bool) -> List<read Card> {
+  var wanted = List<read Card>()
+  for _, card in @open {
+    if is_wanted(card) { wanted.push(card) }
+  }
+
+  wanted.sort_by(card => card.rank(on_air))
+  wanted
+}
+
+// Removes a card that has been answered, unless it has already closed.
+pub fn Cards.close(edit self, id: CardId) { @open.retain((_, card) => card.id != id) }
 
 pub fn Cards.close_all(edit self) -> List<Card> {
   claim @open.is_empty() and identical(result, (old @open).values())

@@ -1,4 +1,4 @@
-import ./samples { comment, feature, sample_show }
+import ./samples { answered, comment, feature, sample_show }
 
 fn desk_with_coat(start: MonotonicTime) -> Desk {
   var desk = Desk.new(sample_show())
@@ -42,4 +42,59 @@ test "a question about a product that's long gone still reaches support" {
   desk.handle(comment("ann", 5, "尺码"), start + 1h)
   expect desk.expire(start + 1h + 29s).is_empty()
   expect desk.expired_askers(start + 1h + 30s) == [["ann"]]
+}
+
+// ## The host's screen
+
+fn Desk.ask(edit self, viewers: Str, text: Text, now: MonotonicTime) {
+  for viewer in viewers.words() { @handle(comment(viewer, 5, text), now) }
+}
+
+fn Desk.rows(edit self, now: MonotonicTime) -> List<Text>? {
+  (try @redraw(now)).cards.map(row => "{row.question} {row.askers}")
+}
+
+test "the screen has the product on air first, then the most askers, then the oldest card" {
+  start = Clock.monotonic()
+  var desk = desk_with_coat(start)
+  desk.ask("ann bo cy", "龙井苦吗", start)
+  desk.ask("ann ann ann ann", "起球吗", start)
+  desk.ask("bo", "掉色吗", start)
+  desk.ask("ann bo", "尺码", start)
+  expect desk.rows(start) == some(["尺码 2", "起球吗 1", "掉色吗 1"])
+
+  desk.handle(feature("tea", 1000), start + 1s)
+  expect desk.rows(start + 1s) == some(["龙井苦吗 3", "尺码 2", "起球吗 1"])
+}
+
+test "the screen holds still for a second, but a closed card leaves it at once" {
+  start = Clock.monotonic()
+  var desk = desk_with_coat(start)
+  desk.ask("ann", "尺码", start)
+  expect desk.rows(start) == some(["尺码 1"])
+
+  desk.ask("bo", "尺码", start)
+  expect desk.rows(start + 999ms) is none
+  expect desk.rows(start + 1s) == some(["尺码 2"])
+
+  desk.handle(answered(1), start + 1s)
+  expect desk.rows(start + 1s) == some([])
+  expect desk.rows(start + 1h) is none
+}
+
+test "an answered card doesn't go to support, and a second tap closes no other" {
+  start = Clock.monotonic()
+  var desk = desk_with_coat(start)
+  desk.ask("ann", "尺码", start)
+  desk.handle(answered(1), start)
+  desk.ask("bo", "尺码", start)
+  desk.handle(answered(1), start)
+  expect desk.close().map(handoff => (handoff.card, handoff.askers.size)) == [(2, 1)]
+}
+
+test "a long question is cut to fit the screen" {
+  start = Clock.monotonic()
+  var desk = desk_with_coat(start)
+  desk.ask("ann", "{"长".repeat(100)}吗", start)
+  expect desk.rows(start) == some(["{"长".repeat(19)}… 1"])
 }

@@ -98,3 +98,18 @@ test "a line may arrive in pieces, with a pause inside a character" {
     expect handoffs(worker).map(handoff => handoff.topic) == ["size"]
   })
 }
+
+test "the host sees a card, and answers it" {
+  with_studio(() => {
+    worker = start_command("show.json")
+    type_events(worker, [feature("coat", 0), comment("ann", 5, "尺码准吗")])
+    wait(1s)
+    worker.type_text(`{"type":"answered","card":1}`)
+    worker.close_input()
+    expect worker.wait_for_exit(1s) == 0
+    expect worker.stdout().lines() == [
+      `{"type":"screen","cards":[{"card":1,"product":"coat","topic":"size","question":"尺码准吗","askers":1}]}`,
+      `{"type":"screen","cards":[]}`,
+    ]
+  })
+}

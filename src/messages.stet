@@ -2,16 +2,23 @@
 import json { Json }
 import ./cards { Card, CardId }
 import ./questions { Comment, Subject }
+import ./screen { Row }
 import ./timeline { Position }
 
-pub type Event = feature(Feature) | comment(Comment)
+pub type Event = feature(Feature) | comment(Comment) | answered(Answered)
 pub Event is Json { tag = :member("type") }
 
 // The studio has moved on to this product, or to a break if there's none.
 pub data Feature { product: Text?, position_ms: Position }
 
-pub type Message = handoff(Handoff)
+// The host has answered this card on air.
+pub data Answered { card: CardId }
+
+pub type Message = screen(View) | handoff(Handoff)
 pub Message is Json { tag = :member("type") }
+
+// All that the host's screen should now show.
+pub data View { cards: List<Row> }
 
 // An unanswered card, for the support staff.
 pub data Handoff { card: CardId, product: Text?, topic: Text?, reason: Reason, askers: List<Asker> }

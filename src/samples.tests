@@ -1,6 +1,6 @@
 // The show and the events that most tests use.
 import json
-import ./messages { Event, Feature }
+import ./messages { Answered, Event, Feature }
 import ./questions { Comment }
 import ./show { Show }
 
@@ -17,3 +17,5 @@ pub fn feature(product: Text?, position_ms: Int) -> Event {
 pub fn comment(viewer: Text, position_ms: Int, text: Text) -> Event {
   :comment(Comment { viewer, position_ms, text })
 }
+
+pub fn answered(card: Int) -> Event { :answered(Answered { card }) }

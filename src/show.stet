@@ -9,6 +9,7 @@ pub const stock_topic = "stock"
 pub data Show is Json {
   products: List<Product>,
   topics: List<Topic>,
+  screen_cards: ScreenSize = 3,
   seconds: Timing = Timing {},
 
   // A comment on none of the topics is a question only if it has one of these.
@@ -27,6 +28,7 @@ pub data Product is Json {
 
 pub data Topic is Json { name: Text, keywords: List<Text> }
 
+pub type ScreenSize = Int where it >= 1
 pub type Period = time.Seconds where it > 0s, "has to be more than 0"
 
 pub data Timing is Json {

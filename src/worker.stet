@@ -32,9 +32,15 @@ fn serve(edit desk: Desk, edit feed: Feed) {
     }
 
     for handoff in desk.expire(Clock.monotonic()) { send(:handoff(handoff)) }
+    redraw(edit desk)
   }
 
   for handoff in desk.close() { send(:handoff(handoff)) }
+  redraw(edit desk)
+}
+
+fn redraw(edit desk: Desk) {
+  if desk.redraw(Clock.monotonic()) is some(view) { send(:screen(view)) }
 }
 
 fn send(message: Message) { io.write_stdout(message.line()) }

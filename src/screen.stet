@@ -1,0 +1,50 @@
+// The host's small screen.
+import json { Json }
+import unicode
+import ./cards { Card, CardId, Cards }
+import ./questions { Subject }
+
+// The host reads while talking, so the screen is redrawn at most this often, unless a card has
+// closed.
+const redraw_gap = 1s
+
+// A Chinese character takes two columns.
+const question_columns = 40
+
+pub data Row is Json { card: CardId, product: Text?, topic: Text?, question: Text, askers: Int }
+
+fn Row.of(card: Card) -> Row {
+  claim result.card == card.id and result.askers == card.askers.size
+
+  Row {
+    card: card.id,
+    product: card.subject.product,
+    topic: card.subject.topic(),
+    question: unicode.truncate(card.askers.value_at(0), question_columns),
+    askers: card.askers.size,
+  }
+}
+
+pub type Screen {
+  rows: List<Row> = [],
+  shown: List<(Subject, CardId)> = [],
+  next_redraw: MonotonicTime = MonotonicTime.distant_past(),
+}
+
+pub fn Screen.new() -> Screen { Screen {} }
+
+pub fn Screen.is_due(self, cards: Cards, now: MonotonicTime) -> Bool {
+  now >= @next_redraw or @shown.any(((subject, id)) => cards.open.get(subject)?.id != id)
+}
+
+// Shows these cards, and returns their rows if that changes what the host sees.
+pub fn Screen.draw(edit self, cards: [read Card], now: MonotonicTime) -> List<Row>? {
+  claim if result is some(rows) { rows.map(row => row.card) == cards.map(card => card.id) }
+
+  rows = cards.map(card => Row.of(card))
+  if rows == @rows { return none }
+  @rows = rows
+  @shown = cards.map(card => (card.subject, card.id))
+  @next_redraw = now + redraw_gap
+  rows
+}
