@@ -34,3 +34,5 @@
   the first asker's words, cut to 40 columns.
 - The host's answer to a card that has already closed is ignored. A viewer who asks after a card has
   closed opens a new one, even if their picture hasn't reached the answer yet.
+- Replies are taken in the screen's order, so under heavy load a card with few askers can expire
+  first, and go to support.

@@ -98,3 +98,45 @@ test "a long question is cut to fit the screen" {
   desk.ask("ann", "{"长".repeat(100)}吗", start)
   expect desk.rows(start) == some(["{"长".repeat(19)}… 1"])
 }
+
+// ## Replies
+
+fn Desk.send_reply(edit self, now: MonotonicTime) -> Text? {
+  draft = try @next_reply(now)
+  @mark_sent(draft, now)
+  "{draft.reply.text} {draft.reply.askers}"
+}
+
+test "known facts are answered in turn, the most asked first, and never reach the host" {
+  start = Clock.monotonic()
+  var desk = desk_with_coat(start)
+  desk.ask("ann ann ann", "包邮吗", start)
+  desk.ask("bo cy", "多少钱", start)
+  expect desk.rows(start) is none
+
+  expect desk.send_reply(start) == "羊毛大衣：直播价399元 2"
+  expect desk.send_reply(start + 1999ms) is none
+  expect desk.send_reply(start + 2s) == "羊毛大衣：48小时内发货，全国包邮 1"
+  expect desk.close().is_empty()
+}
+
+test "viewers who ask just after a reply share the next one" {
+  start = Clock.monotonic()
+  var desk = desk_with_coat(start)
+  desk.ask("ann", "多少钱", start)
+  expect desk.send_reply(start) is not none
+
+  desk.ask("bo cy", "多少钱", start + 1s)
+  desk.ask("di", "龙井多少钱", start + 1s)
+  expect desk.send_reply(start + 2s) == "西湖龙井：128元一罐 1"
+  expect desk.send_reply(start + 14_999ms) is none
+  expect desk.send_reply(start + 15s) == "羊毛大衣：直播价399元 2"
+}
+
+test "a fact that this product lacks is left to the host" {
+  start = Clock.monotonic()
+  var desk = desk_with_coat(start)
+  desk.ask("ann", "水壶多少钱", start)
+  expect desk.send_reply(start) is none and not desk.has_replies_waiting()
+  expect desk.rows(start) == some(["水壶多少钱 1"])
+}

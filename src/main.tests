@@ -1,8 +1,9 @@
 // These tests run the real main on a simulated machine.
 import json
 import server/scenarios { CommandResult, HostProcess, run_command, start_command, wait, write_file }
-import ./messages { Event, Handoff, Message }
-import ./samples { comment, feature, show_file }
+import ./messages { Event, Handoff, Message, Reply }
+import ./samples { comment, feature, sample_show, show_file }
+import ./show { Timing }
 
 with scenarios
 
@@ -111,5 +112,43 @@ test "the host sees a card, and answers it" {
       `{"type":"screen","cards":[{"card":1,"product":"coat","topic":"size","question":"尺码准吗","askers":1}]}`,
       `{"type":"screen","cards":[]}`,
     ]
+  })
+}
+
+fn replies(worker: HostProcess) -> List<Reply> {
+  printed(worker).filter_map(message => if message is :reply(each) { each } else { none })
+}
+
+test "the last replies keep their pace after the feed ends" {
+  with_studio(() => {
+    worker = start_command("show.json")
+    type_events(worker, [
+      feature("tea", 0),
+      comment("ann", 5, "多少钱"),
+      comment("bo", 5, "1号多少钱"),
+    ])
+    worker.close_input()
+    wait(1900ms)
+    expect worker.stdout().lines() == [
+      `{"type":"reply","card":1,"product":"tea","topic":"price","askers":1,"text":"西湖龙井：128元一罐"}`,
+    ]
+    expect worker.wait_for_exit(1s) == 0
+    expect replies(worker).map(reply => reply.product) == ["tea", "coat"]
+  })
+}
+
+test "a reply whose turn doesn't come before the end goes to support" {
+  with_studio(() => {
+    write_file("slow.json", json.encode(Show {
+      ..sample_show(),
+      seconds: Timing { reply_gap: 1h },
+    }))
+
+    worker = start_command("slow.json")
+    type_events(worker, [feature("coat", 0), comment("ann", 5, "多少钱，包邮吗")])
+    worker.close_input()
+    expect worker.wait_for_exit(31s) == 0
+    expect replies(worker).map(reply => reply.topic) == ["price"]
+    expect handoffs(worker).map(handoff => handoff.topic) == ["shipping"]
   })
 }

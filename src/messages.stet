@@ -14,8 +14,11 @@ pub data Feature { product: Text?, position_ms: Position }
 // The host has answered this card on air.
 pub data Answered { card: CardId }
 
-pub type Message = screen(View) | handoff(Handoff)
+pub type Message = reply(Reply) | screen(View) | handoff(Handoff)
 pub Message is Json { tag = :member("type") }
+
+// One message for the show's chat, which answers everyone on a card.
+pub data Reply { card: CardId, product: Text, topic: Text, askers: Int, text: Text }
 
 // All that the host's screen should now show.
 pub data View { cards: List<Row> }

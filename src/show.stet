@@ -32,7 +32,9 @@ pub type ScreenSize = Int where it >= 1
 pub type Period = time.Seconds where it > 0s, "has to be more than 0"
 
 pub data Timing is Json {
-  linger: Period = 30s,  // how long a card stays open while its product is off air
+  linger: Period = 30s,      // how long a card stays open while its product is off air
+  reply_gap: Period = 2s,    // the least time between two replies
+  repeat_gap: Period = 15s,  // the least time between two replies on one product and topic
 }
 
 pub type Mistake =
