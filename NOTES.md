@@ -36,3 +36,6 @@
   closed opens a new one, even if their picture hasn't reached the answer yet.
 - Replies are taken in the screen's order, so under heavy load a card with few askers can expire
   first, and go to support.
+- A stock answer ages from when it was asked for, and isn't sent in its last second.
+- The stock service gets at most four calls at once. After one fails, that product's stock card is
+  on the host's list until a check succeeds, and it's tried again 5 s later.

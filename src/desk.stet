@@ -5,6 +5,7 @@ import ./pace { Pace }
 import ./questions { Classifier, Subject }
 import ./screen { Screen }
 import ./show { Show }
+import ./stock { Check, Checked, Stock }
 import ./timeline { Timeline }
 
 pub type Desk {
@@ -14,10 +15,18 @@ pub type Desk {
   cards: Cards,
   screen: Screen,
   pace: Pace,
+  stock: Stock,
 }
 
 // A reply that's ready to send. Its card stays open until it has been sent.
-pub type Draft { pub readonly reply: Reply, subject: Subject }
+pub type Draft {
+  pub readonly reply: Reply,
+  pub readonly expires_at: MonotonicTime?,
+  subject: Subject,
+}
+
+// A fact never expires, and a stock answer does.
+data Answer { words: Text, expires_at: MonotonicTime? }
 
 pub type UnknownProduct { id: Text }
 
@@ -29,6 +38,7 @@ pub fn Desk.new(take show: Show) -> Desk {
   Desk {
     classifier: Classifier.new(show),
     pace: Pace.new(show.seconds),
+    stock: Stock.new(show.seconds.stock_life),
     show,
     timeline: Timeline.new(),
     cards: Cards.new(),
@@ -56,7 +66,18 @@ pub fn Desk.expire(edit self, now: MonotonicTime) -> List<Handoff> {
   @cards.expire(now).map(card => Handoff.of(card, :expired))
 }
 
-fn Desk.needs_host(self, subject: Subject) -> Bool { @fact(subject) is none }
+fn Desk.needs_host(self, subject: Subject) -> Bool {
+  if subject.stock_product() is some(id) { @stock.is_failing(id) } else { @fact(subject) is none }
+}
+
+fn Desk.answer(self, subject: Subject, now: MonotonicTime) -> Answer? {
+  if subject.stock_product() is some(id) {
+    count = try @stock.fresh_count(id, now)
+    return Answer { words: count.words(), expires_at: count.expires_at }
+  }
+
+  Answer { words: try @fact(subject), expires_at: none }
+}
 
 fn Desk.fact(self, subject: Subject) -> Str? {
   product = try @show.product(try subject.product)
@@ -71,7 +92,7 @@ pub fn Desk.has_replies_waiting(self) -> Bool {
 pub fn Desk.next_reply(self, now: MonotonicTime) -> Draft? {
   if not @pace.has_slot(now) { return none }
   for card in @awaiting_reply(now) {
-    if @draft(card) is some(draft) { return draft }
+    if @draft(card, now) is some(draft) { return draft }
   }
 
   none
@@ -85,24 +106,34 @@ fn Desk.awaiting_reply(self, now: MonotonicTime) -> List<read Card> {
 }
 
 // A reply names its product, since each viewer may be watching a different one.
-fn Desk.draft(self, card: Card) -> Draft? {
+fn Desk.draft(self, card: Card, now: MonotonicTime) -> Draft? {
   product = try @show.product(try card.subject.product)
   topic = try card.subject.topic()
-  answer = try @fact(card.subject)
+  answer = try @answer(card.subject, now)
   reply = Reply {
     card: card.id,
     product: product.id,
     topic,
     askers: card.askers.size,
-    text: "{product.name}：{answer}",
+    text: "{product.name}：{answer.words}",
   }
 
-  Draft { reply, subject: card.subject }
+  Draft { reply, expires_at: answer.expires_at, subject: card.subject }
 }
 
 pub fn Desk.mark_sent(edit self, draft: Draft, now: MonotonicTime) {
   @pace.record(draft.subject, now)
   @cards.close(draft.reply.card)
+}
+
+// Returns the stock checks to make now, for the most pressing cards.
+pub fn Desk.start_checks(edit self, now: MonotonicTime) -> List<Check> {
+  products = @awaiting_reply(now).filter_map(card => card.subject.stock_product())
+  products.filter_map(id => @stock.start_check(id, now))
+}
+
+pub fn Desk.record_check(edit self, checked: Checked, now: MonotonicTime) {
+  @stock.record(checked, now)
 }
 
 // Returns the host's screen, if it's time to change it.

@@ -1,4 +1,5 @@
 import ./samples { answered, comment, feature, sample_show }
+import ./stock { Level }
 
 fn desk_with_coat(start: MonotonicTime) -> Desk {
   var desk = Desk.new(sample_show())
@@ -139,4 +140,54 @@ test "a fact that this product lacks is left to the host" {
   desk.ask("ann", "水壶多少钱", start)
   expect desk.send_reply(start) is none and not desk.has_replies_waiting()
   expect desk.rows(start) == some(["水壶多少钱 1"])
+}
+
+// ## Stock
+
+// Makes the one check that's due, which is answered after `delay`.
+fn Desk.check_stock(edit self, now: MonotonicTime, delay: Duration, available: Int?) {
+  [check] = @start_checks(now) else panic("one check is due")
+  level = available.map(units => Level { available: units, valid_for_ms: none })
+  @record_check(Checked { check, level }, now + delay)
+}
+
+test "a stock answer that expires while it waits for its turn is checked again" {
+  start = Clock.monotonic()
+  var desk = desk_with_coat(start)
+  desk.ask("ann", "有货吗", start)
+  desk.check_stock(start, 8s, 7)
+  desk.ask("bo cy", "多少钱", start + 8s)
+  expect desk.send_reply(start + 8s) == "羊毛大衣：直播价399元 2"
+  expect desk.send_reply(start + 10s) is none
+
+  desk.check_stock(start + 10s, 1s, 0)
+  expect desk.send_reply(start + 11s) == "羊毛大衣：暂时没货了 1"
+}
+
+test "the host sees a stock question only while the service is failing" {
+  start = Clock.monotonic()
+  var desk = desk_with_coat(start)
+  desk.ask("ann", "有货吗", start)
+  expect desk.rows(start) is none
+
+  desk.check_stock(start, 1s, none)
+  expect desk.rows(start + 1s) == some(["有货吗 1"])
+
+  desk.check_stock(start + 6s, 1s, 7)
+  expect desk.send_reply(start + 7s) == "羊毛大衣：有货，还剩7件 1"
+  expect desk.rows(start + 7s) == some([])
+}
+
+test "stock isn't checked until it could be sent, or for no product" {
+  start = Clock.monotonic()
+  var desk = desk_with_coat(start)
+  desk.ask("ann", "有货吗", start)
+  desk.check_stock(start, 0s, 7)
+  expect desk.send_reply(start) is not none
+
+  desk.ask("bo", "有货吗", start)
+  desk.handle(feature(none, 1000), start)
+  desk.handle(comment("cy", 1000, "有货吗"), start)
+  expect desk.start_checks(start + 14s).is_empty()
+  expect desk.start_checks(start + 15s).map(check => check.product) == ["coat"]
 }

@@ -2,7 +2,7 @@
 import json { Json }
 import unicode
 import ./keywords { Keywords, Mentions }
-import ./show { Show, fold }
+import ./show { Show, fold, stock_topic }
 import ./timeline { Position, Timeline }
 
 // `position_ms` is where the viewer's player was when the comment was typed.
@@ -18,6 +18,11 @@ pub data Subject { product: Text?, about: About }
 
 pub fn Subject.topic(self) -> Text? {
   if @about is :topic(name) { name } else { none }
+}
+
+// Returns the product whose stock this asks about, if it does.
+pub fn Subject.stock_product(self) -> Text? {
+  if @about is :topic(name) and name == stock_topic { @product } else { none }
 }
 
 pub type Classifier { keywords: Keywords, question_words: List<Text> }

@@ -2,6 +2,7 @@
 import json { Json }
 import time
 import unicode
+import ./stock
 
 // Questions on this topic are answered by the stock service, and never from the show file.
 pub const stock_topic = "stock"
@@ -30,11 +31,13 @@ pub data Topic is Json { name: Text, keywords: List<Text> }
 
 pub type ScreenSize = Int where it >= 1
 pub type Period = time.Seconds where it > 0s, "has to be more than 0"
+pub type StockLife = time.Seconds where it > stock.delivery_time, "has to be more than 1"
 
 pub data Timing is Json {
-  linger: Period = 30s,      // how long a card stays open while its product is off air
-  reply_gap: Period = 2s,    // the least time between two replies
-  repeat_gap: Period = 15s,  // the least time between two replies on one product and topic
+  linger: Period = 30s,         // how long a card stays open while its product is off air
+  reply_gap: Period = 2s,       // the least time between two replies
+  repeat_gap: Period = 15s,     // the least time between two replies on one product and topic
+  stock_life: StockLife = 10s,  // how long a stock answer is good for, from when it was asked for
 }
 
 pub type Mistake =
