@@ -1,10 +1,13 @@
 // question-cards SHOW
 //
-// Boils a live shopping show's comments down to a few question cards.
+// Boils a live shopping show's comments down to a few question cards. It reads events from
+// standard input and writes messages to standard output, and STOCK_URL says where the stock service
+// is.
 import cli
 import io
 import settings
 import ./show { Show }
+import ./stock_service { Service }
 import ./worker
 
 // Boils a live show's comments down to a few question cards.
@@ -23,5 +26,9 @@ fn read_show(file: Path) -> Show {
 fn main() -> u8 {
   options = cli.read<Options>("question-cards") catch e { return cli.report(e) }
   show = read_show(options.show.path()) catch e { return io.report(2, "question-cards: {e}") }
-  worker.run(show).exit_code
+  service = Service.configured(show.seconds.stock_life) catch e {
+    return io.report(2, "question-cards: {e}")
+  }
+
+  worker.run(show, service).exit_code
 }

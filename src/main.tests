@@ -1,14 +1,36 @@
 // These tests run the real main on a simulated machine.
 import json
-import server/scenarios { CommandResult, HostProcess, run_command, start_command, wait, write_file }
+import server/scenarios {
+  CommandResult, FakeResponse, HostProcess, PeerRequest, PeerResponse, Peers, peer_address,
+  run_command, set_peer, start_command, wait, write_file,
+}
 import ./messages { Event, Handoff, Message, Reply }
 import ./samples { comment, feature, sample_show, show_file }
 import ./show { Timing }
 
+// Each answer's count is its number among the calls, so a reply shows which call it came from.
+shared type Warehouse { calls: List<(Text, Moment)> = [] }
+
+Warehouse is Peers {
+  fn respond(edit self, request: PeerRequest) -> FakeResponse {
+    ["GET", "stock", product] = request.route else return FakeResponse { status: 404 }
+    @calls.push((product, request.at))
+    FakeResponse { body: "\{\"available\": {@calls.size}\}", delay_ms: 3000 }
+  }
+}
+
 with scenarios
+with Peers = Warehouse {}
 
 fn with_studio(scene: fn()) {
-  scenarios.run(main, autostart: false, files: [("show.json", show_file)], scene)
+  variables: [Str] = ["STOCK_URL={peer_address("stock")}"]
+  scenarios.run(
+    main,
+    autostart: false,
+    settings: variables,
+    files: [("show.json", show_file)],
+    scene,
+  )
 }
 
 test "a show file that's missing or wrong is refused" {
@@ -151,4 +173,52 @@ test "a reply whose turn doesn't come before the end goes to support" {
     expect replies(worker).map(reply => reply.topic) == ["price"]
     expect handoffs(worker).map(handoff => handoff.topic) == ["shipping"]
   })
+}
+
+test "the worker doesn't start without a stock service" {
+  scenarios.run(main, autostart: false, files: [("show.json", show_file)], () => {
+    run = run_command("show.json")
+    expect run.exit_code == 2 and run.stderr.contains("STOCK_URL")
+  })
+}
+
+test "many viewers share one stock check, and products are checked side by side" {
+  with_studio(() => {
+    worker = start_command("show.json")
+    type_events(worker, [feature("coat", 0), comment("ann", 5, "龙井有货吗")])
+    for viewer in 0..50 { type_events(worker, [comment("v{viewer}", 5, "有货吗")]) }
+    wait(5800ms)
+    expect replies(worker).map(reply => (reply.product, reply.askers)) == [("coat", 50), ("tea", 1)]
+    expect Peers.calls.size == 2
+    for index, reply in replies(worker) {
+      (product, asked_at) = Peers.calls[index]
+      expect reply.product == product
+      expect reply.expires_at is some(expiry) and Clock.now() < expiry <= asked_at + 10s
+    }
+  })
+}
+
+test "a broken stock service holds up nothing else, and is used again when it recovers" {
+  fault: PeerResponse = each(:stall, :down, :drop, :status(500), :status(404), :slow(6500ms))
+  with_studio(() => {
+    set_peer("stock", fault)
+    worker = start_command("show.json")
+    type_events(worker, [feature("coat", 0), comment("ann", 5, "有货吗")])
+    wait(1s)
+    type_events(worker, [comment("bo", 5, "多少钱"), comment("cy", 5, "尺码")])
+    wait(1200ms)
+    expect replies(worker).map(reply => reply.topic) == ["price"]
+    expect printed(worker).any(message => shows(message, "size"))
+
+    wait(9s)
+    expect replies(worker).size == 1 and printed(worker).any(message => shows(message, "stock"))
+
+    set_peer("stock", :ok)
+    wait(10s)
+    expect replies(worker).map(reply => reply.topic) == ["price", "stock"]
+  })
+}
+
+fn shows(message: Message, topic: Str) -> Bool {
+  message is :screen(view) and view.cards.any(row => row.topic == topic)
 }

@@ -18,7 +18,14 @@ pub type Message = reply(Reply) | screen(View) | handoff(Handoff)
 pub Message is Json { tag = :member("type") }
 
 // One message for the show's chat, which answers everyone on a card.
-pub data Reply { card: CardId, product: Text, topic: Text, askers: Int, text: Text }
+pub data Reply {
+  card: CardId,
+  product: Text,
+  topic: Text,
+  askers: Int,
+  text: Text,
+  expires_at: Moment? = none,  // for a stock answer, the time after which it mustn't be posted
+}
 
 // All that the host's screen should now show.
 pub data View { cards: List<Row> }

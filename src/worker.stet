@@ -1,10 +1,12 @@
 // The loop that owns the desk, feeds it and writes out what it decides.
-import io
 import tasks
 import ./desk { Desk }
 import ./feed { Feed }
-import ./messages { Message }
+import ./messages { Reply }
+import ./output { send, send_within }
 import ./show { Show }
+import ./stock { Check, Checked, delivery_time }
+import ./stock_service { Finished, Pending, Service, new_queue }
 
 pub table Ending | exit_code: u8 {
   clean          | 0
@@ -15,11 +17,16 @@ pub table Ending | exit_code: u8 {
 // The desk's timers are looked at this often, however quiet or busy the feed is.
 const tick = 100ms
 
-pub fn run(show: Show) -> Ending {
+pub fn run(show: Show, service: Service) -> Ending {
   var desk = Desk.new(show), feed = Feed.new()
-  serve(edit desk, edit feed, show.seconds.linger) catch e {
-    Log.line("question-cards: output was lost: {e}")
-    return :lost_output
+  with Pending = new_queue<Check>(), Finished = new_queue<Checked>() {
+    tasks.cancel_when(
+      () => serve(edit desk, edit feed, show.seconds.linger),
+      () => service.work(),
+    ) catch _ {
+      Log.line("question-cards: can't write to standard output")
+      return :lost_output
+    }
   }
 
   if feed.had_errors { :bad_input } else { :clean }
@@ -53,18 +60,24 @@ fn read_for_a_tick(edit desk: Desk, edit feed: Feed) {
 // Each step reads the clock again, since the one before may have waited for a slow reader.
 fn publish(edit desk: Desk) {
   for handoff in desk.expire(Clock.monotonic()) { send(:handoff(handoff)) }
+  for checked in stock_service.collect() { desk.record_check(checked, Clock.monotonic()) }
   reply(edit desk)
+  for check in desk.start_checks(Clock.monotonic()) { stock_service.submit(check) }
   redraw(edit desk)
 }
 
+// If a slow reader would make a stock answer late, it's held back, and its card stays open.
 fn reply(edit desk: Desk) {
-  draft = desk.next_reply(Clock.monotonic()) else return
-  send(:reply(draft.reply))
-  desk.mark_sent(draft, Clock.monotonic())
+  wall_time = Clock.now()
+  now = Clock.monotonic()
+  draft = desk.next_reply(now) else return
+  life = draft.expires_at.map(deadline => deadline - now)
+  message = Reply { ..draft.reply, expires_at: life.map(left => wall_time + left) }
+  if send_within(:reply(message), life.map(left => left - delivery_time) else forever) {
+    desk.mark_sent(draft, Clock.monotonic())
+  }
 }
 
 fn redraw(edit desk: Desk) {
   if desk.redraw(Clock.monotonic()) is some(view) { send(:screen(view)) }
 }
-
-fn send(message: Message) { io.write_stdout(message.line()) }

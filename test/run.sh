@@ -18,6 +18,7 @@ expect_text() {
   grep -qF -- "$2" "$1" || { echo "expected '$2' in $1, but got: $(cat "$1")"; exit 1; }
 }
 
+export STOCK_URL="$URL"
 echo '{"products": [], "topics": []}' > show.json
 expect_exit 0 "$PROGRAM" show.json < /dev/null
 
