@@ -6,6 +6,7 @@
 import cli
 import io
 import settings
+import sockets
 import ./show { Show }
 import ./stock_service { Service }
 import ./worker
@@ -30,5 +31,8 @@ fn main() -> u8 {
     return io.report(2, "question-cards: {e}")
   }
 
-  worker.run(show, service).exit_code
+  (ending, received) =
+    sockets.until_signal([:int, :term, :hup], 10s, () => worker.run(show, service))
+  if received is some(signal) and ending is not :lost_output { Signals.exit_with_signal(signal) }
+  ending.exit_code
 }

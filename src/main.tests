@@ -94,8 +94,10 @@ fn printed(worker: HostProcess) -> List<Message> {
   worker.stdout().lines().map(line => json.decode<Message>(line))
 }
 
-fn handoffs(worker: HostProcess) -> List<Handoff> {
-  printed(worker).filter_map(message => if message is :handoff(each) { each } else { none })
+fn handoffs(worker: HostProcess) -> List<Handoff> { handoffs_in(printed(worker)) }
+
+fn handoffs_in(messages: [Message]) -> List<Handoff> {
+  messages.filter_map(message => if message is :handoff(each) { each } else { none })
 }
 
 test "a card expires on time while the feed is silent" {
@@ -221,4 +223,39 @@ test "a broken stock service holds up nothing else, and is used again when it re
 
 fn shows(message: Message, topic: Str) -> Bool {
   message is :screen(view) and view.cards.any(row => row.topic == topic)
+}
+
+test "a signal passes every open card to support, even in the middle of a stock check" {
+  has_feed_ended = each(false, true)
+  with_studio(() => {
+    worker = start_command("show.json")
+    type_events(worker, [feature("coat", 0), comment("ann", 5, "有货吗"), comment("bo", 5, "尺码")])
+    if has_feed_ended { worker.close_input() }
+    wait(1s)
+    worker.signal(:term)
+    expect worker.wait_for_exit(1s) == 143
+    expect handoffs(worker).map(handoff => handoff.topic) == ["stock", "size"]
+    expect worker.stdout().lines().last() == `{"type":"screen","cards":[]}`
+  })
+}
+
+test "if the output closes, the open cards are left on standard error" {
+  has_feed_ended = each(false, true)
+  with_studio(() => {
+    worker = start_command("show.json")
+    type_events(worker, [feature("coat", 0), comment("ann", 5, "尺码"), comment("bo", 5, "起球吗")])
+    wait(500ms)
+    worker.close_output()
+    if has_feed_ended {
+      worker.close_input()
+    } else {
+      type_events(worker, [comment("cy", 5, "尺码")])
+    }
+
+    expect worker.wait_for_exit(2s) == 3
+    rescued =
+      handoffs_in(worker.stderr().lines().filter_map(line => json.try_decode<Message>(line)))
+    expect rescued.map(handoff => handoff.askers.map(asker => asker.viewer).join(" "))
+      == [if has_feed_ended { "ann" } else { "ann cy" }, "bo"]
+  })
 }

@@ -1,13 +1,30 @@
 // Writes messages to standard output, whose reader may be slow.
+import io
 import tasks
-import ./messages { Message }
+import ./messages { Handoff, Message }
 import ./stock { delivery_time }
 
 pub type Lost {}
 
-// Waits for as long as the reader takes.
+// Waits for as long as the reader takes, but only for a few seconds after a signal.
 pub fn send(message: Message) {
-  if not send_within(message, forever) { fail Lost {} }
+  is_sent = send_within(message, forever) or as_cleanup(() => send_within(message, forever))
+  if not is_sent { fail Lost {} }
+}
+
+// These cards have already closed, so any that can't be sent have to be rescued.
+pub fn hand_over(handoffs: [Handoff]) {
+  for index, handoff in handoffs {
+    send(:handoff(handoff)) catch e {
+      rescue(handoffs[index..])
+      fail e
+    }
+  }
+}
+
+// Leaves handoffs on standard error, where an operator can still find them.
+pub fn rescue(handoffs: [Handoff]) {
+  for handoff in handoffs { io.print_error(Message.handoff(handoff).line().trim_end()) }
 }
 
 // Returns false, with nothing written, if the reader has no room for the message in time. A line

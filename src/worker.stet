@@ -3,7 +3,7 @@ import tasks
 import ./desk { Desk }
 import ./feed { Feed }
 import ./messages { Reply }
-import ./output { send, send_within }
+import ./output { hand_over, rescue, send, send_within }
 import ./show { Show }
 import ./stock { Check, Checked, delivery_time }
 import ./stock_service { Finished, Pending, Service, new_queue }
@@ -17,6 +17,7 @@ pub table Ending | exit_code: u8 {
 // The desk's timers are looked at this often, however quiet or busy the feed is.
 const tick = 100ms
 
+// Runs until the feed ends or this task is canceled, and leaves no card open.
 pub fn run(show: Show, service: Service) -> Ending {
   var desk = Desk.new(show), feed = Feed.new()
   with Pending = new_queue<Check>(), Finished = new_queue<Checked>() {
@@ -25,6 +26,7 @@ pub fn run(show: Show, service: Service) -> Ending {
       () => service.work(),
     ) catch _ {
       Log.line("question-cards: can't write to standard output")
+      rescue(desk.close())
       return :lost_output
     }
   }
@@ -33,7 +35,7 @@ pub fn run(show: Show, service: Service) -> Ending {
 }
 
 fn serve(edit desk: Desk, edit feed: Feed, linger: Duration) {
-  while not feed.has_ended {
+  while is_live(feed) {
     read_for_a_tick(edit desk, edit feed)
     publish(edit desk)
   }
@@ -46,20 +48,22 @@ fn serve(edit desk: Desk, edit feed: Feed, linger: Duration) {
     publish(edit desk)
   }
 
-  for handoff in desk.close() { send(:handoff(handoff)) }
+  hand_over(desk.close())
   redraw(edit desk)
 }
 
+fn is_live(feed: Feed) -> Bool { not feed.has_ended and not tasks.is_canceled() }
+
 fn read_for_a_tick(edit desk: Desk, edit feed: Feed) {
   next_tick = Clock.monotonic() + tick
-  while not feed.has_ended and Clock.monotonic() < next_tick {
+  while is_live(feed) and Clock.monotonic() < next_tick {
     feed.read_into(edit desk, next_tick - Clock.monotonic())
   }
 }
 
 // Each step reads the clock again, since the one before may have waited for a slow reader.
 fn publish(edit desk: Desk) {
-  for handoff in desk.expire(Clock.monotonic()) { send(:handoff(handoff)) }
+  hand_over(desk.expire(Clock.monotonic()))
   for checked in stock_service.collect() { desk.record_check(checked, Clock.monotonic()) }
   reply(edit desk)
   for check in desk.start_checks(Clock.monotonic()) { stock_service.submit(check) }
