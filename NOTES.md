@@ -24,7 +24,8 @@
   longest. None is found inside a longer number or Latin word, so "21号" doesn't name "1号".
 - A product that isn't in the show file can't be named, so such a question goes by the picture.
 - A comment that names several products or topics asks about each pair of them.
-- Questions on no topic share a card only if their letters and digits are the same.
+- Questions on no topic share a card only if their letters and digits are the same, leaving out
+  the product's name.
 - A card keeps each viewer's first words, and drops their repeats.
 - A card that's opened while its product is off air expires `linger` after that. Asking again never
   extends it. If the product comes back on air first, the card stays.

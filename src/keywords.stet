@@ -5,7 +5,8 @@ import ./show { Meaning, Show }
 pub type Keywords { searcher: multi_search.Searcher, meanings: List<Meaning> }
 
 // What a comment names, each once, in the order that it was first named.
-pub data Mentions { products: List<Text> = [], topics: List<Text> = [] }
+// `rest` is its text without those keywords.
+pub data Mentions { products: List<Text> = [], topics: List<Text> = [], rest: Text = "" }
 
 pub fn Keywords.new(show: Show) -> Keywords {
   vocabulary = show.vocabulary()
@@ -46,6 +47,7 @@ pub fn Keywords.find(self, text: Str) -> Mentions {
   var mentions = Mentions {}, covered = 0
   for each in found {
     if each.start < covered { continue }
+    mentions.rest.add(text[covered..each.start])
     covered = each.end
     match @meanings[each.index] {
       :product(id) => mentions.products.push_unique(id)
@@ -53,5 +55,6 @@ pub fn Keywords.find(self, text: Str) -> Mentions {
     }
   }
 
+  mentions.rest.add(text[covered..])
   mentions
 }

@@ -96,6 +96,10 @@ fn printed(worker: HostProcess) -> List<Message> {
 
 fn handoffs(worker: HostProcess) -> List<Handoff> { handoffs_in(printed(worker)) }
 
+fn rescued(worker: HostProcess) -> List<Handoff> {
+  handoffs_in(worker.stderr().lines().filter_map(line => json.try_decode<Message>(line)))
+}
+
 fn handoffs_in(messages: [Message]) -> List<Handoff> {
   messages.filter_map(message => if message is :handoff(each) { each } else { none })
 }
@@ -253,9 +257,67 @@ test "if the output closes, the open cards are left on standard error" {
     }
 
     expect worker.wait_for_exit(2s) == 3
-    rescued =
-      handoffs_in(worker.stderr().lines().filter_map(line => json.try_decode<Message>(line)))
-    expect rescued.map(handoff => handoff.askers.map(asker => asker.viewer).join(" "))
+    expect rescued(worker).map(handoff => handoff.askers.map(asker => asker.viewer).join(" "))
       == [if has_feed_ended { "ann" } else { "ann cy" }, "bo"]
+  })
+}
+
+// Returns each reply that's printed before the worker ends, with when it was first seen.
+fn watch_replies(worker: HostProcess) -> List<(Reply, Moment)> {
+  var seen = List<(Reply, Moment)>()
+  loop {
+    has_ended = worker.wait_for_exit(250ms) is not none
+    for reply in replies(worker)[seen.size..] { seen.push((reply, Clock.now())) }
+    if has_ended { return seen }
+  }
+}
+
+// Two viewers ask nine questions each, and the feed ends.
+fn play_rush() -> (HostProcess, List<(Reply, Moment)>) {
+  worker = start_command("show.json")
+  type_events(worker, [feature("coat", 0)])
+  for viewer in ["ann", "bo"] {
+    type_events(worker, [comment(viewer, 5, "1号2号11号多少钱，有货吗，包邮吗")])
+  }
+
+  worker.close_input()
+  (worker, watch_replies(worker))
+}
+
+// A reply may go out between two viewers' comments, so this adds up each subject's cards.
+fn askers_served(worker: HostProcess) -> List<Int> {
+  var served = Map<(Text?, Text?), Int>()
+  for reply in replies(worker) {
+    served.get_or_insert((reply.product, reply.topic), 0) += reply.askers
+  }
+
+  for handoff in handoffs(worker) + rescued(worker) {
+    served.get_or_insert((handoff.product, handoff.topic), 0) += handoff.askers.size
+  }
+
+  served.values()
+}
+
+test "whatever fails, no stock answer is stale and nobody is served twice" {
+  with_studio(() => {
+    set_peer("stock", :flaky(40))
+    (worker, seen) = simulate(play_rush)
+    expect askers_served(worker).all(askers => askers <= 2)
+    for (reply, time) in seen {
+      if reply.topic != "stock" { continue }
+      number =
+        reply.text.cut_text("还剩").1?.trim_suffix("件").to_int() else panic("it has a count")
+      (product, counted_at) = Peers.calls[number - 1]
+      expect reply.product == product and time < counted_at + 10s
+    }
+  })
+}
+
+// Open cards are only in memory, so they're lost at a kill, or if both outputs give errors.
+test "whatever the stock service and the network do, every question is served" {
+  with_studio(() => {
+    set_peer("stock", :flaky(40))
+    (worker, _) = simulate(except: [:crash, :power_loss, :error], play_rush)
+    expect askers_served(worker) == List.filled(9, 2)
   })
 }

@@ -47,11 +47,11 @@ fn Classifier.abouts(self, text: Str, mentions: Mentions) -> List<About> {
   if not @question_words.any(word => text.contains(word)) { return [] }
 
   var wording = ""
-  for char in text.chars {
+  for char in mentions.rest.chars {
     if unicode.is_letter(char) or unicode.is_digit(char) { wording.push_char(char) }
   }
 
-  if wording.is_empty() { [] } else { [:wording(wording)] }
+  if wording.is_empty() and mentions.products.is_empty() { [] } else { [:wording(wording)] }
 }
 
 fn subjects_for(

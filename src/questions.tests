@@ -35,6 +35,11 @@ test "a question on no topic is known by its wording, without punctuation" {
     == [Subject { product: "coat", about: :wording("会起球吗") }]
 }
 
+test "naming the product doesn't make it another question" {
+  expect subjects_at(60_000, "龙井好不好呢") == subjects_at(60_000, "好不好呢")
+  expect subjects_at(60_000, "1号？") == [Subject { product: "coat", about: :wording("") }]
+}
+
 test "chatter asks nothing" {
   expect subjects_at(1000, each("", "666", "大衣真好看", "？？？")).is_empty()
 }

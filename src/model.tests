@@ -1,0 +1,197 @@
+// Plays generated shows on the desk and on a plain model, which calls none of the desk's code. The
+// model counts whole seconds, with the default timings.
+import ./desk { Desk }
+import ./messages { Handoff }
+import ./samples { answered, comment, feature, sample_show }
+import ./stock { Check, Checked, Level }
+
+type Person = ann | bo | cy
+
+table Item | keyword: Str {
+  coat     | "1号"
+  tea      | "龙井"
+}
+
+table Theme | words: Str {
+  price     | "多少钱"
+  shipping  | "包邮吗"
+  stock     | "有货吗"
+  size      | "尺码"
+  other     | "好不好呢"
+}
+
+table Span | seconds: Int {
+  instant  | 0
+  second   | 1
+  short    | 4
+  long     | 15
+}
+
+type Step =
+  | present(Item?)
+  | ask(Person, lag: Span, named: Item?, Theme)
+  | host_answers
+  | stock_answers(is_up: Bool)
+  | pass(Span)
+
+data Note { id: Int, item: Item?, theme: Theme, people: List<Person>, off_air_since: Int? }
+
+data Model {
+  pictures: List<Item?> = [none],  // what was on air in each second so far
+  notes: List<Note> = [],
+  notes_made: Int = 0,
+  replies: List<(Note, Int)> = [],  // with when it was sent
+  stock: List<(Item, Int?)> = [],   // each answer, with when it was asked for, or none if it failed
+}
+
+fn Model.now(self) -> Int { @pictures.size - 1 }
+fn Model.on_air(self) -> Item? { @pictures[@now()] }
+
+fn Model.present(edit self, item: Item?) {
+  now = @now()
+  @pictures[now] = item
+  for edit note in @notes {
+    if note.item == item { note.off_air_since = none }
+    if note.item != item and note.off_air_since is none { note.off_air_since = now }
+  }
+}
+
+fn Model.ask(edit self, person: Person, item: Item?, theme: Theme) {
+  if edit @notes.first_where(note => note.item == item and note.theme == theme) is some(note) {
+    note.people.push_unique(person)
+    return
+  }
+
+  @notes_made += 1
+  off_air_since = if item == @on_air() { none } else { some(@now()) }
+  @notes.push(Note { id: @notes_made, item, theme, people: [person], off_air_since })
+}
+
+fn Model.ranked(self) -> List<Note> {
+  most_asked = @notes.sorted_by(note => -note.people.size)
+  most_asked.filter(note => note.item == @on_air())
+    + most_asked.filter(note => note.item != @on_air())
+}
+
+fn Note.is_fact(self) -> Bool {
+  (@item, @theme) is (some(:coat), :price | :shipping) | (some(:tea), :price)
+}
+
+fn Model.next_reply(self) -> Note? {
+  if @replies.any(((_, time)) => @now() - time < 2) { return none }
+  for note in @ranked() {
+    is_repeat = @replies.any(((sent, time)) => {
+      sent.item == note.item and sent.theme == note.theme and @now() - time < 15
+    })
+
+    has_count = note.theme == :stock
+      and @stock.last_where(((item, _)) => note.item == item) is some((_, some(asked)))
+      and @now() - asked < 9
+    if not is_repeat and (note.is_fact() or has_count) { return note }
+  }
+
+  none
+}
+
+fn Model.screen(self) -> List<Note> {
+  copy @ranked()
+    .filter(note => {
+      if note.theme == :stock and note.item is not none {
+        @stock.last_where(((item, _)) => note.item == item) is some((_, none))
+      } else {
+        not note.is_fact()
+      }
+    })
+    .first_items(3)
+}
+
+type Studio {
+  start: MonotonicTime,
+  desk: Desk,
+  model: Model,
+  checks: List<(Check, Int)>,
+  rows: List<(Int, Int)>,
+}
+
+fn Studio.now(self) -> MonotonicTime { @start + 1s * @model.now() }
+
+fn Studio.play(edit self, step: Step) {
+  now = @now()
+  match step {
+    :present(item) => {
+      @desk.handle(feature(item.map(each => copy each.name), @model.now() * 1000), now)
+      @model.present(item)
+    }
+    :ask(person, lag, named, theme) => {
+      watched = max(@model.now() - lag.seconds, 0)
+      @desk.handle(
+        comment(person.name, watched * 1000, "{named?.keyword else ""}{theme.words}"),
+        now,
+      )
+      @model.ask(person, named else @model.pictures[watched], theme)
+    }
+    :host_answers => if @rows.first() is some((id, _)) {
+      @desk.handle(answered(id), now)
+      @model.notes.retain(note => note.id != id)
+    }
+    :stock_answers(is_up) => if @checks.pop() is some((check, asked)) {
+      level = if is_up { some(Level { available: 7, valid_for_ms: none }) } else { none }
+      @desk.record_check(Checked { check, level }, now)
+      item = Item.from_name(check.product) else panic("only items are checked")
+      @model.stock.push((item, if is_up and @model.now() - asked < 9 { asked } else { none }))
+    }
+    :pass(span) => for _ in 0..span.seconds { @pass_a_second() }
+  }
+}
+
+fn Studio.pass_a_second(edit self) {
+  @model.pictures.push(@model.on_air())
+  now = @now()
+  second = @model.now()
+
+  expired = @model.notes.filter(note => note.off_air_since == second - 30)
+  @model.notes.retain(note => not expired.has(note))
+  expect @desk.expire(now).map(handoff => summary(handoff)).sorted()
+    == expired.map(note => note.summary())
+
+  draft = @desk.next_reply(now)
+  expected = @model.next_reply()
+  expect draft.map(each => (each.reply.card, each.reply.askers))
+    == expected.map(note => (note.id, note.people.size))
+  if draft is some(sent) and expected is some(note) {
+    @desk.mark_sent(sent, now)
+    @model.replies.push((note, second))
+    @model.notes.retain(each => each != note)
+  }
+
+  for check in @desk.start_checks(now) { @checks.push((check, second)) }
+  if @desk.redraw(now) is some(view) { @rows = view.cards.map(row => (row.card, row.askers)) }
+  expect @rows == @model.screen().map(note => (note.id, note.people.size))
+}
+
+fn Note.summary(self) -> (Int, Text) {
+  (@id, "{@item?.name else "-"} {@people.map(person => person.name).join(" ")}")
+}
+
+fn summary(handoff: Handoff) -> (Int, Text) {
+  (handoff.card, "{handoff.product else "-"} {handoff.askers.map(asker => asker.viewer).join(" ")}")
+}
+
+// Generated lists are short, so the steps are played several times over.
+test "the desk agrees with a plain model" (steps: List<Step>) {
+  var studio = Studio {
+    start: Clock.monotonic(),
+    desk: Desk.new(sample_show()),
+    model: Model {},
+    checks: [],
+    rows: [],
+  }
+
+  for _ in 0..4 {
+    for step in steps { studio.play(step) }
+    studio.pass_a_second()
+  }
+
+  expect studio.desk.close().map(handoff => summary(handoff)).sorted()
+    == studio.model.notes.map(note => note.summary())
+}
