@@ -1,0 +1,60 @@
+#!/usr/bin/env python3
+"""Tests what the worker does while its output is a full pipe that nobody reads."""
+import json
+import os
+import subprocess
+import sys
+import time
+
+sys.dont_write_bytecode = True
+from harness import line, start_stock_service, start_worker
+
+show = {
+    "products": [{"id": "coat", "name": "大衣"}],
+    "topics": [{"name": "stock", "keywords": ["有货"]}],
+    "seconds": {"stock_life": 4},
+}
+
+
+def full_pipe():
+    reader, writer = os.pipe()
+    os.set_blocking(writer, False)
+    try:
+        while True:
+            os.write(writer, b"\n" * 4096)
+    except BlockingIOError:
+        os.set_blocking(writer, True)
+    return reader, writer
+
+
+def ask_while_stalled():
+    """Returns once the worker has asked for the stock."""
+    url, calls = start_stock_service(delay=0)
+    reader, writer = full_pipe()
+    worker = start_worker(show, url, stdin=subprocess.PIPE, stdout=writer, stderr=subprocess.PIPE)
+    os.close(writer)
+    worker.stdin.write(line("comment", viewer="ann", position_ms=0, text="大衣有货吗"))
+    worker.stdin.flush()
+    deadline = time.monotonic() + 30
+    while not calls:
+        assert time.monotonic() < deadline
+        time.sleep(0.05)
+    return worker, open(reader), calls
+
+
+# The first answer expires during the stall, so the reply has to come from a later check.
+worker, output, calls = ask_while_stalled()
+time.sleep(4.5)
+worker.stdin.close()
+resumed = time.monotonic()
+[reply] = [message for message in map(json.loads, output.read().split()) if "text" in message]
+count = int(reply["text"].removeprefix("大衣：有货，还剩").removesuffix("件"))
+assert count > 1 and resumed < calls[count - 1] + 4, reply
+assert worker.wait(10) == 0
+
+# SIGTERM doesn't wait forever for the reader, and the card is left on standard error.
+worker, output, _ = ask_while_stalled()
+worker.terminate()
+assert worker.wait(20) == 3
+[handoff] = [json.loads(each) for each in worker.stderr if each.startswith(b"{")]
+assert handoff["askers"] == [{"viewer": "ann", "question": "大衣有货吗"}]
