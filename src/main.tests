@@ -219,6 +219,8 @@ test "a broken stock service holds up nothing else, and is used again when it re
     wait(9s)
     expect replies(worker).size == 1 and printed(worker).any(message => shows(message, "stock"))
 
+    expect worker.stderr().lines().all(line => line.starts_with("question-cards: can't check"))
+
     set_peer("stock", :ok)
     wait(10s)
     expect replies(worker).map(reply => reply.topic) == ["price", "stock"]

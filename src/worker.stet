@@ -1,4 +1,5 @@
 // The loop that owns the desk, feeds it and writes out what it decides.
+import client
 import tasks
 import ./desk { Desk }
 import ./feed { Feed }
@@ -20,7 +21,9 @@ const tick = 100ms
 // Runs until the feed ends or this task is canceled, and leaves no card open.
 pub fn run(show: Show, service: Service) -> Ending {
   var desk = Desk.new(show), feed = Feed.new()
-  with Pending = new_queue<Check>(), Finished = new_queue<Checked>() {
+  with Pending = new_queue<Check>(),
+      Finished = new_queue<Checked>(),
+      Http = client.new_pool(quiet: true) {
     tasks.cancel_when(
       () => serve(edit desk, edit feed, show.seconds.linger),
       () => service.work(),
