@@ -26,6 +26,11 @@ fn Card.rank(self, on_air: Text?) -> (Bool, Int, Int) {
 pub type Cards { pub readonly open: Map<Subject, Card> = Map(), next_id: CardId = 1 }
   claim every subject, card in @open { card.subject == subject and card.id < @next_id }
 
+  // An answer closes just one card.
+  claim every subject, card in @open {
+    every other, other_card in @open { subject == other or card.id != other_card.id }
+  }
+
 pub fn Cards.new() -> Cards { Cards {} }
 
 pub spec fn Cards.has_asker(self, subject: Subject, viewer: Text) -> Bool {
@@ -67,6 +72,18 @@ pub fn Cards.ask(
 
 // Keeps the cards of the product that's now on air, and has the others expire by the deadline.
 pub fn Cards.follow(edit self, on_air: Text?, deadline: MonotonicTime) {
+  claim @open.size == (old @open).size
+  claim every subject, card in old @open {
+    @open.get(subject) is some(kept)
+      and kept.id == card.id
+      and identical(kept.askers, card.askers)
+      and if subject.product == on_air {
+        kept.expires_at is none
+      } else {
+        kept.expires_at == (card.expires_at else deadline)
+      }
+  }
+
   for subject, edit card in @open {
     card.expires_at = if subject.product == on_air { none } else { card.expires_at else deadline }
   }
@@ -74,6 +91,19 @@ pub fn Cards.follow(edit self, on_air: Text?, deadline: MonotonicTime) {
 
 // Removes the cards that have expired, and returns them.
 pub fn Cards.expire(edit self, now: MonotonicTime) -> List<Card> {
+  // Each card is either kept as it was or returned, and its deadline alone decides which.
+  claim every subject, card in old @open {
+    if card.expires_at is some(deadline) and deadline <= now {
+      not @open.has(subject) and any each in result { identical(each, card) }
+    } else {
+      @open.get(subject) is some(kept) and identical(kept, card)
+    }
+  }
+
+  claim every card in result {
+    (old @open).has(card.subject) and not @open.has(card.subject)
+  }
+
   expired = @open.filter((_, card) => card.is_expired(now)).values()
   if not expired.is_empty() { @open.retain((_, card) => not card.is_expired(now)) }
   expired
@@ -91,7 +121,17 @@ pub fn Cards.ranked(self, on_air: Text?, is_wanted: fn(Card) -> Bool) -> List<re
 }
 
 // Removes a card that has been answered, unless it has already closed.
-pub fn Cards.close(edit self, id: CardId) { @open.retain((_, card) => card.id != id) }
+pub fn Cards.close(edit self, id: CardId) {
+  claim every subject, card in old @open {
+    if card.id == id {
+      not @open.has(subject)
+    } else {
+      @open.get(subject) is some(kept) and identical(kept, card)
+    }
+  }
+
+  @open.retain((_, card) => card.id != id)
+}
 
 pub fn Cards.close_all(edit self) -> List<Card> {
   claim @open.is_empty() and identical(result, (old @open).values())

@@ -47,6 +47,13 @@ pub fn Desk.new(take show: Show) -> Desk {
 }
 
 pub fn Desk.handle(edit self, event: Event, now: MonotonicTime) {
+  // Every question in a comment puts its viewer on that question's card.
+  claim if event is :comment(comment) {
+    every subject in (old @classifier).subjects(comment, old @timeline) {
+      @cards.has_asker(subject, comment.viewer)
+    }
+  }
+
   deadline = now + @show.seconds.linger
   match event {
     :feature(feature) => {
@@ -90,6 +97,17 @@ pub fn Desk.has_replies_waiting(self) -> Bool {
 
 // Returns the most pressing reply that may be sent now.
 pub fn Desk.next_reply(self, now: MonotonicTime) -> Draft? {
+  claim if result is some(draft) {
+    @pace.has_slot(now) and not @pace.is_resting(draft.subject, now)
+  }
+
+  // A reply about stock gives that product's count, which hasn't expired.
+  claim if result is some(draft) and draft.reply.topic == "stock" {
+    @stock.fresh_count(draft.reply.product, now) is some(count)
+      and draft.expires_at == count.expires_at
+      and now < count.expires_at
+  }
+
   if not @pace.has_slot(now) { return none }
   for card in @awaiting_reply(now) {
     if @draft(card, now) is some(draft) { return draft }
@@ -122,6 +140,11 @@ fn Desk.draft(self, card: Card, now: MonotonicTime) -> Draft? {
 }
 
 pub fn Desk.mark_sent(edit self, draft: Draft, now: MonotonicTime) {
+  claim every later: MonotonicTime {
+    if later < now + @pace.timing.reply_gap { not @pace.has_slot(later) }
+      and if later < now + @pace.timing.repeat_gap { @pace.is_resting(draft.subject, later) }
+  }
+
   @pace.record(draft.subject, now)
   @cards.close(draft.reply.card)
 }
@@ -138,6 +161,8 @@ pub fn Desk.record_check(edit self, checked: Checked, now: MonotonicTime) {
 
 // Returns the host's screen, if it's time to change it.
 pub fn Desk.redraw(edit self, now: MonotonicTime) -> View? {
+  claim if result is some(view) { view.cards.size <= @show.screen_cards }
+
   if not @screen.is_due(@cards, now) { return none }
   ranked = @cards.ranked(
     @timeline.on_air(),

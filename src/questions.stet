@@ -37,6 +37,10 @@ pub fn Classifier.new(show: Show) -> Classifier {
 // Returns a subject for each topic of each product that the comment asks about, or none for
 // chatter.
 pub fn Classifier.subjects(self, comment: Comment, timeline: Timeline) -> List<Subject> {
+  claim if @keywords.find(fold(comment.text)).products.is_empty() {
+    every subject in result { subject.product == timeline.product_at(comment.position_ms) }
+  }
+
   text = fold(comment.text)
   mentions = @keywords.find(text)
   subjects_for(mentions.products, @abouts(text, mentions), timeline, comment.position_ms)

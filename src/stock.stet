@@ -36,6 +36,8 @@ pub type Stock {
 pub fn Stock.new(fresh_for: Duration) -> Stock { Stock { fresh_for } }
 
 pub fn Stock.fresh_count(self, product: Str, now: MonotonicTime) -> Count? {
+  claim if result is some(count) { now < count.expires_at }
+
   if @latest.get(product) is some(:counted(count)) and count.is_fresh(now) { count } else { none }
 }
 
@@ -51,6 +53,23 @@ pub fn Stock.start_check(edit self, product: Text, now: MonotonicTime) -> Check?
 
 // An answer that comes too late to send counts as a failure.
 pub fn Stock.record(edit self, checked: Checked, now: MonotonicTime) {
+  // From here on, the product's count is this answer's, and only while the answer is young enough.
+  claim every later: MonotonicTime {
+    if @fresh_count(checked.check.product, later) is some(count) {
+      checked.level is some(level)
+        and count.available == level.available
+        and later < count.expires_at <= checked.check.asked_at + @fresh_for
+        and if level.valid_for_ms is some(promised) {
+          count.expires_at <= checked.check.asked_at + promised
+        }
+    }
+  }
+
+  // No other product's count changes.
+  claim every other: Text {
+    if other != checked.check.product { @latest.get(other) == (old @latest).get(other) }
+  }
+
   @checking.swap_remove(checked.check.product)
   @latest[checked.check.product] = match @count_of(checked) {
     some(count) if count.is_fresh(now) => :counted(count)
