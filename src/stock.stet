@@ -45,6 +45,9 @@ pub fn Stock.is_failing(self, product: Str) -> Bool { @latest.get(product) is so
 
 // Returns a check to make, if the product needs one and the service has room for it.
 pub fn Stock.start_check(edit self, product: Text, now: MonotonicTime) -> Check? {
+  claim if result is some(check) { check.product == product and check.asked_at == now }
+  claim identical(@latest, old @latest)
+
   if @fresh_count(product, now) is not none { return none }
   if @latest.get(product) is some(:failed(retry_at)) and now < retry_at { return none }
   if @checking.size >= max_checks or not @checking.add(product) { return none }
