@@ -6,7 +6,10 @@
 - Do cards expire at the very moment that the product changes? We give them a short while longer,
   since delayed viewers are still watching that product and asking about it.
 - Can the studio's report of a change arrive after comments from viewers who have already seen it?
-  We assume not, since every picture lags the studio.
+  We assume not, since every picture lags the studio. If it did, those comments would stay with the
+  earlier product.
+- Must open cards survive a kill or a power cut? SPEC.md asks for nothing to be saved, so they
+  don't, and rule 4 holds only while the worker runs or is stopped in good order.
 
 ## Rules that must always hold
 1. If I name no product, my question is about the one that was on my screen when I typed it.
@@ -24,8 +27,9 @@
   longest. None is found inside a longer number or Latin word, so "21号" doesn't name "1号".
 - A product that isn't in the show file can't be named, so such a question goes by the picture.
 - A comment that names several products or topics asks about each pair of them.
-- Questions on no topic share a card only if their letters and digits are the same, leaving out
-  the product's name.
+- A comment with a topic's keyword is a question, even with no question word.
+- Questions on no topic share a card only if their letters and digits are the same, leaving out the
+  product's name.
 - A card keeps each viewer's first words, and drops their repeats.
 - A card that's opened while its product is off air expires `linger` after that. Asking again never
   extends it. If the product comes back on air first, the card stays.

@@ -1,0 +1,1 @@
+{"available": 12}

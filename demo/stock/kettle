@@ -1,0 +1,1 @@
+{"available": 300, "valid_for_ms": 5000}
