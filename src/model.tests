@@ -1,8 +1,10 @@
 // Plays generated shows on the desk and on a plain model, which calls none of the desk's code. The
-// model counts whole seconds, with the default timings.
+// model counts whole seconds.
+import random
 import ./desk { Desk }
 import ./messages { Handoff }
 import ./samples { answered, comment, feature, sample_show }
+import ./show { Show, Timing }
 import ./stock { Check, Checked, Level }
 
 type Person = ann | bo | cy
@@ -34,9 +36,34 @@ type Step =
   | stock_answers(is_up: Bool)
   | pass(Span)
 
+type Seconds = Int where 1 <= it <= 40
+type Life = Int where 2 <= it <= 40
+type Slots = Int where 1 <= it <= 8
+
+// The defaults are those in README.md.
+data Rules {
+  screen_cards: Slots = 3,
+  linger: Seconds = 30,
+  reply_gap: Seconds = 2,
+  repeat_gap: Seconds = 15,
+  stock_life: Life = 10,
+}
+
+fn Rules.show(self) -> Show {
+  seconds = Timing {
+    linger: 1s * @linger,
+    reply_gap: 1s * @reply_gap,
+    repeat_gap: 1s * @repeat_gap,
+    stock_life: 1s * @stock_life,
+  }
+
+  Show { ..sample_show(), screen_cards: @screen_cards, seconds }
+}
+
 data Note { id: Int, item: Item?, theme: Theme, people: List<Person>, off_air_since: Int? }
 
 data Model {
+  rules: Rules,
   pictures: List<Item?> = [none],  // what was on air in each second so far
   notes: List<Note> = [],
   notes_made: Int = 0,
@@ -77,16 +104,18 @@ fn Note.is_fact(self) -> Bool {
   (@item, @theme) is (some(:coat), :price | :shipping) | (some(:tea), :price)
 }
 
+fn Model.is_fresh(self, asked: Int) -> Bool { @now() - asked < @rules.stock_life - 1 }
+
 fn Model.next_reply(self) -> Note? {
-  if @replies.any(((_, time)) => @now() - time < 2) { return none }
+  if @replies.any(((_, time)) => @now() - time < @rules.reply_gap) { return none }
   for note in @ranked() {
     is_repeat = @replies.any(((sent, time)) => {
-      sent.item == note.item and sent.theme == note.theme and @now() - time < 15
+      sent.item == note.item and sent.theme == note.theme and @now() - time < @rules.repeat_gap
     })
 
     has_count = note.theme == :stock
       and @stock.last_where(((item, _)) => note.item == item) is some((_, some(asked)))
-      and @now() - asked < 9
+      and @is_fresh(asked)
     if not is_repeat and (note.is_fact() or has_count) { return note }
   }
 
@@ -102,7 +131,7 @@ fn Model.screen(self) -> List<Note> {
         not note.is_fact()
       }
     })
-    .first_items(3)
+    .first_items(@rules.screen_cards)
 }
 
 type Studio {
@@ -138,7 +167,7 @@ fn Studio.play(edit self, step: Step) {
       level = if is_up { some(Level { available: 7, valid_for_ms: none }) } else { none }
       @desk.record_check(Checked { check, level }, now)
       item = Item.from_name(check.product) else panic("only items are checked")
-      @model.stock.push((item, if is_up and @model.now() - asked < 9 { asked } else { none }))
+      @model.stock.push((item, if is_up and @model.is_fresh(asked) { asked } else { none }))
     }
     :pass(span) => for _ in 0..span.seconds { @pass_a_second() }
   }
@@ -149,7 +178,7 @@ fn Studio.pass_a_second(edit self) {
   now = @now()
   second = @model.now()
 
-  expired = @model.notes.filter(note => note.off_air_since == second - 30)
+  expired = @model.notes.filter(note => note.off_air_since == second - @model.rules.linger)
   @model.notes.retain(note => not expired.has(note))
   expect @desk.expire(now).map(handoff => summary(handoff)).sorted()
     == expired.map(note => note.summary())
@@ -177,16 +206,16 @@ fn summary(handoff: Handoff) -> (Int, Text) {
   (handoff.card, "{handoff.product else "-"} {handoff.askers.map(asker => asker.viewer).join(" ")}")
 }
 
-// Generated lists are short, so the steps are played several times over.
-test "the desk agrees with a plain model" (steps: List<Step>) {
+fn compare(show: Show, rules: Rules, steps: [Step]) {
   var studio = Studio {
     start: Clock.monotonic(),
-    desk: Desk.new(sample_show()),
-    model: Model {},
+    desk: Desk.new(show),
+    model: Model { rules },
     checks: [],
     rows: [],
   }
 
+  // Generated lists are short, so the steps are played several times over.
   for _ in 0..4 {
     for step in steps { studio.play(step) }
     studio.pass_a_second()
@@ -194,4 +223,43 @@ test "the desk agrees with a plain model" (steps: List<Step>) {
 
   expect studio.desk.close().map(handoff => summary(handoff)).sorted()
     == studio.model.notes.map(note => note.summary())
+}
+
+test "the desk agrees with a plain model" (steps: List<Step>) {
+  compare(sample_show(), Rules {}, steps)
+}
+
+test "it does so with any settings" (rules: Rules, steps: List<Step>) {
+  compare(rules.show(), rules, steps)
+}
+
+fn pick<T: Copy>(edit rng: random.Rng, choices: [T]) -> T { choices[rng.below(choices.size)] }
+
+fn busy_step(edit rng: random.Rng) -> Step {
+  item: Item? = Item.all.get(rng.below(Item.all.size + 1))
+  match rng.below(10) {
+    0 => :present(item)
+    1 => :host_answers
+    2 => :stock_answers(rng.below(3) > 0)
+    3 | 4 => :pass(pick(edit rng, Span.all))
+    else => {
+      :ask(pick(edit rng, Person.all), pick(edit rng, Span.all), item, pick(edit rng, Theme.all))
+    }
+  }
+}
+
+// Short shows seldom fill the screen, or have replies waiting for their turn.
+test "it does so in a long, busy show" {
+  var rng = random.new(each(0..20))
+  rules = Rules {
+    screen_cards: 1 + rng.below(8),
+    linger: 1 + rng.below(40),
+    reply_gap: 1 + rng.below(6),
+    repeat_gap: 1 + rng.below(30),
+    stock_life: 2 + rng.below(20),
+  }
+
+  var steps = List<Step>()
+  for _ in 0..80 { steps.push(busy_step(edit rng)) }
+  compare(rules.show(), rules, steps)
 }
