@@ -25,7 +25,9 @@
 - When two reports from the studio cover the same part of the stream, the newer one wins.
 - Keywords ignore case and full-width forms. Where they overlap, the first wins, and then the
   longest. None is found inside a longer number or Latin word, so "21号" doesn't name "1号".
-- A product that isn't in the show file can't be named, so such a question goes by the picture.
+- A product that isn't in the show file can't be named, so such a question goes by the picture. If
+  the studio presents one, that's logged, and its cards have the studio's id and go to the host. Its
+  stock isn't checked.
 - A comment that names several products or topics asks about each pair of them.
 - A comment with a topic's keyword is a question, even with no question word.
 - Questions on no topic share a card only if their letters and digits are the same, leaving out the

@@ -46,9 +46,10 @@ for support, and its `reason` is `expired` or `show_ended`.
 `valid_for_ms` to shorten that answer's life. While it's failing, the host sees the question.
 
 **When the input ends,** replies go on for up to `linger`, and then the open cards go to support. At
-SIGTERM, SIGHUP or Ctrl-C they go at once. The exit code is 1 if a line was skipped or the input
-broke, and 2 for a bad setting. It's 3 if the output broke, and the handoffs are then on standard
-error. Cards are only in memory, so a kill or a power cut loses the open ones.
+SIGTERM, SIGHUP or Ctrl-C they go at once. The exit code is 1 if a line was skipped, the studio
+presented a product that isn't in the show file, or the input broke, and 2 for a bad setting. It's 3
+if the output broke, and the handoffs are then on standard error. Cards are only in memory, so a
+kill or a power cut loses the open ones.
 
 ## What's proved
 - A question in which no product's keyword is found belongs to the product at that viewer's

@@ -28,12 +28,6 @@ pub type Draft {
 // A fact never expires, and a stock answer does.
 data Answer { words: Text, expires_at: MonotonicTime? }
 
-pub type UnknownProduct { id: Text }
-
-UnknownProduct is Shown {
-  fn text(self) -> LogLine { "the show has no product {@id}" }
-}
-
 pub fn Desk.new(take show: Show) -> Desk {
   Desk {
     classifier: Classifier.new(show),
@@ -57,7 +51,6 @@ pub fn Desk.handle(edit self, event: Event, now: MonotonicTime) {
   deadline = now + @show.seconds.linger
   match event {
     :feature(feature) => {
-      if feature.product is some(id) and @show.product(id) is none { fail UnknownProduct { id } }
       @timeline.feature(feature.product, feature.position_ms)
       @cards.follow(feature.product, deadline)
     }
@@ -73,12 +66,20 @@ pub fn Desk.expire(edit self, now: MonotonicTime) -> List<Handoff> {
   @cards.expire(now).map(card => Handoff.of(card, :expired))
 }
 
+// The studio may present a product that the show file lacks. Its questions are left to the host.
+pub fn Desk.has_product(self, id: Str) -> Bool { @show.product(id) is not none }
+
+// Only the show file's ids have been checked, so no other goes to the stock service.
+fn Desk.stock_product(self, subject: Subject) -> Text? {
+  if subject.stock_product() is some(id) and @has_product(id) { id } else { none }
+}
+
 fn Desk.needs_host(self, subject: Subject) -> Bool {
-  if subject.stock_product() is some(id) { @stock.is_failing(id) } else { @fact(subject) is none }
+  if @stock_product(subject) is some(id) { @stock.is_failing(id) } else { @fact(subject) is none }
 }
 
 fn Desk.answer(self, subject: Subject, now: MonotonicTime) -> Answer? {
-  if subject.stock_product() is some(id) {
+  if @stock_product(subject) is some(id) {
     count = try @stock.fresh_count(id, now)
     return Answer { words: count.words(), expires_at: count.expires_at }
   }
@@ -151,7 +152,7 @@ pub fn Desk.mark_sent(edit self, draft: Draft, now: MonotonicTime) {
 
 // Returns the stock checks to make now, for the most pressing cards.
 pub fn Desk.start_checks(edit self, now: MonotonicTime) -> List<Check> {
-  products = @awaiting_reply(now).filter_map(card => card.subject.stock_product())
+  products = @awaiting_reply(now).filter_map(card => @stock_product(card.subject))
   products.filter_map(id => @stock.start_check(id, now))
 }
 

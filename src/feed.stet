@@ -22,8 +22,15 @@ pub fn Feed.read_into(edit self, edit desk: Desk, timeout: Duration) {
   now = Clock.monotonic()
   while (@lines.next_from_buffer(edit chunk, @has_ended) catch _ { panic("lines have no limit") }) {
     if @lines.line().trim().is_empty() { continue }
-    desk.handle(json.decode<Event>(@lines.line()), now) catch e {
+    event = json.decode<Event>(@lines.line()) catch e {
       Log.line("question-cards: skipped line {@lines.number}: {e}")
+      @had_errors = true
+      continue
+    }
+
+    desk.handle(event, now)
+    if event is :feature(feature) and feature.product is some(id) and not desk.has_product(id) {
+      Log.line("question-cards: line {@lines.number}: the show has no product {id}")
       @had_errors = true
     }
   }

@@ -74,7 +74,6 @@ test "a bad line is reported, and the show goes on" {
   bad_line = each(
     "not json",
     `{"type":"dance"}`,
-    `{"type":"feature","product":"hat","position_ms":0}`,
     `{"type":"comment","viewer":"bo","position_ms":-1,"text":"尺码"}`,
     `{"type":"comment","viewer":"","position_ms":1,"text":"尺码"}`,
   )
@@ -102,6 +101,27 @@ fn rescued(worker: HostProcess) -> List<Handoff> {
 
 fn handoffs_in(messages: [Message]) -> List<Handoff> {
   messages.filter_map(message => if message is :handoff(each) { each } else { none })
+}
+
+test "a product that the show file lacks is reported, and keeps its viewers' questions" {
+  with_studio(() => {
+    worker = start_command("show.json")
+    type_events(worker, [
+      feature("coat", 0),
+      feature("hat", 1000),
+      comment("ann", 999, "多少钱"),
+      comment("bo", 1000, "多少钱，有货吗"),
+    ])
+    wait(5s)
+    worker.close_input()
+    expect worker.wait_for_exit(1s) == 1
+    expect worker.stderr() == "question-cards: line 2: the show has no product hat\n"
+    expect replies(worker).map(reply => (reply.product, reply.askers)) == [("coat", 1)]
+    expect printed(worker).any(message => shows(message, "price") and shows(message, "stock"))
+    expect handoffs(worker).map(handoff => (handoff.product, handoff.topic))
+      == [("hat", "price"), ("hat", "stock")]
+    expect Peers.calls.is_empty()
+  })
 }
 
 test "a card expires on time while the feed is silent" {

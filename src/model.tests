@@ -9,10 +9,14 @@ import ./stock { Check, Checked, Level }
 
 type Person = ann | bo | cy
 
+// The show file has no hat, so it can't be named.
 table Item | keyword: Str {
   coat     | "1号"
   tea      | "龙井"
+  hat      | ""
 }
+
+fn is_listed(item: Item?) -> Bool { item is some(:coat | :tea) }
 
 table Theme | words: Str {
   price     | "多少钱"
@@ -125,7 +129,7 @@ fn Model.next_reply(self) -> Note? {
 fn Model.screen(self) -> List<Note> {
   copy @ranked()
     .filter(note => {
-      if note.theme == :stock and note.item is not none {
+      if note.theme == :stock and is_listed(note.item) {
         @stock.last_where(((item, _)) => note.item == item) is some((_, none))
       } else {
         not note.is_fact()
@@ -157,7 +161,7 @@ fn Studio.play(edit self, step: Step) {
         comment(person.name, watched * 1000, "{named?.keyword else ""}{theme.words}"),
         now,
       )
-      @model.ask(person, named else @model.pictures[watched], theme)
+      @model.ask(person, if is_listed(named) { named } else { @model.pictures[watched] }, theme)
     }
     :host_answers => if @rows.first() is some((id, _)) {
       @desk.handle(answered(id), now)
