@@ -284,6 +284,17 @@ test "if the output closes, the open cards are left on standard error" {
   })
 }
 
+test "a handoff on standard error is still JSON, whatever its asker's name holds" {
+  viewer = "ann{each('\u{202e}', '\u{2028}', '\u{7f}', '\u{9b}', '\u{1b}', '\u{10fe80}', '😭')}"
+  with_studio(() => {
+    worker = start_command("show.json")
+    worker.close_output()
+    type_events(worker, [comment(viewer, 5, "尺码")])
+    expect worker.wait_for_exit(2s) == 3
+    expect rescued(worker).map(handoff => handoff.askers[0].viewer) == [viewer]
+  })
+}
+
 // Returns each reply that's printed before the worker ends, with when it was first seen.
 fn watch_replies(worker: HostProcess) -> List<(Reply, Moment)> {
   var seen = List<(Reply, Moment)>()

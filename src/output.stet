@@ -24,7 +24,23 @@ pub fn hand_over(handoffs: [Handoff]) {
 
 // Leaves handoffs on standard error, where an operator can still find them.
 pub fn rescue(handoffs: [Handoff]) {
-  for handoff in handoffs { io.print_error(Message.handoff(handoff).line().trim_end()) }
+  for handoff in handoffs {
+    io.print_error(escape_unprintable(Message.handoff(handoff).line().trim_end()))
+  }
+}
+
+// `io.print_error` would escape these characters in a way that JSON doesn't allow.
+fn escape_unprintable(json: Str) -> Text {
+  var escaped = ""
+  for char in json.chars {
+    if char.is_unsafe_to_print() {
+      for unit in "{char}".to_utf16() { escaped.add("\\u{unit.hex(4)}") }
+    } else {
+      escaped.push_char(char)
+    }
+  }
+
+  escaped
 }
 
 // Returns false, with nothing written, if the reader has no room for the message in time. A line
