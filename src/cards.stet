@@ -42,6 +42,11 @@ pub spec fn Cards.count(self, subject: Subject) -> Int {
   if @open.get(subject) is some(card) { card.askers.size } else { 0 }
 }
 
+// Whether this card is still open, and hasn't expired.
+pub fn Cards.is_live(self, subject: Subject, id: CardId, now: MonotonicTime) -> Bool {
+  @open.get(subject) is some(card) and card.id == id and not card.is_expired(now)
+}
+
 // `expires_at` is only for a new card, so asking again never keeps a card open longer.
 pub fn Cards.ask(
   edit self,

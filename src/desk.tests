@@ -83,6 +83,17 @@ test "the screen holds still for a second, but a closed card leaves it at once" 
   expect desk.rows(start + 1h) is none
 }
 
+// The worker reads the clock again for each step, so a card can expire after `expire` has run.
+test "an expired card leaves the screen at once, even before it has gone to support" {
+  start = Clock.monotonic()
+  var desk = desk_with_coat(start)
+  desk.ask("ann", "龙井苦吗", start)
+  expect desk.rows(start + each(0s, 29_500ms)) == some(["龙井苦吗 1"])
+  expect desk.rows(start + 29_999ms) is none
+  expect desk.rows(start + 30s) == some([])
+  expect desk.expired_askers(start + 30s) == [["ann"]]
+}
+
 test "an answered card doesn't go to support, and a second tap closes no other" {
   start = Clock.monotonic()
   var desk = desk_with_coat(start)

@@ -5,7 +5,7 @@ import ./cards { Card, CardId, Cards }
 import ./questions { Subject }
 
 // The host reads while talking, so the screen is redrawn at most this often, unless a card has
-// closed.
+// closed or expired.
 const redraw_gap = 1s
 
 // A Chinese character takes two columns.
@@ -34,7 +34,7 @@ pub type Screen {
 pub fn Screen.new() -> Screen { Screen {} }
 
 pub fn Screen.is_due(self, cards: Cards, now: MonotonicTime) -> Bool {
-  now >= @next_redraw or @shown.any(((subject, id)) => cards.open.get(subject)?.id != id)
+  now >= @next_redraw or @shown.any(((subject, id)) => not cards.is_live(subject, id, now))
 }
 
 // Shows these cards, and returns their rows if that changes what the host sees.
