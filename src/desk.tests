@@ -104,6 +104,14 @@ test "an answered card doesn't go to support, and a second tap closes no other" 
   expect desk.close().map(handoff => (handoff.card, handoff.askers.size)) == [(2, 1)]
 }
 
+test "the screen keeps the first asker's words" {
+  start = Clock.monotonic()
+  var desk = desk_with_coat(start)
+  desk.ask("ann", "尺码准吗", start)
+  desk.ask("bo ann", "有XL吗", start)
+  expect desk.rows(start) == some(["尺码准吗 2"])
+}
+
 test "a long question is cut to fit the screen" {
   start = Clock.monotonic()
   var desk = desk_with_coat(start)

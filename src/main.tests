@@ -4,18 +4,20 @@ import server/scenarios {
   CommandResult, FakeResponse, HostProcess, PeerRequest, PeerResponse, Peers, peer_address,
   run_command, set_peer, start_command, wait, write_file,
 }
+import unix { SignalKind }
 import ./messages { Event, Handoff, Message, Reply }
 import ./samples { comment, feature, sample_show, show_file }
-import ./show { Timing }
+import ./show { Product, Timing }
 
 // Each answer's count is its number among the calls, so a reply shows which call it came from.
-shared type Warehouse { calls: List<(Text, Moment)> = [] }
+// A test may set `body` to have another answer.
+shared type Warehouse { calls: List<(Text, Moment)> = [], body: Text? = none }
 
 Warehouse is Peers {
   fn respond(edit self, request: PeerRequest) -> FakeResponse {
     ["GET", "stock", product] = request.route else return FakeResponse { status: 404 }
     @calls.push((product, request.at))
-    FakeResponse { body: "\{\"available\": {@calls.size}\}", delay_ms: 3000 }
+    FakeResponse { body: @body else "\{\"available\": {@calls.size}\}", delay_ms: 3000 }
   }
 }
 
@@ -87,6 +89,19 @@ test "a bad line is reported, and the show goes on" {
   })
 }
 
+test "the line after a bad one is read, even if it comes with the end of the input" {
+  input = "{"not json\n".repeat(3)}{json.encode(comment("ann", 5, "尺码"))}"
+  with_studio(() => {
+    run = run_command("show.json", input: input)
+    expect run.stderr.lines().size == 3 and run.stdout.contains(`"viewer":"ann"`)
+  })
+}
+
+fn start_with(show: Show) -> HostProcess {
+  write_file("other.json", json.encode(show))
+  start_command("other.json")
+}
+
 fn type_events(worker: HostProcess, events: [Event]) { worker.type_text(lines_of(events)) }
 
 fn printed(worker: HostProcess) -> List<Message> {
@@ -132,6 +147,21 @@ test "a card expires on time while the feed is silent" {
     expect handoffs(worker).is_empty()
     wait(2s)
     expect handoffs(worker).map(handoff => handoff.reason) == [:expired]
+  })
+}
+
+test "cards that expire together all reach support" {
+  with_studio(() => {
+    worker = start_command("show.json")
+    type_events(worker, [feature("coat", 0)])
+    for number in 0..30 {
+      type_events(worker, [comment("v{number}", 5, "{number}斤能穿吗")])
+    }
+
+    type_events(worker, [feature("tea", 9000)])
+    wait(31s)
+    expect handoffs(worker).map(handoff => handoff.askers.map(asker => asker.viewer))
+      == List.filled_by(30, number => List.filled(1, "v{number}"))
   })
 }
 
@@ -186,16 +216,13 @@ test "the last replies keep their pace after the feed ends" {
 }
 
 test "a reply whose turn doesn't come before the end goes to support" {
+  linger = each(30s, 5s, 45s)
   with_studio(() => {
-    write_file("slow.json", json.encode(Show {
-      ..sample_show(),
-      seconds: Timing { reply_gap: 1h },
-    }))
-
-    worker = start_command("slow.json")
+    worker = start_with(Show { ..sample_show(), seconds: Timing { linger, reply_gap: 1h } })
     type_events(worker, [feature("coat", 0), comment("ann", 5, "多少钱，包邮吗")])
     worker.close_input()
-    expect worker.wait_for_exit(31s) == 0
+    expect worker.wait_for_exit(linger - 1s) is none
+    expect worker.wait_for_exit(2s) == 0
     expect replies(worker).map(reply => reply.topic) == ["price"]
     expect handoffs(worker).map(handoff => handoff.topic) == ["shipping"]
   })
@@ -221,6 +248,61 @@ test "many viewers share one stock check, and products are checked side by side"
       expect reply.product == product
       expect reply.expires_at is some(expiry) and Clock.now() < expiry <= asked_at + 10s
     }
+  })
+}
+
+test "the service gets four calls at once, and no more" {
+  var show = sample_show()
+  for id in ["hat", "cup", "pen"] { show.products.push(Product { id, name: id }) }
+  with_studio(() => {
+    worker = start_with(show)
+    type_events(worker, [comment("ann", 5, "1号2号11号hat cup pen有货吗")])
+    wait(2s)
+    expect Peers.calls.size == 4
+    wait(15s)
+    expect replies(worker).map(reply => reply.product).sorted()
+      == ["coat", "cup", "hat", "kettle", "pen", "tea"]
+  })
+}
+
+test "a longer stock_life lets a slower service answer" {
+  with_studio(() => {
+    set_peer("stock", :slow(12s))
+    worker = start_with(Show { ..sample_show(), seconds: Timing { stock_life: 20s } })
+    type_events(worker, [comment("ann", 5, "1号有货吗")])
+    wait(16s)
+    expect replies(worker).map(reply => reply.topic) == ["stock"]
+  })
+}
+
+test "a reply has the service's count, and expires when the service says" {
+  with_studio(() => {
+    Peers.body = `{"available": 1200, "valid_for_ms": 5000}`
+    worker = start_command("show.json")
+    type_events(worker, [comment("ann", 5, "1号有货吗")])
+    wait(4s)
+    [reply] = replies(worker) else panic("it's answered once")
+    (_, asked_at) = Peers.calls[0]
+    expect reply.text == "羊毛大衣：有货，还剩1200件"
+    expect reply.expires_at is some(expiry) and asked_at + 4900ms < expiry <= asked_at + 5s
+  })
+}
+
+test "an answer that's wrong, or too short-lived to send, leaves the question to the host" {
+  body = each(
+    "<html>",
+    `{}`,
+    `{"available": -1}`,
+    `{"available": 1.5}`,
+    `{"available": 7, "valid_for_ms": 3900}`,
+    `{"available": 7, "valid_for_ms": -9223372036854775808}`,
+  )
+  with_studio(() => {
+    Peers.body = body
+    worker = start_command("show.json")
+    type_events(worker, [comment("ann", 5, "1号有货吗")])
+    wait(4s)
+    expect replies(worker).is_empty() and printed(worker).any(message => shows(message, "stock"))
   })
 }
 
@@ -253,13 +335,14 @@ fn shows(message: Message, topic: Str) -> Bool {
 
 test "a signal passes every open card to support, even in the middle of a stock check" {
   has_feed_ended = each(false, true)
+  (signal, exit_code) = each((SignalKind.term, 143), (SignalKind.int, 130), (SignalKind.hup, 129))
   with_studio(() => {
     worker = start_command("show.json")
     type_events(worker, [feature("coat", 0), comment("ann", 5, "有货吗"), comment("bo", 5, "尺码")])
     if has_feed_ended { worker.close_input() }
     wait(1s)
-    worker.signal(:term)
-    expect worker.wait_for_exit(1s) == 143
+    worker.signal(signal)
+    expect worker.wait_for_exit(1s) == exit_code
     expect handoffs(worker).map(handoff => handoff.topic) == ["stock", "size"]
     expect worker.stdout().lines().last() == `{"type":"screen","cards":[]}`
   })

@@ -35,6 +35,17 @@ test "a question on no topic is known by its wording, without punctuation" {
     == [Subject { product: "coat", about: :wording("会起球吗") }]
 }
 
+test "questions that differ only in a number don't share a card" {
+  expect subjects_at(1000, "120斤能穿吗") != subjects_at(1000, "160斤能穿吗")
+}
+
+test "the show's own question words replace the usual ones, in any case or width" {
+  classifier = Classifier.new(Show { ..sample_show(), question_words: ["ＨＯＷ"] })
+  (text, questions) = each(("How warm", 1), ("暖和吗", 0))
+  comment = Comment { viewer: "ann", position_ms: 0, text }
+  expect classifier.subjects(comment, Timeline.new()).size == questions
+}
+
 test "naming the product doesn't make it another question" {
   expect subjects_at(60_000, "龙井好不好呢") == subjects_at(60_000, "好不好呢")
   expect subjects_at(60_000, "1号？") == [Subject { product: "coat", about: :wording("") }]
