@@ -6,7 +6,7 @@ import ./questions { Classifier, Subject }
 import ./screen { Screen }
 import ./show { Show }
 import ./stock { Check, Checked, Stock }
-import ./timeline { Timeline }
+import ./timeline { Position, Timeline }
 
 pub type Desk {
   show: Show,
@@ -17,6 +17,10 @@ pub type Desk {
   pace: Pace,
   stock: Stock,
 }
+  claim @pace.timing == @show.seconds and @stock.fresh_for == @show.seconds.stock_life
+  claim every method {
+    identical(@show, old @show) and identical(@classifier, old @classifier)
+  }
 
 // A reply that's ready to send. Its card stays open until it has been sent.
 pub type Draft {
@@ -29,6 +33,12 @@ pub type Draft {
 data Answer { words: Text, expires_at: MonotonicTime? }
 
 pub fn Desk.new(take show: Show) -> Desk {
+  claim if succeeds {
+    identical(result.show, old show)
+      and result.cards.open.is_empty()
+      and every position: Position { result.timeline.product_at(position) is none }
+  }
+
   Desk {
     classifier: Classifier.new(show),
     pace: Pace.new(show.seconds),
@@ -41,6 +51,8 @@ pub fn Desk.new(take show: Show) -> Desk {
 }
 
 pub fn Desk.handle(edit self, event: Event, now: MonotonicTime) {
+  claim identical(self, Desk { ..old self, timeline: @timeline, cards: @cards })
+
   // Every question in a comment puts its viewer on that question's card.
   claim if event is :comment(comment) {
     every subject in (old @classifier).subjects(comment, old @timeline) {
@@ -63,6 +75,8 @@ pub fn Desk.handle(edit self, event: Event, now: MonotonicTime) {
 }
 
 pub fn Desk.expire(edit self, now: MonotonicTime) -> List<Handoff> {
+  claim identical(self, Desk { ..old self, cards: @cards })
+
   @cards.expire(now).map(card => Handoff.of(card, :expired))
 }
 
@@ -141,10 +155,19 @@ fn Desk.draft(self, card: Card, now: MonotonicTime) -> Draft? {
 }
 
 pub fn Desk.mark_sent(edit self, draft: Draft, now: MonotonicTime) {
+  // Both of the show's gaps start now, and every other subject keeps its own.
   claim every later: MonotonicTime {
-    if later < now + @pace.timing.reply_gap { not @pace.has_slot(later) }
-      and if later < now + @pace.timing.repeat_gap { @pace.is_resting(draft.subject, later) }
+    @pace.has_slot(later) == (later >= now + @show.seconds.reply_gap) and every subject: Subject {
+      @pace.is_resting(subject, later)
+        == if subject == draft.subject {
+          later < now + @show.seconds.repeat_gap
+        } else {
+          (old @pace).is_resting(subject, later)
+        }
+    }
   }
+
+  claim identical(self, Desk { ..old self, pace: @pace, cards: @cards })
 
   @pace.record(draft.subject, now)
   @cards.close(draft.reply.card)
@@ -152,17 +175,22 @@ pub fn Desk.mark_sent(edit self, draft: Draft, now: MonotonicTime) {
 
 // Returns the stock checks to make now, for the most pressing cards.
 pub fn Desk.start_checks(edit self, now: MonotonicTime) -> List<Check> {
+  claim identical(self, Desk { ..old self, stock: @stock })
+
   products = @awaiting_reply(now).filter_map(card => @stock_product(card.subject))
   products.filter_map(id => @stock.start_check(id, now))
 }
 
 pub fn Desk.record_check(edit self, checked: Checked, now: MonotonicTime) {
+  claim identical(self, Desk { ..old self, stock: @stock })
+
   @stock.record(checked, now)
 }
 
 // Returns the host's screen, if it's time to change it.
 pub fn Desk.redraw(edit self, now: MonotonicTime) -> View? {
   claim if result is some(view) { view.cards.size <= @show.screen_cards }
+  claim identical(self, Desk { ..old self, screen: @screen })
 
   if not @screen.is_due(@cards, now) { return none }
   ranked = @cards.ranked(
@@ -174,5 +202,7 @@ pub fn Desk.redraw(edit self, now: MonotonicTime) -> View? {
 
 // Passes every card that's still open to support.
 pub fn Desk.close(edit self) -> List<Handoff> {
+  claim identical(self, Desk { ..old self, cards: @cards })
+
   @cards.close_all().map(card => Handoff.of(card, :show_ended))
 }

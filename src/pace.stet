@@ -23,6 +23,13 @@ pub fn Pace.record(edit self, subject: Subject, now: MonotonicTime) {
     @is_resting(subject, later) == (later < now + @timing.repeat_gap)
   }
 
+  // No other subject's rest is cut short or begun.
+  claim every other: Subject {
+    every later: MonotonicTime {
+      other == subject or @is_resting(other, later) == (old self).is_resting(other, later)
+    }
+  }
+
   @next_reply = now + @timing.reply_gap
   @next_repeat[subject] = now + @timing.repeat_gap
 }

@@ -27,7 +27,7 @@ fn Count.is_fresh(self, now: MonotonicTime) -> Bool { now + delivery_time < @exp
 type Outcome = counted(Count) | failed(retry_at: MonotonicTime)
 
 pub type Stock {
-  fresh_for: Duration,
+  pub readonly fresh_for: Duration,
   checking: Set<Text> = Set(),
   latest: Map<Text, Outcome> = Map(),
 }
