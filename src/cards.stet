@@ -47,6 +47,33 @@ pub fn Cards.is_live(self, subject: Subject, id: CardId, now: MonotonicTime) -> 
   @open.get(subject) is some(card) and card.id == id and not card.is_expired(now)
 }
 
+pub spec fn Cards.words_of(self, subject: Subject, viewer: Text) -> Text? {
+  if @open.get(subject) is some(card) { card.askers.get(viewer) } else { none }
+}
+
+// Whether these are the cards from `before`, once the viewer has asked about each subject.
+pub spec fn Cards.has_gained(
+  self,
+  before: Cards,
+  subjects: [Subject],
+  viewer: Text,
+  words: Text,
+) -> Bool {
+  every subject: Subject {
+    joins = subjects.has(subject) and not before.has_asker(subject, viewer)
+    @count(subject) == before.count(subject) + if joins { 1 } else { 0 }
+      and every anyone: Text {
+        @words_of(subject, anyone)
+          == if joins and anyone == viewer { words } else { before.words_of(subject, anyone) }
+      }
+      and if before.open.get(subject) is some(card) {
+        @open.get(subject) is some(kept)
+          and kept.id == card.id
+          and kept.expires_at == card.expires_at
+      }
+  }
+}
+
 // `expires_at` is only for a new card, so asking again never keeps a card open longer.
 pub fn Cards.ask(
   edit self,
@@ -67,6 +94,13 @@ pub fn Cards.ask(
   claim @count(subject)
     == (old self).count(subject) + if (old self).has_asker(subject, viewer) { 0 } else { 1 }
 
+  // Everyone keeps their first words, and an open card keeps its number and its deadline.
+  claim @has_gained(old self, [subject], viewer, words)
+  claim (old @open).has(subject) or @open[subject].expires_at == expires_at
+  claim every other: Subject {
+    other == subject or @open.has(other) == (old @open).has(other)
+  }
+
   if not @open.has(subject) {
     @open[subject] = Card { id: @next_id, subject, askers: Map(), expires_at }
     @next_id += 1
@@ -75,10 +109,14 @@ pub fn Cards.ask(
   if not @open[subject].askers.has(viewer) { @open[subject].askers[viewer] = words }
 }
 
-// Keeps the cards of the product that's now on air, and has the others expire by the deadline.
-pub fn Cards.follow(edit self, on_air: Text?, deadline: MonotonicTime) {
-  claim @open.size == (old @open).size
-  claim every subject, card in old @open {
+// Whether these are the cards from `before`, with the deadlines that `follow` should give them.
+pub spec fn Cards.has_followed(
+  self,
+  before: Cards,
+  on_air: Text?,
+  deadline: MonotonicTime,
+) -> Bool {
+  @open.keys() == before.open.keys() and every subject, card in before.open {
     @open.get(subject) is some(kept)
       and kept.id == card.id
       and identical(kept.askers, card.askers)
@@ -88,6 +126,11 @@ pub fn Cards.follow(edit self, on_air: Text?, deadline: MonotonicTime) {
         kept.expires_at == (card.expires_at else deadline)
       }
   }
+}
+
+// Keeps the cards of the product that's now on air, and has the others expire by the deadline.
+pub fn Cards.follow(edit self, on_air: Text?, deadline: MonotonicTime) {
+  claim @has_followed(old self, on_air, deadline)
 
   for subject, edit card in @open {
     card.expires_at = if subject.product == on_air { none } else { card.expires_at else deadline }

@@ -18,6 +18,12 @@ pub type Desk {
   stock: Stock,
 }
   claim @pace.timing == @show.seconds and @stock.fresh_for == @show.seconds.stock_life
+
+  // A card has a deadline exactly while its product is off air.
+  claim every subject, card in @cards.open {
+    (card.expires_at is none) == (subject.product == @timeline.on_air())
+  }
+
   claim every method {
     identical(@show, old @show) and identical(@classifier, old @classifier)
   }
@@ -53,10 +59,38 @@ pub fn Desk.new(take show: Show) -> Desk {
 pub fn Desk.handle(edit self, event: Event, now: MonotonicTime) {
   claim identical(self, Desk { ..old self, timeline: @timeline, cards: @cards })
 
-  // Every question in a comment puts its viewer on that question's card.
+  // A studio report holds from its own position onward, and nothing else changes the timeline.
+  claim every position: Position {
+    @timeline.product_at(position) == match event {
+      :feature(feature) if position >= feature.position_ms => feature.product
+      else => (old @timeline).product_at(position)
+    }
+  }
+
+  claim @timeline.on_air()
+    == if event is :feature(feature) { feature.product } else { (old @timeline).on_air() }
+
+  // It keeps every card, and those that it takes off air have `linger` left.
+  claim if event is :feature(feature) {
+    @cards.has_followed(old @cards, feature.product, now + @show.seconds.linger)
+  }
+
+  // A comment puts its viewer on each of its questions' cards, and on no other.
   claim if event is :comment(comment) {
-    every subject in (old @classifier).subjects(comment, old @timeline) {
-      @cards.has_asker(subject, comment.viewer)
+    @cards.has_gained(
+      old @cards,
+      (old @classifier).subjects(comment, old @timeline),
+      comment.viewer,
+      comment.text,
+    )
+  }
+
+  // It opens no card that outlasts `linger`, or falls short of it, while off air.
+  claim if event is :comment(_) {
+    every subject, card in @cards.open {
+      (old @cards).open.has(subject)
+        or card.expires_at is none
+        or card.expires_at == now + @show.seconds.linger
     }
   }
 
@@ -66,9 +100,14 @@ pub fn Desk.handle(edit self, event: Event, now: MonotonicTime) {
       @timeline.feature(feature.product, feature.position_ms)
       @cards.follow(feature.product, deadline)
     }
-    :comment(comment) => for subject in @classifier.subjects(comment, @timeline) {
-      expires_at = if subject.product == @timeline.on_air() { none } else { some(deadline) }
-      @cards.ask(subject, comment.viewer, comment.text, expires_at)
+    :comment(comment) => {
+      subjects = @classifier.subjects(comment, @timeline)
+      for at, subject in subjects {
+        invariant @cards.has_gained(old @cards, subjects[..at], comment.viewer, comment.text)
+
+        expires_at = if subject.product == @timeline.on_air() { none } else { some(deadline) }
+        @cards.ask(subject, comment.viewer, comment.text, expires_at)
+      }
     }
     :answered(answered) => @cards.close(answered.card)
   }

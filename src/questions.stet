@@ -37,8 +37,24 @@ pub fn Classifier.new(show: Show) -> Classifier {
 // Returns a subject for each topic of each product that the comment asks about, or none for
 // chatter.
 pub fn Classifier.subjects(self, comment: Comment, timeline: Timeline) -> List<Subject> {
-  claim if @keywords.find(fold(comment.text)).products.is_empty() {
-    every subject in result { subject.product == timeline.product_at(comment.position_ms) }
+  // Its products are those that it names, or else the one that its viewer was watching.
+  spec found = @keywords.find(fold(comment.text))
+  spec watched = timeline.product_at(comment.position_ms)
+  claim every subject in result {
+    if found.products.is_empty() {
+      subject.product == watched
+    } else {
+      subject.product is some(id) and found.products.has(id)
+    }
+  }
+
+  // Each topic that's found is asked about each of them.
+  claim every name in found.topics {
+    if found.products.is_empty() {
+      result.has(Subject { product: watched, about: :topic(name) })
+    } else {
+      every id in found.products { result.has(Subject { product: id, about: :topic(name) }) }
+    }
   }
 
   text = fold(comment.text)
@@ -73,6 +89,15 @@ fn subjects_for(
   // One that names products is never put down to another.
   claim if not named.is_empty() {
     every subject in result { subject.product is some(id) and named.has(id) }
+  }
+
+  // No question is dropped.
+  claim every about in abouts {
+    if named.is_empty() {
+      result.has(Subject { product: timeline.product_at(position), about })
+    } else {
+      every id in named { result.has(Subject { product: id, about }) }
+    }
   }
 
   var subjects = List<Subject>()
