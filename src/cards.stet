@@ -15,6 +15,9 @@ pub type Card {
 }
 
 pub fn Card.is_expired(self, now: MonotonicTime) -> Bool {
+  // Other claims rely on this function, so it has its own.
+  claim result == (@expires_at is some(deadline) and deadline <= now)
+
   @expires_at is some(deadline) and now >= deadline
 }
 
@@ -30,6 +33,13 @@ pub type Cards { pub readonly open: Map<Subject, Card> = Map(), next_id: CardId 
   claim every subject, card in @open {
     every other, other_card in @open { subject == other or card.id != other_card.id }
   }
+
+// Whether each card either was open `before`, or has a number that was still to be given then.
+pub spec fn Cards.reuses_no_id(self, before: Cards) -> Bool {
+  @next_id >= before.next_id and every subject, card in @open {
+    card.id >= before.next_id or before.open.get(subject)?.id == card.id
+  }
+}
 
 pub fn Cards.new() -> Cards { Cards {} }
 
@@ -137,20 +147,26 @@ pub fn Cards.follow(edit self, on_air: Text?, deadline: MonotonicTime) {
   }
 }
 
+// Whether these are the cards from `before`, less the closed ones, and with nothing else changed.
+pub spec fn Cards.has_closed(self, before: Cards, is_closed: fn(Card) -> Bool) -> Bool {
+  every subject: Subject {
+    if before.open.get(subject) is some(card) and not is_closed(card) {
+      @open.get(subject) is some(kept) and identical(kept, card)
+    } else {
+      not @open.has(subject)
+    }
+  }
+}
+
+pub spec fn Cards.expired(self, now: MonotonicTime) -> [Card] {
+  @open.entry_list().filter(entry => entry.value.is_expired(now)).map(entry => entry.value)
+}
+
 // Removes the cards that have expired, and returns them.
 pub fn Cards.expire(edit self, now: MonotonicTime) -> List<Card> {
   // Each card is either kept as it was or returned, and its deadline alone decides which.
-  claim every subject, card in old @open {
-    if card.expires_at is some(deadline) and deadline <= now {
-      not @open.has(subject) and any each in result { identical(each, card) }
-    } else {
-      @open.get(subject) is some(kept) and identical(kept, card)
-    }
-  }
-
-  claim every card in result {
-    (old @open).has(card.subject) and not @open.has(card.subject)
-  }
+  claim @has_closed(old self, card => card.is_expired(now))
+  claim identical(result, (old self).expired(now))
 
   expired = @open.filter((_, card) => card.is_expired(now)).values()
   if not expired.is_empty() { @open.retain((_, card) => not card.is_expired(now)) }
@@ -159,6 +175,10 @@ pub fn Cards.expire(edit self, now: MonotonicTime) -> List<Card> {
 
 // Returns the cards that are wanted, the most pressing first.
 pub fn Cards.ranked(self, on_air: Text?, is_wanted: fn(Card) -> Bool) -> List<read Card> {
+  claim every card in result {
+    is_wanted(card) and @open.get(card.subject) is some(open) and identical(open, card)
+  }
+
   var wanted = List<read Card>()
   for _, card in @open {
     if is_wanted(card) { wanted.push(card) }
@@ -170,13 +190,7 @@ pub fn Cards.ranked(self, on_air: Text?, is_wanted: fn(Card) -> Bool) -> List<re
 
 // Removes a card that has been answered, unless it has already closed.
 pub fn Cards.close(edit self, id: CardId) {
-  claim every subject, card in old @open {
-    if card.id == id {
-      not @open.has(subject)
-    } else {
-      @open.get(subject) is some(kept) and identical(kept, card)
-    }
-  }
+  claim @has_closed(old self, card => card.id == id)
 
   @open.retain((_, card) => card.id != id)
 }

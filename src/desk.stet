@@ -1,6 +1,6 @@
 // All that the worker knows about a show in progress. It uses no ports.
 import ./cards { Card, Cards }
-import ./messages { Event, Handoff, Reply, View }
+import ./messages { Event, Handoff, Reply, View, are_handoffs_for }
 import ./pace { Pace }
 import ./questions { Classifier, Subject }
 import ./screen { Screen }
@@ -23,6 +23,9 @@ pub type Desk {
   claim every subject, card in @cards.open {
     (card.expires_at is none) == (subject.product == @timeline.on_air())
   }
+
+  // A card that has closed never comes back, so it can't be served again.
+  claim every method { @cards.reuses_no_id(old @cards) }
 
   claim every method {
     identical(@show, old @show) and identical(@classifier, old @classifier)
@@ -94,6 +97,11 @@ pub fn Desk.handle(edit self, event: Event, now: MonotonicTime) {
     }
   }
 
+  // The host's answer closes that card alone.
+  claim if event is :answered(answered) {
+    @cards.has_closed(old @cards, card => card.id == answered.card)
+  }
+
   deadline = now + @show.seconds.linger
   match event {
     :feature(feature) => {
@@ -114,6 +122,9 @@ pub fn Desk.handle(edit self, event: Event, now: MonotonicTime) {
 }
 
 pub fn Desk.expire(edit self, now: MonotonicTime) -> List<Handoff> {
+  // Each card either stays as it was, or closes and goes to support once.
+  claim @cards.has_closed(old @cards, card => card.is_expired(now))
+  claim are_handoffs_for(result, (old @cards).expired(now), :expired)
   claim identical(self, Desk { ..old self, cards: @cards })
 
   @cards.expire(now).map(card => Handoff.of(card, :expired))
@@ -153,6 +164,15 @@ pub fn Desk.has_replies_waiting(self) -> Bool {
 pub fn Desk.next_reply(self, now: MonotonicTime) -> Draft? {
   claim if result is some(draft) {
     @pace.has_slot(now) and not @pace.is_resting(draft.subject, now)
+  }
+
+  // It answers an open card, and counts each of its askers once.
+  claim if result is some(draft) {
+    @cards.open.get(draft.subject) is some(card)
+      and draft.reply.card == card.id
+      and draft.reply.askers == card.askers.size
+      and draft.subject.product == draft.reply.product
+      and draft.subject.about == :topic(draft.reply.topic)
   }
 
   // A reply about stock gives that product's count, which hasn't expired.
@@ -206,6 +226,7 @@ pub fn Desk.mark_sent(edit self, draft: Draft, now: MonotonicTime) {
     }
   }
 
+  claim @cards.has_closed(old @cards, card => card.id == draft.reply.card)
   claim identical(self, Desk { ..old self, pace: @pace, cards: @cards })
 
   @pace.record(draft.subject, now)
@@ -241,6 +262,7 @@ pub fn Desk.redraw(edit self, now: MonotonicTime) -> View? {
 
 // Passes every card that's still open to support.
 pub fn Desk.close(edit self) -> List<Handoff> {
+  claim @cards.open.is_empty() and are_handoffs_for(result, (old @cards).open.values(), :show_ended)
   claim identical(self, Desk { ..old self, cards: @cards })
 
   @cards.close_all().map(card => Handoff.of(card, :show_ended))

@@ -35,9 +35,23 @@ pub data Handoff { card: CardId, product: Text?, topic: Text?, reason: Reason, a
 pub type Reason = expired | show_ended
 pub data Asker { viewer: Text, question: Text }
 
+// Support gets every asker, once, with their own words.
+spec fn Handoff.is_for(self, card: Card, reason: Reason) -> Bool {
+  @card == card.id
+    and @product == card.subject.product
+    and @topic == card.subject.topic()
+    and @reason == reason
+    and @askers.map(asker => asker.viewer) == card.askers.keys()
+    and every asker in @askers { card.askers.get(asker.viewer) == asker.question }
+}
+
+// Whether there's one handoff for each of these cards, and no other.
+pub spec fn are_handoffs_for(handoffs: [Handoff], cards: [Card], reason: Reason) -> Bool {
+  handoffs.size == cards.size and every at, card in cards { handoffs[at].is_for(card, reason) }
+}
+
 pub fn Handoff.of(card: Card, reason: Reason) -> Handoff {
-  // Support gets every asker, once.
-  claim result.askers.map(asker => asker.viewer) == card.askers.keys()
+  claim result.is_for(card, reason)
 
   Handoff {
     card: card.id,
