@@ -179,6 +179,12 @@ pub fn Cards.ranked(self, on_air: Text?, is_wanted: fn(Card) -> Bool) -> List<re
     is_wanted(card) and @open.get(card.subject) is some(open) and identical(open, card)
   }
 
+  claim every _, card in @open {
+    if is_wanted(card) {
+      any each in result { identical(each, card) }
+    }
+  }
+
   var wanted = List<read Card>()
   for _, card in @open {
     if is_wanted(card) { wanted.push(card) }

@@ -45,6 +45,9 @@ pub fn Desk.new(take show: Show) -> Desk {
   claim if succeeds {
     identical(result.show, old show)
       and result.cards.open.is_empty()
+      and (every id: Text {
+        every now: MonotonicTime { result.stock.fresh_count(id, now) is none }
+      })
       and every position: Position { result.timeline.product_at(position) is none }
   }
 
@@ -160,6 +163,17 @@ pub fn Desk.has_replies_waiting(self) -> Bool {
   @cards.open.any((subject, _) => not @needs_host(subject))
 }
 
+spec fn Desk.knows_answer(self, subject: Subject, now: MonotonicTime) -> Bool {
+  subject.product is some(id)
+    and @show.product(id) is some(product)
+    and subject.about is :topic(name)
+    and if name == "stock" {
+      @stock.fresh_count(id, now) is not none
+    } else {
+      product.facts.has(name)
+    }
+}
+
 // Returns the most pressing reply that may be sent now.
 pub fn Desk.next_reply(self, now: MonotonicTime) -> Draft? {
   claim if result is some(draft) {
@@ -175,15 +189,35 @@ pub fn Desk.next_reply(self, now: MonotonicTime) -> Draft? {
       and draft.subject.about == :topic(draft.reply.topic)
   }
 
-  // A reply about stock gives that product's count, which hasn't expired.
-  claim if result is some(draft) and draft.reply.topic == "stock" {
-    @stock.fresh_count(draft.reply.product, now) is some(count)
-      and draft.expires_at == count.expires_at
-      and now < count.expires_at
+  // A reply about stock gives that product's count, which has over a second left. Any other gives
+  // that product's fact.
+  claim if result is some(draft) {
+    @show.product(draft.reply.product) is some(product)
+      and if draft.reply.topic == "stock" {
+        @stock.fresh_count(product.id, now) is some(count)
+          and draft.reply.text == "{product.name}：{count.words()}"
+          and draft.expires_at == count.expires_at
+          and now + 1s < count.expires_at
+      } else {
+        product.facts.get(draft.reply.topic) is some(fact)
+          and draft.reply.text == "{product.name}：{fact}"
+          and draft.expires_at is none
+      }
+  }
+
+  // No turn is wasted while a card could be answered, so one that waits for stock holds up no
+  // other.
+  claim if result is none and @pace.has_slot(now) {
+    every subject, _ in @cards.open {
+      @pace.is_resting(subject, now) or not @knows_answer(subject, now)
+    }
   }
 
   if not @pace.has_slot(now) { return none }
-  for card in @awaiting_reply(now) {
+  waiting = @awaiting_reply(now)
+  for at, card in waiting {
+    invariant every passed in waiting[..at] { not @knows_answer(passed.subject, now) }
+
     if @draft(card, now) is some(draft) { return draft }
   }
 
@@ -191,6 +225,12 @@ pub fn Desk.next_reply(self, now: MonotonicTime) -> Draft? {
 }
 
 fn Desk.awaiting_reply(self, now: MonotonicTime) -> List<read Card> {
+  claim every subject, _ in @cards.open {
+    if subject.about is :topic(_) and not @pace.is_resting(subject, now) {
+      any card in result { card.subject == subject }
+    }
+  }
+
   @cards.ranked(
     @timeline.on_air(),
     card => card.subject.about is :topic(_) and not @pace.is_resting(card.subject, now),
@@ -199,6 +239,8 @@ fn Desk.awaiting_reply(self, now: MonotonicTime) -> List<read Card> {
 
 // A reply names its product, since each viewer may be watching a different one.
 fn Desk.draft(self, card: Card, now: MonotonicTime) -> Draft? {
+  claim (result is not none) == @knows_answer(card.subject, now)
+
   product = try @show.product(try card.subject.product)
   topic = try card.subject.topic()
   answer = try @answer(card.subject, now)
@@ -235,6 +277,9 @@ pub fn Desk.mark_sent(edit self, draft: Draft, now: MonotonicTime) {
 
 // Returns the stock checks to make now, for the most pressing cards.
 pub fn Desk.start_checks(edit self, now: MonotonicTime) -> List<Check> {
+  // Each is stamped with this time, and is for a product in the show file.
+  claim every check in result { check.asked_at == now and @has_product(check.product) }
+  claim every id: Text { @stock.has_same_count(old @stock, id) }
   claim identical(self, Desk { ..old self, stock: @stock })
 
   products = @awaiting_reply(now).filter_map(card => @stock_product(card.subject))
@@ -242,6 +287,11 @@ pub fn Desk.start_checks(edit self, now: MonotonicTime) -> List<Check> {
 }
 
 pub fn Desk.record_check(edit self, checked: Checked, now: MonotonicTime) {
+  claim @stock.goes_by(checked, @show.seconds.stock_life)
+  claim every id: Text {
+    id == checked.check.product or @stock.has_same_count(old @stock, id)
+  }
+
   claim identical(self, Desk { ..old self, stock: @stock })
 
   @stock.record(checked, now)

@@ -36,7 +36,7 @@ pub type Stock {
 pub fn Stock.new(fresh_for: Duration) -> Stock { Stock { fresh_for } }
 
 pub fn Stock.fresh_count(self, product: Str, now: MonotonicTime) -> Count? {
-  claim if result is some(count) { now < count.expires_at }
+  claim if result is some(count) { now + 1s < count.expires_at }
 
   if @latest.get(product) is some(:counted(count)) and count.is_fresh(now) { count } else { none }
 }
@@ -54,23 +54,29 @@ pub fn Stock.start_check(edit self, product: Text, now: MonotonicTime) -> Check?
   Check { product, asked_at: now }
 }
 
-// An answer that comes too late to send counts as a failure.
-pub fn Stock.record(edit self, checked: Checked, now: MonotonicTime) {
-  // From here on, the product's count is this answer's, and only while the answer is young enough.
-  claim every later: MonotonicTime {
+// Whether the product's count is now this answer's, and only while the answer is young enough.
+pub spec fn Stock.goes_by(self, checked: Checked, life: Duration) -> Bool {
+  every later: MonotonicTime {
     if @fresh_count(checked.check.product, later) is some(count) {
       checked.level is some(level)
         and count.available == level.available
-        and later < count.expires_at <= checked.check.asked_at + @fresh_for
+        and later < count.expires_at <= checked.check.asked_at + life
         and if level.valid_for_ms is some(promised) {
           count.expires_at <= checked.check.asked_at + promised
         }
     }
   }
+}
 
-  // No other product's count changes.
+pub spec fn Stock.has_same_count(self, before: Stock, product: Text) -> Bool {
+  @latest.get(product) == before.latest.get(product)
+}
+
+// An answer that comes too late to send counts as a failure.
+pub fn Stock.record(edit self, checked: Checked, now: MonotonicTime) {
+  claim @goes_by(checked, @fresh_for)
   claim every other: Text {
-    if other != checked.check.product { @latest.get(other) == (old @latest).get(other) }
+    other == checked.check.product or @has_same_count(old self, other)
   }
 
   @checking.swap_remove(checked.check.product)
@@ -93,5 +99,9 @@ fn Stock.count_of(self, checked: Checked) -> Count? {
 }
 
 pub fn Count.words(self) -> Text {
+  // It gives the exact count, and never says that a product in stock has run out.
+  claim (result == "暂时没货了") == (@available == 0)
+  claim if @available > 0 { result == "有货，还剩{@available}件" }
+
   if @available == 0 { "暂时没货了" } else { "有货，还剩{@available}件" }
 }
