@@ -21,6 +21,18 @@ pub fn Card.is_expired(self, now: MonotonicTime) -> Bool {
   @expires_at is some(deadline) and now >= deadline
 }
 
+// What decides a card's place in the queue.
+pub spec data Standing { product: Text?, askers: Int, id: Int }
+
+pub spec fn Card.standing(self) -> Standing {
+  Standing { product: @subject.product, askers: @askers.size, id: @id }
+}
+
+pub spec fn Standing.is_ahead_of(self, other: Standing, on_air: Text?) -> Bool {
+  if (@product == on_air) != (other.product == on_air) { return @product == on_air }
+  if @askers != other.askers { @askers > other.askers } else { @id < other.id }
+}
+
 // Lower ranks come first: the product on air, then the most askers, and then the oldest card.
 fn Card.rank(self, on_air: Text?) -> (Bool, Int, Int) {
   (@subject.product != on_air, -@askers.size, @id)
@@ -185,8 +197,19 @@ pub fn Cards.ranked(self, on_air: Text?, is_wanted: fn(Card) -> Bool) -> List<re
     }
   }
 
+  claim every later, card in result {
+    every earlier in 0..later {
+      result[earlier].standing().is_ahead_of(card.standing(), on_air)
+    }
+  }
+
   var wanted = List<read Card>()
   for _, card in @open {
+    invariant every each in wanted { not _rest.has(each.subject) }
+    invariant every later, each in wanted {
+      every earlier in 0..later { wanted[earlier].id != each.id }
+    }
+
     if is_wanted(card) { wanted.push(card) }
   }
 

@@ -18,6 +18,7 @@ pub type Desk {
   stock: Stock,
 }
   claim @pace.timing == @show.seconds and @stock.fresh_for == @show.seconds.stock_life
+  claim @screen.rows.size <= @show.screen_cards
 
   // A card has a deadline exactly while its product is off air.
   claim every subject, card in @cards.open {
@@ -142,6 +143,13 @@ fn Desk.stock_product(self, subject: Subject) -> Text? {
 }
 
 fn Desk.needs_host(self, subject: Subject) -> Bool {
+  // The host gets whatever the show file and a working stock service can't answer.
+  claim result
+    == not (subject.product is some(id)
+      and @show.product(id) is some(product)
+      and subject.about is :topic(name)
+      and if name == "stock" { not @stock.is_failing(id) } else { product.facts.has(name) })
+
   if @stock_product(subject) is some(id) { @stock.is_failing(id) } else { @fact(subject) is none }
 }
 
@@ -297,9 +305,39 @@ pub fn Desk.record_check(edit self, checked: Checked, now: MonotonicTime) {
   @stock.record(checked, now)
 }
 
+spec fn Desk.is_for_host(self, card: Card, now: MonotonicTime) -> Bool {
+  not card.is_expired(now) and @needs_host(card.subject)
+}
+
+// Whether the rows are the host's cards, in order, and leave one out only for want of room.
+spec fn Desk.shows_most_wanted(self, now: MonotonicTime) -> Bool {
+  rows = @screen.rows
+  on_air = @timeline.on_air()
+  (every row in rows {
+    any _, card in @cards.open { row.shows(card) and @is_for_host(card, now) }
+  })
+    and (every later, row in rows {
+      every earlier in 0..later { rows[earlier].standing().is_ahead_of(row.standing(), on_air) }
+    })
+    and every _, card in @cards.open {
+      if @is_for_host(card, now) and every row in rows { row.card != card.id } {
+        rows.size == @show.screen_cards
+          and every row in rows { row.standing().is_ahead_of(card.standing(), on_air) }
+      }
+    }
+}
+
 // Returns the host's screen, if it's time to change it.
 pub fn Desk.redraw(edit self, now: MonotonicTime) -> View? {
-  claim if result is some(view) { view.cards.size <= @show.screen_cards }
+  // `@screen.rows` is what the host sees, whether or not this call changes it.
+  claim @screen.rows == if result is some(view) { view.cards } else { old @screen.rows }
+  claim every row in @screen.rows {
+    any _, card in @cards.open { card.id == row.card and not card.is_expired(now) }
+  }
+
+  // It's right whenever it changes, and from a second after it last did.
+  claim if result is not none or now >= old @screen.next_redraw { @shows_most_wanted(now) }
+  claim @screen.next_redraw == if result is none { old @screen.next_redraw } else { now + 1s }
   claim identical(self, Desk { ..old self, screen: @screen })
 
   if not @screen.is_due(@cards, now) { return none }

@@ -1,7 +1,7 @@
 // The host's small screen.
 import json { Json }
 import unicode
-import ./cards { Card, CardId, Cards }
+import ./cards { Card, CardId, Cards, Standing }
 import ./questions { Subject }
 
 // The host reads while talking, so the screen is redrawn at most this often, unless a card has
@@ -13,8 +13,16 @@ const question_columns = 40
 
 pub data Row is Json { card: CardId, product: Text?, topic: Text?, question: Text, askers: Int }
 
+pub spec fn Row.standing(self) -> Standing {
+  Standing { product: @product, askers: @askers, id: @card }
+}
+
+pub spec fn Row.shows(self, card: Card) -> Bool {
+  @standing() == card.standing() and @topic == card.subject.topic()
+}
+
 fn Row.of(card: Card) -> Row {
-  claim result.card == card.id and result.askers == card.askers.size
+  claim result.shows(card)
 
   Row {
     card: card.id,
@@ -26,10 +34,11 @@ fn Row.of(card: Card) -> Row {
 }
 
 pub type Screen {
-  rows: List<Row> = [],
+  pub readonly rows: List<Row> = [],
   shown: List<(Subject, CardId)> = [],
-  next_redraw: MonotonicTime = MonotonicTime.distant_past(),
+  pub readonly next_redraw: MonotonicTime = MonotonicTime.distant_past(),
 }
+  claim @shown.size == @rows.size and every at, row in @rows { @shown[at].1 == row.card }
 
 pub fn Screen.new() -> Screen { Screen {} }
 
@@ -39,7 +48,9 @@ pub fn Screen.is_due(self, cards: Cards, now: MonotonicTime) -> Bool {
 
 // Shows these cards, and returns their rows if that changes what the host sees.
 pub fn Screen.draw(edit self, cards: [read Card], now: MonotonicTime) -> List<Row>? {
-  claim if result is some(rows) { rows.map(row => row.card) == cards.map(card => card.id) }
+  claim @rows.size == cards.size and every at, card in cards { @rows[at].shows(card) }
+  claim @rows == (result else old @rows)
+  claim @next_redraw == if result is none { old @next_redraw } else { now + 1s }
 
   rows = cards.map(card => Row.of(card))
   if rows == @rows { return none }
