@@ -7,9 +7,15 @@ import cli
 import io
 import settings
 import sockets
+import ./output
 import ./show { Show }
 import ./stock_service { Service }
 import ./worker
+
+// A reply is only written by worker.reply, which keeps the pace and the stock answers' deadlines.
+claim before output.send(message) { message is not :reply(_) }
+claim never uses output.send_within except [worker.reply, output.send]
+claim never uses Stdout except [output.send_within, cli.read, cli.report]
 
 // Boils a live show's comments down to a few question cards.
 data Options {

@@ -8,13 +8,31 @@ pub type Lost {}
 
 // Waits for as long as the reader takes, but only for a few seconds after a signal.
 pub fn send(message: Message) {
+  claim succeeds == send_within(message, _) returned true
+  claim before send_within(_, _) { not send_within returned true }
+
   is_sent = send_within(message, forever) or as_cleanup(() => send_within(message, forever))
   if not is_sent { fail Lost {} }
 }
 
 // These cards have already closed, so any that can't be sent have to be rescued.
 pub fn hand_over(handoffs: [Handoff]) {
+  // They're sent in order, each once, and the rest are rescued from the one that fails.
+  claim before send(message) {
+    handoffs.get(send.calls.size) is some(next) and message == :handoff(next)
+  }
+
+  claim if succeeds {
+    send.calls.size == handoffs.size and send never failed and rescue never called
+  } else {
+    rescue called
+  }
+
+  claim before rescue(rest) { send failed _ and rest == handoffs[send.calls.size - 1..] }
+
   for index, handoff in handoffs {
+    invariant send.calls.size == index and send never failed and rescue never called
+
     send(:handoff(handoff)) catch e {
       rescue(handoffs[index..])
       fail e
@@ -46,6 +64,8 @@ fn escape_unprintable(json: Str) -> Text {
 // Returns false, with nothing written, if the reader has no room for the message in time. A line
 // that has been begun gets `delivery_time` more to finish.
 pub fn send_within(message: Message, timeout: Duration) -> Bool {
+  claim (succeeds and result) == Stdout.write_unbuffered returned :done
+
   line = message.line()
   match tasks.limit_waits(timeout, () => Stdout.write_unbuffered(line, delivery_time.ms())) {
     :done => true

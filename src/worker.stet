@@ -38,6 +38,9 @@ pub fn run(show: Show, service: Service) -> Ending {
 }
 
 fn serve(edit desk: Desk, edit feed: Feed, linger: Duration) {
+  claim if succeeds { Desk.close called }
+  claim after Desk.close returned open { hand_over(open) called }
+
   while is_live(feed) {
     read_for_a_tick(edit desk, edit feed)
     publish(edit desk)
@@ -66,6 +69,8 @@ fn read_for_a_tick(edit desk: Desk, edit feed: Feed) {
 
 // Each step reads the clock again, since the one before may have waited for a slow reader.
 fn publish(edit desk: Desk) {
+  claim after Desk.expire returned expired { hand_over(expired) called }
+
   hand_over(desk.expire(Clock.monotonic()))
   for checked in stock_service.collect() { desk.record_check(checked, Clock.monotonic()) }
   reply(edit desk)
@@ -75,6 +80,23 @@ fn publish(edit desk: Desk) {
 
 // If a slow reader would make a stock answer late, it's held back, and its card stays open.
 fn reply(edit desk: Desk) {
+  // It writes the desk's draft, and gives up on a stock answer a second before that expires.
+  claim before send_within(message, timeout) {
+    any Desk.next_reply(_, now) returned some(draft) {
+      message is :reply(sent)
+        and sent == Reply { ..draft.reply, expires_at: sent.expires_at }
+        and (sent.expires_at is none) == (draft.expires_at is none)
+        and if draft.expires_at is some(deadline) { timeout <= deadline - now - 1s }
+    }
+  }
+
+  // The card closes, and the gaps start, exactly when the reply has been written.
+  claim send_within.calls.size <= 1
+  claim after send_within returned true { Desk.mark_sent called }
+  claim before Desk.mark_sent(_, draft, _) {
+    send_within returned true and last Desk.next_reply returned some(chosen) and chosen == draft
+  }
+
   wall_time = Clock.now()
   now = Clock.monotonic()
   draft = desk.next_reply(now) else return
