@@ -27,3 +27,60 @@ test "a show may have no keywords" {
   expect Keywords.new(Show { products: [], topics: [] }).find("多少钱")
     == Mentions { rest: "多少钱" }
 }
+
+// ## A plain model, which tries every keyword at every character
+
+// Whole keywords, parts of them, and characters of each size that may run into them.
+const pieces: List<Text> = [
+  "1号", "1", "号", "一号", "十", "羊毛", "大衣", "大", "多", "少钱", "有货", "还有吗", "发", "货",
+  "xl", "x", " ", "é", "😭",
+]
+
+type Piece = Int where 0 <= it < pieces.size
+
+fn run_together(before: Char?, after: Char?) -> Bool {
+  runs: [Str] = ["0123456789", "abcdefghijklmnopqrstuvwxyz", "零一二三四五六七八九十百"]
+  before is some(left)
+    and after is some(right)
+    and runs.any(run => run.chars.has(left) and run.chars.has(right))
+}
+
+fn plain_mentions(vocabulary: Map<Text, Meaning>, text: Str) -> Mentions {
+  var found = Mentions {}, done = ""
+  while done.size < text.size {
+    rest = text[done.size..]
+    fitting = vocabulary.keys().filter(word => {
+      rest.starts_with(word)
+        and not run_together(done.chars.last(), word.chars.first())
+        and not run_together(word.chars.last(), rest[word.size..].chars.first())
+    })
+
+    if fitting.max_by(word => word.size) is some(word) {
+      match vocabulary[word] {
+        :product(id) => found.products.push_unique(id)
+        :topic(name) => found.topics.push_unique(name)
+      }
+
+      done.add(word)
+    } else {
+      char = rest.char_list()[0]
+      found.rest.push_char(char)
+      done.push_char(char)
+    }
+  }
+
+  found
+}
+
+test "keywords are found as the plain model finds them" (chosen: List<Piece>) {
+  text = chosen.map(piece => pieces[piece]).join("")
+  expect mentions(text) == plain_mentions(sample_show().vocabulary(), text)
+}
+
+test "they are in every text of three pieces" {
+  keywords = Keywords.new(sample_show())
+  vocabulary = sample_show().vocabulary()
+  for text in pieces.flat_map(a => pieces.flat_map(b => pieces.map(c => "{a}{b}{c}"))) {
+    expect keywords.find(text) == plain_mentions(vocabulary, text)
+  }
+}
