@@ -41,6 +41,9 @@ fn Card.rank(self, on_air: Text?) -> (Bool, Int, Int) {
 pub type Cards { pub readonly open: Map<Subject, Card> = Map(), next_id: CardId = 1 }
   claim every subject, card in @open { card.subject == subject and card.id < @next_id }
 
+  // The screen shows the first asker's words, and would panic on a card with none.
+  claim every _, card in @open { not card.askers.is_empty() }
+
   // An answer closes just one card.
   claim every subject, card in @open {
     every other, other_card in @open { subject == other or card.id != other_card.id }
