@@ -17,6 +17,8 @@ pub type About = topic(Text) | wording(Text)
 pub data Subject { product: Text?, about: About }
 
 pub fn Subject.topic(self) -> Text? {
+  claim every name: Text { (result == name) == (@about == :topic(name)) }
+
   if @about is :topic(name) { name } else { none }
 }
 

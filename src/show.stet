@@ -70,6 +70,11 @@ pub type Meaning = product(Text) | topic(Text)
 pub fn fold(text: Str) -> Text { unicode.name_key(unicode.nfkc(text)) }
 
 pub fn Show.product(self, id: Str) -> read Product? {
+  claim match result {
+    some(found) => found.id == id and any product in @products { identical(product, found) }
+    none => every product in @products { product.id != id }
+  }
+
   @products.first_where(product => product.id == id)
 }
 

@@ -79,6 +79,15 @@ pub fn Stock.record(edit self, checked: Checked, now: MonotonicTime) {
     other == checked.check.product or @has_same_count(old self, other)
   }
 
+  // The product either has a count to send, or is failing, which puts its card before the host.
+  claim @is_failing(checked.check.product) == (@fresh_count(checked.check.product, now) is none)
+
+  // An answer with over a second to live is always taken.
+  claim if checked.level is some(level) {
+    ends = checked.check.asked_at + min(level.valid_for_ms else @fresh_for, @fresh_for)
+    @is_failing(checked.check.product) == (ends <= now + 1s)
+  }
+
   @checking.swap_remove(checked.check.product)
   @latest[checked.check.product] = match @count_of(checked) {
     some(count) if count.is_fresh(now) => :counted(count)
