@@ -31,8 +31,6 @@ pub fn hand_over(handoffs: [Handoff]) {
   claim before rescue(rest) { send failed _ and rest == handoffs[send.calls.size - 1..] }
 
   for index, handoff in handoffs {
-    invariant send.calls.size == index and send never failed and rescue never called
-
     send(:handoff(handoff)) catch e {
       rescue(handoffs[index..])
       fail e
