@@ -52,21 +52,53 @@ if the output broke, and the handoffs are then on standard error. Cards are only
 kill or a power cut loses the open ones.
 
 ## What's proved
-- A question in which no product's keyword is found belongs to the product at that viewer's
-  position.
-- Each question found in a comment puts its viewer on its card, and a repeat doesn't raise the
-  count.
-- Expiry removes exactly the cards whose time is up. A handoff lists each of its card's askers once.
-  An answer closes only the card with that number.
-- A stock reply is only chosen while that product's latest answer is unexpired, counting from when
-  it was asked for.
-- Sending a reply starts both gaps, and no reply is chosen during a gap that applies to it.
-- The screen never has more than `screen_cards` cards.
+The numbers are those of the rules in NOTES.md. Each proof holds for any settings, and is about one
+step, such as handling an event or choosing a reply. None covers a step that panics.
+
+1. **The right product.** A studio report holds from its own position onward, and nothing else
+   changes what was in the picture. A question in which no product's keyword is found belongs to the
+   product at that viewer's position, and any other to the products that were found. Finding the
+   keywords, and telling a question on no topic from chatter, are only tested.
+2. **Counting once.** A comment puts its viewer on each of its questions' cards, and on no other. A
+   repeat changes neither the count nor their first words. A reply and a redrawn screen give that
+   count.
+3. **No stale stock.** A stock reply is only chosen while that product's latest answer has over a
+   second left, counting from when it was asked for, and its text has that answer's count. The
+   worker allows the write to wait only until that last second. That the wait really ends, and the
+   time in `expires_at`, are only tested.
+4. **Served once.** A card only closes by its reply, the host's answer, its expiry or the show's
+   end. Each of those closes just its own cards, and a card's number is never used again. A reply
+   closes its card exactly when it has been written. A card that expires or is open at the end gets
+   one handoff, with each asker once and their words, and the worker tries to write each of those in
+   turn. That they reach standard error if the output breaks is only tested.
+5. **No flood.** Sending a reply starts both gaps and leaves other subjects' gaps alone, and no
+   reply is chosen during a gap that applies to it. Only the code that keeps those gaps can write a
+   reply. That it gives the desk the right time is only tested.
+6. **The host's screen.** It never has more than `screen_cards` cards, and after each redraw step it
+   has none that has closed or expired. Whenever it changes, and at each such step from a second
+   later, it has the cards that need the host, in order, and leaves one out only if it's full of
+   cards that rank higher. A card has a deadline exactly while its product is off air, which is
+   `linger` after it left the air or was opened. That redraws happen often and reach the output is
+   only tested.
+7. **Stock holds up nothing else.** When it's time for a reply, one is chosen if any card outside
+   its repeat gap has a known answer, however many others are waiting for stock. That the loop never
+   waits for the service is only tested.
 
 ## What's only tested
-- Finding keywords, ranking, setting each card's deadline, applying the show's settings, and the
-  wording of replies. Generated shows are compared with a plain model.
-- The loop that reads, calls the service and writes: that a stock answer is held back if a slow
-  reader would make it late, that a broken service holds up nothing else, and that no question is
-  lost or served twice. These run under simulated faults, or against the built program.
+- Finding keywords, against a plain search.
+- The order of replies, against a plain model that plays generated shows with generated settings.
+- When stock is checked and retried, a row's words, reading the show file and the feed, and the JSON
+  that's written, by examples.
+- The loop as a whole: that it keeps running each step with the right time, that a broken service
+  holds up nothing else, and that no question is lost or served twice. These run under simulated
+  faults, with a reader that stalls, or against the built program.
 - Size: 500,000 comments from 20,000 viewers take about a second of CPU time and 170 MB.
+
+## What's checked as it runs
+The keyword search's offsets, and that the stock service's queues never overflow. Only a bug could
+fail one of those checks, but the worker would then stop and lose its open cards.
+
+## What isn't covered
+A line that's still unread when a signal comes is never seen. Once a reply has been written, the
+worker can't recall it or pace it, so a reader that has fallen behind has to honor `expires_at`, and
+may find several replies waiting.

@@ -92,7 +92,7 @@ pub fn Desk.handle(edit self, event: Event, now: MonotonicTime) {
     )
   }
 
-  // It opens no card that outlasts `linger`, or falls short of it, while off air.
+  // A card that it opens while its product is off air has `linger` left.
   claim if event is :comment(_) {
     every subject, card in @cards.open {
       (old @cards).open.has(subject)
