@@ -92,7 +92,7 @@ step, such as handling an event or choosing a reply. None covers a step that pan
 - The loop as a whole: that it keeps running each step with the right time, that a broken service
   holds up nothing else, and that no question is lost or served twice. These run under simulated
   faults, with a reader that stalls, or against the built program.
-- Size: 500,000 comments from 20,000 viewers take about a second of CPU time and 170 MB.
+- Size: 500,000 comments from 20,000 viewers take one or two seconds of CPU time and 170 MB.
 
 ## What's checked as it runs
 The keyword search's offsets, and that the stock service's queues never overflow. Only a bug could
