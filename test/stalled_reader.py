@@ -58,3 +58,11 @@ worker.terminate()
 assert worker.wait(20) == 3
 [handoff] = [json.loads(each) for each in worker.stderr if each.startswith(b"{")]
 assert handoff["askers"] == [{"viewer": "ann", "question": "大衣有货吗"}]
+
+# A question that came in during the stall is still unread at SIGTERM, and support gets it too.
+worker, output, _ = ask_while_stalled()
+time.sleep(0.5)
+worker.stdin.write(line("comment", viewer="bo", position_ms=0, text="起球吗"))
+worker.stdin.flush()
+worker.terminate()
+assert '"viewer":"bo"' in output.read()
