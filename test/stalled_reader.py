@@ -2,6 +2,7 @@
 """Tests what the worker does while its output is a full pipe that nobody reads."""
 import json
 import os
+import signal
 import subprocess
 import sys
 import time
@@ -66,3 +67,34 @@ worker.stdin.write(line("comment", viewer="bo", position_ms=0, text="起球吗")
 worker.stdin.flush()
 worker.terminate()
 assert '"viewer":"bo"' in output.read()
+
+# However the worker is stopped, every line that it was sent before then counts: support gets each
+# question once, and not the one that the host has answered.
+viewers = [f"v{number}" for number in range(100)]
+for stop, reader in [
+    (signal.SIGTERM, "resumes"),
+    (signal.SIGINT, "resumes"),
+    (signal.SIGHUP, "resumes"),
+    (signal.SIGINT, "closes"),
+    (None, "closes"),
+    (signal.SIGTERM, "stays stalled"),
+]:
+    worker, output, _ = ask_while_stalled()
+    time.sleep(0.3)
+    for viewer in viewers:
+        worker.stdin.write(line("comment", viewer=viewer, position_ms=0, text=f"{viewer}起球吗"))
+    worker.stdin.write(line("answered", card=1))
+    worker.stdin.flush()
+    if stop:
+        worker.send_signal(stop)
+    time.sleep(0.3)
+
+    printed = output.read() if reader == "resumes" else ""
+    if reader == "closes":
+        output.close()
+    printed += worker.stderr.read().decode()
+    messages = [json.loads(each) for each in printed.splitlines() if each.startswith("{")]
+    handoffs = [message for message in messages if message["type"] == "handoff"]
+    served = [asker["viewer"] for handoff in handoffs for asker in handoff["askers"]]
+    assert served == viewers, (stop, reader, served)
+    assert worker.wait(10) == (-stop if reader == "resumes" else 3), (stop, reader)
