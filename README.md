@@ -46,10 +46,11 @@ for support, and its `reason` is `expired` or `show_ended`.
 `valid_for_ms` to shorten that answer's life. While it's failing, the host sees the question.
 
 **When the input ends,** replies go on for up to `linger`, and then the open cards go to support. At
-SIGTERM, SIGHUP or Ctrl-C they go at once. The exit code is 1 if a line was skipped, the studio
-presented a product that isn't in the show file, or the input broke, and 2 for a bad setting. It's 3
-if the output broke, and the handoffs are then on standard error. Cards are only in memory, so a
-kill or a power cut loses the open ones.
+SIGTERM, SIGHUP or Ctrl-C, the worker reads its input for a last tenth of a second, and then they go
+at once. The exit code is 1 if a line was skipped, the studio presented a product that isn't in the
+show file, or the input broke, and 2 for a bad setting. It's 3 if the output broke. The worker then
+stops in the same way, with the handoffs on standard error. Cards are only in memory, so a kill or a
+power cut loses the open ones.
 
 ## What's proved
 The numbers are those of the rules in NOTES.md. Each proof holds for any settings, and is about one
@@ -99,6 +100,6 @@ The keyword search's offsets, and that the stock service's queues never overflow
 fail one of those checks, but the worker would then stop and lose its open cards.
 
 ## What isn't covered
-A line that's still unread when a signal comes is never seen. Once a reply has been written, the
+A line that's sent after the worker's last read is never seen. Once a reply has been written, the
 worker can't recall it or pace it, so a reader that has fallen behind has to honor `expires_at`, and
 may find several replies waiting.

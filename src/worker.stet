@@ -29,6 +29,7 @@ pub fn run(show: Show, service: Service) -> Ending {
       () => service.work(),
     ) catch _ {
       Log.line("question-cards: can't write to standard output")
+      read_last_lines(edit desk, edit feed)
       rescue(desk.close())
       return :lost_output
     }
@@ -45,6 +46,8 @@ fn serve(edit desk: Desk, edit feed: Feed, linger: Duration) {
     read_for_a_tick(edit desk, edit feed)
     publish(edit desk)
   }
+
+  read_last_lines(edit desk, edit feed)
 
   // The last replies keep their pace, for as long as any card would have lingered.
   closing_time = Clock.monotonic() + linger
@@ -65,6 +68,12 @@ fn read_for_a_tick(edit desk: Desk, edit feed: Feed) {
   while is_live(feed) and Clock.monotonic() < next_tick {
     feed.read_into(edit desk, next_tick - Clock.monotonic())
   }
+}
+
+// Lines pile up unread while the worker waits for a slow reader, and a stop mustn't lose them. One
+// tick is enough to empty a pipe, and a feed that goes on can't put the stop off.
+fn read_last_lines(edit desk: Desk, edit feed: Feed) {
+  tasks.uncanceled(forever, () => read_for_a_tick(edit desk, edit feed))
 }
 
 // Each step reads the clock again, since the one before may have waited for a slow reader.
