@@ -39,6 +39,15 @@ test "questions that differ only in a number don't share a card" {
   expect subjects_at(1000, "120斤能穿吗") != subjects_at(1000, "160斤能穿吗")
 }
 
+test "a range of ages isn't taken for one age" {
+  expect subjects_at(1000, "1-2岁能穿吗") != subjects_at(1000, "12岁能穿吗")
+}
+
+test "a comparison that's turned around is another question" {
+  expect subjects_at(1000, "1号比2号贵吗").sorted_by(subject => subject.product else "")
+    != subjects_at(1000, "2号比1号贵吗").sorted_by(subject => subject.product else "")
+}
+
 test "the show's own question words replace the usual ones, in any case or width" {
   classifier = Classifier.new(Show { ..sample_show(), question_words: ["ＨＯＷ"] })
   (text, questions) = each(("How warm", 1), ("暖和吗", 0))
