@@ -48,6 +48,36 @@ test "a comparison that's turned around is another question" {
     != subjects_at(1000, "2号比1号贵吗").sorted_by(subject => subject.product else "")
 }
 
+// The host sees one asker's words, so a card that's shared by mistake loses the other's question.
+fn expect_separate_cards(questions: [Text]) {
+  var asked = Map<Subject, Text>()
+  for question in questions {
+    subjects = subjects_at(1000, question)
+    expect not subjects.is_empty()
+    for subject in subjects { expect asked.get_or_insert(subject, question) == question }
+  }
+}
+
+test "every way to sign, split or join some digits is a question of its own" {
+  signs: [Str] = ["", "-"]
+  marks: [Str] = ["", ".", "-", "/", ":", "*", "+", " ", "、"]
+  numbers = signs.flat_map(sign => marks.flat_map(a => marks.map(b => "{sign}3{a}4{b}5")))
+  (before, after) = each(("", "能用吗"), ("能用吗", ""), ("请问", "度行吗"))
+  expect_separate_cards(numbers.map(number => "{before}{number}{after}"))
+}
+
+test "so is every choice and order of products to compare" {
+  names: [Str] = ["1号", "2号", "11号"]
+  pairs = names.flat_map(a => names.filter(b => b != a).map(b => "{a}比{b}好吗"))
+  expect_separate_cards(pairs)
+}
+
+test "the same number or comparison, written another way, shares its card" {
+  expect subjects_at(1000, "请问，１．５米能用吗？") == subjects_at(1000, "请问1.5米能用吗")
+  expect subjects_at(1000, "能用吗 1.5...") == subjects_at(1000, "能用吗1.5")
+  expect subjects_at(1000, "大衣比龙井好吗？") == subjects_at(1000, "1号比2号好吗")
+}
+
 test "the show's own question words replace the usual ones, in any case or width" {
   classifier = Classifier.new(Show { ..sample_show(), question_words: ["ＨＯＷ"] })
   (text, questions) = each(("How warm", 1), ("暖和吗", 0))
