@@ -30,8 +30,9 @@
   stock isn't checked.
 - A comment that names several products or topics asks about each pair of them.
 - A comment with a topic's keyword is a question, even with no question word.
-- Questions on no topic share a card only if their letters and digits are the same, leaving out the
-  product's name.
+- Questions on no topic share a card only if their letters and numbers are the same, leaving out the
+  product's name. A minus sign counts, and so does whatever is between two digits. Those that name
+  several products have to name the same ones, in the same order.
 - A card keeps each viewer's first words, and drops their repeats.
 - A card that's opened while its product is off air expires `linger` after that. Asking again never
   extends it. If the product comes back on air first, the card stays.

@@ -10,8 +10,8 @@ pub data Comment is Json { viewer: Viewer, position_ms: Position, text: Text }
 pub type Viewer = Text where not it.is_empty(), "can't be empty"
 
 // A question on none of the show's topics is known by its wording, so that unrelated ones don't
-// share a card.
-pub type About = topic(Text) | wording(Text)
+// share a card. One that names several products is also known by those, in their order.
+pub type About = topic(Text) | wording(Text) | comparison(products: List<Text>, wording: Text)
 
 // Questions with the same subject share a card. `product` is none if none was in the picture.
 pub data Subject { product: Text?, about: About }
@@ -68,12 +68,33 @@ fn Classifier.abouts(self, text: Str, mentions: Mentions) -> List<About> {
   if not mentions.topics.is_empty() { return mentions.topics.map(name => About.topic(name)) }
   if not @question_words.any(word => text.contains(word)) { return [] }
 
-  var wording = ""
-  for char in mentions.rest.chars {
-    if unicode.is_letter(char) or unicode.is_digit(char) { wording.push_char(char) }
+  wording = wording_of(mentions.rest)
+  if mentions.products.size > 1 { return [:comparison(mentions.products, wording)] }
+  if wording.is_empty() and mentions.products.is_empty() { [] } else { [:wording(wording)] }
+}
+
+// Keeps the letters and digits, and the marks that belong to a number, as in "1-2岁" and "-5度".
+fn wording_of(text: Str) -> Text {
+  var wording = "", marks = "", follows_digit = false
+  for char in text.chars {
+    is_digit = unicode.is_digit(char)
+    if not is_digit and not unicode.is_letter(char) {
+      marks.push_char(char)
+      continue
+    }
+
+    if is_digit and follows_digit {
+      wording.add(marks)
+    } else if is_digit and marks.ends_with("-") {
+      wording.push('-')
+    }
+
+    wording.push_char(char)
+    marks.clear()
+    follows_digit = is_digit
   }
 
-  if wording.is_empty() and mentions.products.is_empty() { [] } else { [:wording(wording)] }
+  wording
 }
 
 fn subjects_for(
