@@ -17,6 +17,16 @@ test "a keyword isn't found inside a longer number or word" {
   expect mentions("有xl吗").topics == ["size"]
 }
 
+fn products_named(keyword: Text, text: Str) -> List<Text> {
+  show = Show { products: [Product { id: "oil", name: keyword }], topics: [] }
+  Keywords.new(show).find(text).products
+}
+
+test "a date or a decimal doesn't name a product" {
+  (keyword, text) = each(("2号", "1月2号能发货吗"), ("5升", "1.5升的多少钱"))
+  expect products_named(keyword, text).is_empty()
+}
+
 test "a keyword inside a longer one doesn't count" {
   var show = sample_show()
   show.products.push(Product { id: "knife", name: "大衣快递开箱刀" })
