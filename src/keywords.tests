@@ -27,6 +27,22 @@ test "a date or a decimal doesn't name a product" {
   expect products_named(keyword, text).is_empty()
 }
 
+test "no part of a number or a date is a keyword, but the whole of it can be" {
+  number: Str =
+    each("1.5", "20.25", "1月2", "11月11", "十二月二十", "1月二", "两千五百", "一万五千")
+  chars = number.chars.map(char => "{char}")
+  for at in 1..chars.size {
+    expect products_named("{chars[at..].join("")}号", "是{number}号吗").is_empty()
+    expect products_named("是{chars[..at].join("")}", "是{number}号吗").is_empty()
+  }
+
+  expect products_named("{number}号", "是{number}号吗") == ["oil"]
+}
+
+test "a stop or a month that isn't inside a number hides no keyword" {
+  expect mentions(each("好...2号", "6个月2号能用", "1号.2号", "3月 2号")).products.has("tea")
+}
+
 test "a keyword inside a longer one doesn't count" {
   var show = sample_show()
   show.products.push(Product { id: "knife", name: "大衣快递开箱刀" })
@@ -43,16 +59,35 @@ test "a show may have no keywords" {
 // Whole keywords, parts of them, and characters of each size that may run into them.
 const pieces: List<Text> = [
   "1号", "1", "号", "一号", "十", "羊毛", "大衣", "大", "多", "少钱", "有货", "还有吗", "发", "货",
-  "xl", "x", " ", "é", "😭",
+  "xl", "x", " ", "é", "😭", ".", "月", "千",
 ]
 
 type Piece = Int where 0 <= it < pieces.size
 
-fn run_together(before: Char?, after: Char?) -> Bool {
-  runs: [Str] = ["0123456789", "abcdefghijklmnopqrstuvwxyz", "零一二三四五六七八九十百"]
-  before is some(left)
-    and after is some(right)
-    and runs.any(run => run.chars.has(left) and run.chars.has(right))
+// Writes each digit as 0, each Chinese numeral as 零 and each Latin letter as a.
+fn shape(text: Str) -> Text {
+  runs: [Str] = ["0123456789", "abcdefghijklmnopqrstuvwxyz", "零一二三四五六七八九十百千万"]
+  var shaped = ""
+  for char in text.chars {
+    shaped.push_char(runs.first_where(run => run.chars.has(char))?.chars.first() else char)
+  }
+
+  shaped
+}
+
+fn run_together(before: Str, after: Str) -> Bool {
+  wholes: [Str] = ["00", "aa", "零零", "0.0", "0月0", "0月零", "零月0", "零月零"]
+  left = shape(before)
+  right = shape(after)
+  for whole in wholes {
+    for at in 1..whole.size {
+      if left.bytes.ends_with(whole.bytes[..at]) and right.bytes.starts_with(whole.bytes[at..]) {
+        return true
+      }
+    }
+  }
+
+  false
 }
 
 fn plain_mentions(vocabulary: Map<Text, Meaning>, text: Str) -> Mentions {
@@ -61,8 +96,8 @@ fn plain_mentions(vocabulary: Map<Text, Meaning>, text: Str) -> Mentions {
     rest = text[done.size..]
     fitting = vocabulary.keys().filter(word => {
       rest.starts_with(word)
-        and not run_together(done.chars.last(), word.chars.first())
-        and not run_together(word.chars.last(), rest[word.size..].chars.first())
+        and not run_together(done, rest)
+        and not run_together("{done}{word}", rest[word.size..])
     })
 
     if fitting.max_by(word => word.size) is some(word) {
