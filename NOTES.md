@@ -24,7 +24,8 @@
 ## Other rules
 - When two reports from the studio cover the same part of the stream, the newer one wins.
 - Keywords ignore case and full-width forms. Where they overlap, the first wins, and then the
-  longest. None is found inside a longer number or Latin word, so "21号" doesn't name "1号".
+  longest. None is found inside a longer number, date or Latin word, so "21号", "2.1号" and "2月1号"
+  don't name "1号".
 - A product that isn't in the show file can't be named, so such a question goes by the picture. If
   the studio presents one, that's logged, and its cards have the studio's id and go to the host. Its
   stock isn't checked.

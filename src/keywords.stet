@@ -19,19 +19,34 @@ pub fn Keywords.new(show: Show) -> Keywords {
 // The kinds of character that run together into one number or word.
 type Run = digits | numerals | letters
 
-table run_of(char: Char) -> Run? {
-  '0'..='9' => :digits
-  'a'..='z' => :letters
-  '零' or '一' or '二' or '三' or '四' or '五' or '六' or '七' or '八' or '九' or '十' or '百' => :numerals
-  else      => none
+fn run_of(char: Char) -> Run? {
+  match char {
+    '0'..='9' => :digits
+    'a'..='z' => :letters
+    else => if "零一二两三四五六七八九十百千万".chars.has(char) { :numerals } else { none }
+  }
+}
+
+// A decimal point or a month joins two runs into one number, as in "1.5" and "1月2".
+table joins(left: Run?, mark: Char, right: Run?) -> Bool {
+  some(:digits)             | '.'  | some(:digits)             => true
+  some(:digits | :numerals) | '月' | some(:digits | :numerals) => true
+  _                         | _    | _                         => false
 }
 
 // Whether a keyword can't begin or end at this offset. It keeps "1号" from being found in "21号".
 fn splits_a_word(text: Str, offset: Int) -> Bool {
-  before = text[..offset].last_bytes(4).chars.last() else return false
-  (after, _) = text.decode_char(offset) else return false
-  run_of(before) is some(run) and run_of(after) == run
+  before = last_char(text[..offset]) else return false
+  after = first_char(text[offset..]) else return false
+  (run_of(before) is some(run) and run_of(after) == run)
+    or (last_char(text[..offset - before.utf8_size()]) is some(earlier)
+      and joins(run_of(earlier), before, run_of(after)))
+    or (first_char(text[offset + after.utf8_size()..]) is some(later)
+      and joins(run_of(before), after, run_of(later)))
 }
+
+fn first_char(text: Str) -> Char? { text.chars.first() }
+fn last_char(text: Str) -> Char? { text.last_bytes(4).chars.last() }
 
 // Where keywords overlap, the first one wins, and then the longest. `text` has been folded.
 pub fn Keywords.find(self, text: Str) -> Mentions {

@@ -66,7 +66,7 @@ type Piece = Int where 0 <= it < pieces.size
 
 // Writes each digit as 0, each Chinese numeral as 零 and each Latin letter as a.
 fn shape(text: Str) -> Text {
-  runs: [Str] = ["0123456789", "abcdefghijklmnopqrstuvwxyz", "零一二三四五六七八九十百千万"]
+  runs: [Str] = ["0123456789", "abcdefghijklmnopqrstuvwxyz", "零一二两三四五六七八九十百千万"]
   var shaped = ""
   for char in text.chars {
     shaped.push_char(runs.first_where(run => run.chars.has(char))?.chars.first() else char)
