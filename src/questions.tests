@@ -1,4 +1,5 @@
 import ./samples { sample_show }
+import ./show { Product }
 
 // The coat is in the picture from 1 s, and the tea from 60 s.
 fn subjects_at(position: Position, text: Str) -> List<Subject> {
@@ -92,6 +93,19 @@ test "naming the product doesn't make it another question" {
 
 test "chatter asks nothing" {
   expect subjects_at(1000, each("", "666", "大衣真好看", "？？？")).is_empty()
+}
+
+fn is_question(show: Show, text: Text) -> Bool {
+  comment = Comment { viewer: "ann", position_ms: 0, text }
+  not Classifier.new(show).subjects(comment, Timeline.new()).is_empty()
+}
+
+fn show_selling(name: Text) -> Show {
+  Show { products: [Product { id: "coat", name }], topics: [] }
+}
+
+test "the 呢 in a woollen coat's name doesn't make a question" {
+  expect not is_question(show_selling("毛呢大衣"), "已拍毛呢大衣")
 }
 
 test "any text can be classified" (text: Text) {
