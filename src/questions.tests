@@ -108,6 +108,25 @@ test "the 呢 in a woollen coat's name doesn't make a question" {
   expect not is_question(show_selling("毛呢大衣"), "已拍毛呢大衣")
 }
 
+test "a question word counts beside a product's name, and never inside it" {
+  for word in sample_show().question_words {
+    for name in ["{word}吒", "毛{word}大衣", "你好{word}"] {
+      expect not is_question(show_selling(name), "已拍{name}啦")
+      expect is_question(show_selling(name), "{name}保暖{word}")
+      expect is_question(show_selling(name), "{word}{name}")
+    }
+  }
+}
+
+test "a question word counts as a whole word, and never as part of one" {
+  show = Show { ..show_selling("大衣"), question_words: ["how"] }
+  for before in ["", "s", "s ", "好", "s大衣", "show "] {
+    for after in ["", "l", " l", "好", "大衣l"] {
+      expect is_question(show, "{before}how{after}") == (before != "s" and after != "l")
+    }
+  }
+}
+
 test "any text can be classified" (text: Text) {
   expect subjects_at(1000, text).all(subject => subject.product is not none)
 }
