@@ -30,7 +30,8 @@
   the studio presents one, that's logged, and its cards have the studio's id and go to the host. Its
   stock isn't checked.
 - A comment that names several products or topics asks about each pair of them.
-- A comment with a topic's keyword is a question, even with no question word.
+- A comment with a topic's keyword is a question, even with no question word. A question word
+  doesn't count inside a product's name or keyword, or inside a longer Latin word.
 - Questions on no topic share a card only if their letters and numbers are the same, leaving out the
   product's name. A minus sign counts, and so does whatever is between two digits. Those that name
   several products have to name the same ones, in the same order.

@@ -5,7 +5,7 @@ import ./show { Meaning, Show }
 pub type Keywords { searcher: multi_search.Searcher, meanings: List<Meaning> }
 
 // What a comment names, each once, in the order that it was first named.
-// `rest` is its text without those keywords.
+// `rest` is its text with a space in place of each keyword.
 pub data Mentions { products: List<Text> = [], topics: List<Text> = [], rest: Text = "" }
 
 pub fn Keywords.new(show: Show) -> Keywords {
@@ -48,6 +48,18 @@ fn splits_a_word(text: Str, offset: Int) -> Bool {
 fn first_char(text: Str) -> Char? { text.chars.first() }
 fn last_char(text: Str) -> Char? { text.last_bytes(4).chars.last() }
 
+// Whether the text has this word, other than inside a longer one. Both have been folded.
+pub fn has_word(text: Str, word: Str) -> Bool {
+  var from = 0
+  while text.bytes[from..].find_bytes(word) is some(skipped) {
+    start = from + skipped
+    if not splits_a_word(text, start) and not splits_a_word(text, start + word.size) { return true }
+    from = start + 1
+  }
+
+  false
+}
+
 // Where keywords overlap, the first one wins, and then the longest. `text` has been folded.
 pub fn Keywords.find(self, text: Str) -> Mentions {
   var found = List<multi_search.Match>()
@@ -62,7 +74,7 @@ pub fn Keywords.find(self, text: Str) -> Mentions {
   var mentions = Mentions {}, covered = 0
   for each in found {
     if each.start < covered { continue }
-    mentions.rest.add(text[covered..each.start])
+    mentions.rest.add("{text[covered..each.start]} ")
     covered = each.end
     match @meanings[each.index] {
       :product(id) => mentions.products.push_unique(id)

@@ -5,10 +5,10 @@ fn mentions(text: Str) -> Mentions { Keywords.new(sample_show()).find(text) }
 
 expect mentions("") == Mentions {}
 expect mentions("主播好") == Mentions { rest: "主播好" }
-expect mentions("羊毛大衣多少钱") == Mentions { products: ["coat"], topics: ["price"] }
+expect mentions("羊毛大衣多少钱") == Mentions { products: ["coat"], topics: ["price"], rest: "  " }
 
 expect mentions("2号和1号大衣有货吗包邮吗")
-  == Mentions { products: ["tea", "coat"], topics: ["stock", "shipping"], rest: "和吗吗" }
+  == Mentions { products: ["tea", "coat"], topics: ["stock", "shipping"], rest: " 和   吗 吗" }
 
 test "a keyword isn't found inside a longer number or word" {
   expect mentions(each("11号", "十一号")).products == ["kettle"]
@@ -46,7 +46,7 @@ test "a stop or a month that isn't inside a number hides no keyword" {
 test "a keyword inside a longer one doesn't count" {
   var show = sample_show()
   show.products.push(Product { id: "knife", name: "大衣快递开箱刀" })
-  expect Keywords.new(show).find("大衣快递开箱刀") == Mentions { products: ["knife"] }
+  expect Keywords.new(show).find("大衣快递开箱刀") == Mentions { products: ["knife"], rest: " " }
 }
 
 test "a show may have no keywords" {
@@ -106,6 +106,7 @@ fn plain_mentions(vocabulary: Map<Text, Meaning>, text: Str) -> Mentions {
         :topic(name) => found.topics.push_unique(name)
       }
 
+      found.rest.push(' ')
       done.add(word)
     } else {
       char = rest.char_list()[0]

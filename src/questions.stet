@@ -1,7 +1,7 @@
 // Works out what a comment asks, and about which product.
 import json { Json }
 import unicode
-import ./keywords { Keywords, Mentions }
+import ./keywords { Keywords, Mentions, has_word }
 import ./show { Show, fold, stock_topic }
 import ./timeline { Position, Timeline }
 
@@ -59,14 +59,13 @@ pub fn Classifier.subjects(self, comment: Comment, timeline: Timeline) -> List<S
     }
   }
 
-  text = fold(comment.text)
-  mentions = @keywords.find(text)
-  subjects_for(mentions.products, @abouts(text, mentions), timeline, comment.position_ms)
+  mentions = @keywords.find(fold(comment.text))
+  subjects_for(mentions.products, @abouts(mentions), timeline, comment.position_ms)
 }
 
-fn Classifier.abouts(self, text: Str, mentions: Mentions) -> List<About> {
+fn Classifier.abouts(self, mentions: Mentions) -> List<About> {
   if not mentions.topics.is_empty() { return mentions.topics.map(name => About.topic(name)) }
-  if not @question_words.any(word => text.contains(word)) { return [] }
+  if not @question_words.any(word => has_word(mentions.rest, word)) { return [] }
 
   wording = wording_of(mentions.rest)
   if mentions.products.size > 1 { return [:comparison(mentions.products, wording)] }
