@@ -119,6 +119,13 @@ test "a long question is cut to fit the screen" {
   expect desk.rows(start) == some(["{"长".repeat(19)}… 1"])
 }
 
+test "line breaks in a question don't push the other cards off the screen" {
+  start = Clock.monotonic()
+  var desk = desk_with_coat(start)
+  desk.ask("ann", "起球{"\n".repeat(300)}吗", start)
+  expect desk.rows(start) == some(["起球 吗 1"])
+}
+
 // ## Replies
 
 fn Desk.send_reply(edit self, now: MonotonicTime) -> Text? {
