@@ -1,3 +1,4 @@
+import unicode
 import ./samples { answered, comment, feature, sample_show }
 import ./stock { Level }
 
@@ -124,6 +125,21 @@ test "line breaks in a question don't push the other cards off the screen" {
   var desk = desk_with_coat(start)
   desk.ask("ann", "起球{"\n".repeat(300)}吗", start)
   expect desk.rows(start) == some(["起球 吗 1"])
+}
+
+test "whatever a viewer types, the host sees one short line, and support gets it all" (
+  before: Text,
+  after: Text,
+) {
+  text = "{before} 尺码{each("", "\r\n", "\t", "\u{1b}[2J", "\u{2028}", "\u{202e}")} {after}"
+  start = Clock.monotonic()
+  var desk = desk_with_coat(start)
+  desk.ask("ann", text, start)
+
+  question = (desk.redraw(start) else panic("the host is asked")).cards[0].question
+  expect not question.is_blank() and unicode.display_width(question) <= 40
+  expect not question.chars.any(char => char.is_unsafe_to_print())
+  expect desk.close()[0].askers[0].question == text
 }
 
 // ## Replies
