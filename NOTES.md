@@ -41,7 +41,7 @@
 - A question that was typed while no product was in the picture has a card with no product, which
   counts as on air during a break.
 - The screen changes at most once a second, but a card that has closed or expired leaves it at once.
-  It shows the first asker's words, cut to 40 columns.
+  It shows the first asker's words on one line, with no control characters, cut to 40 columns.
 - The host's answer to a card that has already closed is ignored. A viewer who asks after a card has
   closed opens a new one, even if their picture hasn't reached the answer yet.
 - Replies are taken in the screen's order, so under heavy load a card with few askers can expire

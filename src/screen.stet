@@ -28,9 +28,17 @@ fn Row.of(card: Card) -> Row {
     card: card.id,
     product: card.subject.product,
     topic: card.subject.topic(),
-    question: unicode.truncate(card.askers.value_at(0), question_columns),
+    question: unicode.truncate(one_line(card.askers.value_at(0)), question_columns),
     askers: card.askers.size,
   }
+}
+
+// Line breaks and other control characters take no columns, so cutting wouldn't limit them.
+fn one_line(text: Str) -> Text {
+  unicode
+    .split_where(text, char => char.is_space() or char.is_unsafe_to_print())
+    .filter(word => not word.is_empty())
+    .join(" ")
 }
 
 pub type Screen {
