@@ -25,9 +25,9 @@ are optional:
 | `seconds.repeat_gap` | 15 | The same, for two replies on one product and topic |
 | `seconds.stock_life` | 10 | How long a stock answer is good for |
 
-**Standard input** has one JSON event on each line. `position_ms` is a position in the stream: where
-the studio changed product, or where the viewer's player was as they typed. A break has no
-`product`.
+**Standard input** has one JSON event on each line. `position_ms` is a position in the stream, as a
+whole number: where the studio changed product, or where the viewer's player was as they typed. A
+break has no `product`.
 
     {"type":"feature","product":"coat","position_ms":0}
     {"type":"comment","viewer":"小红","position_ms":52000,"text":"尺码偏大吗"}
@@ -62,16 +62,19 @@ step, such as handling an event or choosing a reply. None covers a step that pan
    keywords, and telling a question on no topic from chatter, are only tested.
 2. **Counting once.** A comment puts its viewer on each of its questions' cards, and on no other. A
    repeat changes neither the count nor their first words. A reply and a redrawn screen give that
-   count.
+   count. Which questions on no topic share a card is only tested.
 3. **No stale stock.** A stock reply is only chosen while that product's latest answer has over a
    second left, counting from when it was asked for, and its text has that answer's count. The
-   worker allows the write to wait only until that last second. That the wait really ends, and the
-   time in `expires_at`, are only tested.
+   worker allows the write to wait only until that last second. That each answer comes back with its
+   own product and time of asking, that the wait really ends, and the time in `expires_at`, are only
+   tested.
 4. **Served once.** A card only closes by its reply, the host's answer, its expiry or the show's
-   end. Each of those closes just its own cards, and a card's number is never used again. A reply
+   end. Each of those closes just its own cards, and no number is used twice in a run. A reply
    closes its card exactly when it has been written. A card that expires or is open at the end gets
-   one handoff, with each asker once and their words, and the worker tries to write each of those in
-   turn. That they reach standard error if the output breaks is only tested.
+   one handoff, with each asker once and their first words, and the worker tries to write each of
+   those in turn. That they reach standard error if the output breaks, and that waiting input is
+   read at a stop, are only tested. All of this is about cards, and a question that the keywords
+   miss never gets one (see the open questions in NOTES.md).
 5. **No flood.** Sending a reply starts both gaps and leaves other subjects' gaps alone, and no
    reply is chosen during a gap that applies to it. Only the code that keeps those gaps can write a
    reply. That it gives the desk the right time is only tested.
@@ -102,4 +105,7 @@ fail one of those checks, but the worker would then stop and lose its open cards
 ## What isn't covered
 A line that's sent after the worker's last read is never seen. Once a reply has been written, the
 worker can't recall it or pace it, so a reader that has fallen behind has to honor `expires_at`, and
-may find several replies waiting.
+may find several replies waiting. The askers of a reply that it drops get nothing.
+
+Standard error has to be read too, since the worker waits while that's full. A second Ctrl-C, or a
+stop that takes over 10 s, ends it like a kill.
