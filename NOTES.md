@@ -1,38 +1,14 @@
 # Notes
 
 ## Open questions
-- SPEC.md names no chat platform or stock service. The worker reads and writes JSON lines, and asks
-  for stock over HTTP, in shapes that we chose. Do the real ones fit?
-- Do cards expire at the very moment that the product changes? We give them a short while longer,
-  since delayed viewers are still watching that product and asking about it.
-- Can the studio's report of a change arrive after comments from viewers who have already seen it?
-  We assume not, since every picture lags the studio. If it did, those comments would stay with the
-  earlier product, and get its price.
-- Can a studio report be repeated late, or be malformed? A repeat of an old one puts that product
-  back on air, and one that's skipped leaves the previous product there. Until the next report,
-  viewers get that product's answers. After a skipped line, we could ask the host instead.
-- Must open cards survive a kill or a power cut? SPEC.md asks for nothing to be saved, so they
-  don't, and rule 4 holds only while the worker runs or is stopped in good order. A new run
-  also starts again from card 1, and doesn't clear the host's screen. So answering a card that's
-  left over from a kill closes whichever new card has that number, even one that the host never saw.
-- Can the chat's poster fall behind? A reply counts as sent once it's in the pipe. If a stock answer
-  expires there, the poster has to drop it, and its askers then get nothing, against rule 4. To mend
-  that, the poster would have to confirm each reply.
-- Should a question on no topic get its own card when the comment also has a topic? Today
-  "多少钱？会起球吗？" gets the price, and nobody sees the second question. Splitting comments at their
-  punctuation would keep it, but would also make cards of phrases such as "请问".
-- Should support see a viewer's later words on a topic? After "尺码偏大吗", their "XL的袖子多长" is
-  dropped as a repeat.
-- Are the keywords and the usual question words enough? "起球不", "保暖么" and "几天能到" are taken for
-  chatter, "2️⃣号" and "2 号" don't name "2号", and a date with no month, as in "2号能到吗", does. The
-  show file can list more words and spellings, but can't tell such a date from a product.
+None.
 
 ## Rules that must always hold
 1. If I name no product, my question is about the one that was on my screen when I typed it.
 2. I count once on a card, however often I repeat myself.
 3. I'm never sent a stock answer that has expired.
-4. My question is never lost. It gets a reply, or the host answers it, or support gets it with my
-   name on it, and only one of those happens.
+4. Unless the worker is killed, my question is never lost. A reply to it is written, or the host
+   answers it, or support gets it with my name on it, and only one of those happens.
 5. Replies never flood the chat.
 6. As the host, I see only a few cards, the most wanted first, and none that has expired.
 7. A slow or broken stock service holds up nothing but the stock answers.

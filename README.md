@@ -49,8 +49,26 @@ for support, and its `reason` is `expired` or `show_ended`.
 SIGTERM, SIGHUP or Ctrl-C, the worker reads its input for a last tenth of a second, and then they go
 at once. The exit code is 1 if a line was skipped, the studio presented a product that isn't in the
 show file, or the input broke, and 2 for a bad setting. It's 3 if the output broke. The worker then
-stops in the same way, with the handoffs on standard error. Cards are only in memory, so a kill or a
-power cut loses the open ones.
+stops in the same way, with the handoffs on standard error.
+
+## Limits
+- **Finding questions can guess wrong.** It goes by keywords, question words and punctuation, so it
+  can miss a question, make a card of chatter, or pick the wrong product or topic. Spellings such as
+  "2 号" have to be listed in the show file, and the date in "2号能到吗" names product "2号".
+- **The formats are the ones above.** Any other chat platform or stock service needs an adapter.
+- **Cards linger.** One stays open for `linger` after its product leaves the air, since delayed
+  viewers are still asking.
+- **A product that the show file lacks gets no replies.** If the studio presents one, its questions
+  go to the host.
+- **A report has to come before the comments on it.** A late one is a correction, which moves no
+  question that's already on a card. A malformed one is logged and skipped, so viewers get the
+  previous product's answers until the next report.
+- **Cards don't survive a kill** or a power cut, since they're only in memory. A second Ctrl-C, or a
+  stop that takes over 10 s, is like a kill. A line that's sent after the last read is never seen.
+- **A reply counts as served once it's written.** Keeping up is the poster's job. One that has
+  fallen behind has to honor `expires_at`, and may find several replies waiting. The askers of a
+  reply that it drops get nothing.
+- **Standard error has to be read,** since the worker waits while that's full.
 
 ## What's proved
 The numbers are those of the rules in NOTES.md. Each proof holds for any settings, and is about one
@@ -74,7 +92,7 @@ step, such as handling an event or choosing a reply. None covers a step that pan
    one handoff, with each asker once and their first words, and the worker tries to write each of
    those in turn. That they reach standard error if the output breaks, and that waiting input is
    read at a stop, are only tested. All of this is about cards, and a question that the keywords
-   miss never gets one (see the open questions in NOTES.md).
+   miss never gets one (see Limits).
 5. **No flood.** Sending a reply starts both gaps and leaves other subjects' gaps alone, and no
    reply is chosen during a gap that applies to it. Only the code that keeps those gaps can write a
    reply. That it gives the desk the right time is only tested.
@@ -101,11 +119,3 @@ step, such as handling an event or choosing a reply. None covers a step that pan
 ## What's checked as it runs
 The keyword search's offsets, and that the stock service's queues never overflow. Only a bug could
 fail one of those checks, but the worker would then stop and lose its open cards.
-
-## What isn't covered
-A line that's sent after the worker's last read is never seen. Once a reply has been written, the
-worker can't recall it or pace it, so a reader that has fallen behind has to honor `expires_at`, and
-may find several replies waiting. The askers of a reply that it drops get nothing.
-
-Standard error has to be read too, since the worker waits while that's full. A second Ctrl-C, or a
-stop that takes over 10 s, ends it like a kill.
