@@ -43,7 +43,8 @@ for support, and its `reason` is `expired` or `show_ended`.
     {"type":"handoff","card":1,"product":"coat","topic":"size","reason":"expired","askers":[{"viewer":"小红","question":"尺码偏大吗"}]}
 
 **The stock service** answers `GET $STOCK_URL/stock/ID` with `{"available": 12}`, and may add
-`valid_for_ms` to shorten that answer's life. While it's failing, the host sees the question.
+`valid_for_ms` to shorten that answer's life. While it's failing, the host sees the question. If
+STOCK_URL isn't set, the worker says so once on standard error, and the host gets all such questions.
 
 **When the input ends,** replies go on for up to `linger`, and then the open cards go to support. At
 SIGTERM, SIGHUP or Ctrl-C, the worker reads its input for a last tenth of a second, and then they go

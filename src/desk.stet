@@ -10,6 +10,7 @@ import ./timeline { Position, Timeline }
 
 pub type Desk {
   show: Show,
+  has_stock_service: Bool,
   classifier: Classifier,
   timeline: Timeline,
   cards: Cards,
@@ -29,7 +30,9 @@ pub type Desk {
   claim every method { @cards.reuses_no_id(old @cards) }
 
   claim every method {
-    identical(@show, old @show) and identical(@classifier, old @classifier)
+    identical(@show, old @show)
+      and identical(@classifier, old @classifier)
+      and @has_stock_service == old @has_stock_service
   }
 
 // A reply that's ready to send. Its card stays open until it has been sent.
@@ -42,9 +45,10 @@ pub type Draft {
 // A fact never expires, and a stock answer does.
 data Answer { words: Text, expires_at: MonotonicTime? }
 
-pub fn Desk.new(take show: Show) -> Desk {
+pub fn Desk.new(take show: Show, has_stock_service: Bool = true) -> Desk {
   claim if succeeds {
     identical(result.show, old show)
+      and result.has_stock_service == has_stock_service
       and result.cards.open.is_empty()
       and (every id: Text {
         every now: MonotonicTime { result.stock.fresh_count(id, now) is none }
@@ -57,6 +61,7 @@ pub fn Desk.new(take show: Show) -> Desk {
     pace: Pace.new(show.seconds),
     stock: Stock.new(show.seconds.stock_life),
     show,
+    has_stock_service,
     timeline: Timeline.new(),
     cards: Cards.new(),
     screen: Screen.new(),
@@ -148,9 +153,14 @@ fn Desk.needs_host(self, subject: Subject) -> Bool {
     == not (subject.product is some(id)
       and @show.product(id) is some(product)
       and subject.about is :topic(name)
-      and if name == "stock" { not @stock.is_failing(id) } else { product.facts.has(name) })
+      and if name == "stock" {
+        @has_stock_service and not @stock.is_failing(id)
+      } else {
+        product.facts.has(name)
+      })
 
-  if @stock_product(subject) is some(id) { @stock.is_failing(id) } else { @fact(subject) is none }
+  id = @stock_product(subject) else return @fact(subject) is none
+  not @has_stock_service or @stock.is_failing(id)
 }
 
 fn Desk.answer(self, subject: Subject, now: MonotonicTime) -> Answer? {
@@ -287,9 +297,11 @@ pub fn Desk.mark_sent(edit self, draft: Draft, now: MonotonicTime) {
 pub fn Desk.start_checks(edit self, now: MonotonicTime) -> List<Check> {
   // Each is stamped with this time, and is for a product in the show file.
   claim every check in result { check.asked_at == now and @has_product(check.product) }
+  claim @has_stock_service or result.is_empty()
   claim every id: Text { @stock.has_same_count(old @stock, id) }
   claim identical(self, Desk { ..old self, stock: @stock })
 
+  if not @has_stock_service { return [] }
   products = @awaiting_reply(now).filter_map(card => @stock_product(card.subject))
   products.filter_map(id => @stock.start_check(id, now))
 }

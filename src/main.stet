@@ -2,7 +2,7 @@
 //
 // Boils a live shopping show's comments down to a few question cards. It reads events from
 // standard input and writes messages to standard output, and STOCK_URL says where the stock service
-// is.
+// is, if there is one.
 import cli
 import io
 import settings
@@ -35,6 +35,10 @@ fn main() -> u8 {
   show = read_show(options.show.path()) catch e { return io.report(2, "question-cards: {e}") }
   service = Service.configured(show.seconds.stock_life) catch e {
     return io.report(2, "question-cards: {e}")
+  }
+
+  if service is none {
+    Log.line("question-cards: STOCK_URL isn't set, so stock questions go to the host")
   }
 
   (ending, received) =

@@ -35,6 +35,10 @@ fn with_studio(scene: fn()) {
   )
 }
 
+fn without_stock_service(scene: fn()) {
+  scenarios.run(main, autostart: false, files: [("show.json", show_file)], scene)
+}
+
 test "a show file that's missing or wrong is refused" {
   with_studio(() => {
     expect run_command("show.json") == CommandResult {}
@@ -228,10 +232,31 @@ test "a reply whose turn doesn't come before the end goes to support" {
   })
 }
 
-test "the worker doesn't start without a stock service" {
-  scenarios.run(main, autostart: false, files: [("show.json", show_file)], () => {
+const no_service_notice = "question-cards: STOCK_URL isn't set, so stock questions go to the host\n"
+
+test "with no stock service, the host gets the stock questions, and nothing waits for one" {
+  without_stock_service(() => {
+    worker = start_command("show.json")
+    type_events(worker, [feature("coat", 0), comment("ann", 5, "有货吗")])
+    wait(200ms)
+    expect printed(worker).any(message => shows(message, "stock"))
+
+    wait(1m)
+    type_events(worker, [comment("bo", 5, "多少钱"), comment("cy", 5, "2号有货吗")])
+    worker.close_input()
+    expect worker.wait_for_exit(1s) == 0
+    expect replies(worker).map(reply => reply.topic) == ["price"]
+    expect handoffs(worker).map(handoff => handoff.topic) == ["stock", "stock"]
+    expect worker.stderr() == no_service_notice
+  })
+}
+
+test "the worker doesn't start with a STOCK_URL that's wrong" {
+  variables: [Str] = ["STOCK_URL=warehouse"]
+  files = [("show.json", show_file)]
+  scenarios.run(main, autostart: false, settings: variables, files: files, () => {
     run = run_command("show.json")
-    expect run.exit_code == 2 and run.stderr.contains("STOCK_URL")
+    expect run.exit_code == 2 and run.stdout.is_empty() and run.stderr.contains("STOCK_URL")
   })
 }
 

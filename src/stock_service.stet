@@ -1,5 +1,4 @@
 // Calls the stock service in the background, so that nothing else waits for it.
-import error
 import queue
 import settings
 import tasks
@@ -20,9 +19,10 @@ fn finished(take request: queue.Request<Checked>) -> queue.Response<Checked> {
 
 pub type Service { api: web.Client }
 
-// There's no use in waiting longer than an answer would be good for.
-pub fn Service.configured(stock_life: Duration) -> Service {
-  url = settings.url("STOCK_URL") else fail error.bad_request("STOCK_URL isn't set")
+// Returns none if the show has no stock service. There's no use in waiting longer than an answer
+// would be good for.
+pub fn Service.configured(stock_life: Duration) -> Service? {
+  url = try settings.url("STOCK_URL")
   Service { api: web.Client { site: web.site(url), timeout: stock_life } }
 }
 

@@ -19,14 +19,14 @@ pub table Ending | exit_code: u8 {
 const tick = 100ms
 
 // Runs until the feed ends or this task is canceled, and leaves no card open.
-pub fn run(show: Show, service: Service) -> Ending {
-  var desk = Desk.new(show), feed = Feed.new()
+pub fn run(show: Show, service: Service?) -> Ending {
+  var desk = Desk.new(show, has_stock_service: service is not none), feed = Feed.new()
   with Pending = new_queue<Check>(),
       Finished = new_queue<Checked>(),
       Http = client.new_pool(quiet: true) {
     tasks.cancel_when(
       () => serve(edit desk, edit feed, show.seconds.linger),
-      () => service.work(),
+      () => if service is some(found) { found.work() } else { _ = tasks.sleep(forever) },
     ) catch _ {
       Log.line("question-cards: can't write to standard output")
       read_last_lines(edit desk, edit feed)

@@ -22,6 +22,9 @@ export STOCK_URL="$URL"
 echo '{"products": [], "topics": []}' > show.json
 expect_exit 0 "$PROGRAM" show.json < /dev/null
 
+expect_exit 0 env -u STOCK_URL "$PROGRAM" show.json < /dev/null
+expect_text err "STOCK_URL isn't set"
+
 expect_exit 2 "$PROGRAM" missing
 expect_text err 'no such file or folder'
 
