@@ -197,6 +197,22 @@ test "the host sees a card, and answers it" {
   })
 }
 
+const empty_screen = `{"type":"screen","cards":[]}`
+
+test "a run that follows a kill clears the cards that were left on the screen" {
+  with_studio(() => {
+    killed = start_command("show.json")
+    type_events(killed, [comment("ann", 5, "尺码准吗")])
+    wait(1s)
+    killed.signal(:kill)
+    expect shows(printed(killed).last() else panic("it drew the card"), "size")
+
+    worker = start_command("show.json")
+    wait(50ms)
+    expect worker.stdout().lines() == [empty_screen]
+  })
+}
+
 fn replies(worker: HostProcess) -> List<Reply> {
   printed(worker).filter_map(message => if message is :reply(each) { each } else { none })
 }
