@@ -6,7 +6,7 @@ import server/scenarios {
 }
 import unix { SignalKind }
 import ./messages { Event, Handoff, Message, Reply }
-import ./samples { comment, feature, sample_show, show_file }
+import ./samples { answered, comment, feature, sample_show, show_file }
 import ./show { Product, Timing }
 
 // Each answer's count is its number among the calls, so a reply shows which call it came from.
@@ -210,6 +210,18 @@ test "a run that follows a kill clears the cards that were left on the screen" {
     worker = start_command("show.json")
     wait(50ms)
     expect worker.stdout().lines() == [empty_screen]
+  })
+}
+
+test "whatever a run reads, it first clears the screen, and that delays no card" {
+  input = each("", "not json\n", lines_of([answered(1)]), lines_of([comment("bo", 5, "1号多少钱")]))
+  with_studio(() => {
+    worker = start_command("show.json")
+    worker.type_text(input)
+    type_events(worker, [comment("ann", 5, "尺码")])
+    wait(150ms)
+    expect worker.stdout().lines().first() == empty_screen
+    expect printed(worker).any(message => shows(message, "size"))
   })
 }
 

@@ -39,6 +39,11 @@ pub fn run(show: Show, service: Service?) -> Ending {
 }
 
 fn serve(edit desk: Desk, edit feed: Feed, linger: Duration) {
+  // A run numbers its cards from 1, so it takes no event while a killed run's may be on the screen.
+  claim before Feed.read_into(_, _, _) {
+    any send(message) returned _ { message is :screen(view) and view.cards.is_empty() }
+  }
+
   claim if succeeds { Desk.close called }
   claim after Desk.close returned open { hand_over(open) called }
 
