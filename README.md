@@ -35,8 +35,9 @@ break has no `product`.
 
 **Standard output** has one JSON message on each line. A `reply` is for the chat. One about stock
 has an `expires_at`, and whatever posts it must not do so after that time. A `screen` replaces the
-host's whole screen: the product on air first, then the most askers, then the oldest. A `handoff` is
-for support, and its `reason` is `expired` or `show_ended`.
+host's whole screen: the product on air first, then the most askers, then the oldest. Every run
+begins with an empty one, which clears any cards that a killed run left. A `handoff` is for support,
+and its `reason` is `expired` or `show_ended`.
 
     {"type":"reply","card":2,"product":"tea","topic":"price","askers":1,"text":"西湖龙井：128元一罐"}
     {"type":"screen","cards":[{"card":1,"product":"coat","topic":"size","question":"尺码偏大吗","askers":1}]}
@@ -101,8 +102,8 @@ step, such as handling an event or choosing a reply. None covers a step that pan
    has none that has closed or expired. Whenever it changes, and at each such step from a second
    later, it has the cards that need the host, in order, and leaves one out only if it's full of
    cards that rank higher. A card has a deadline exactly while its product is off air, which is
-   `linger` after it left the air or was opened. That redraws happen often and reach the output is
-   only tested.
+   `linger` after it left the air or was opened. The worker's loop takes no event until it has
+   written an empty screen. That redraws happen often and reach the output is only tested.
 7. **Stock holds up nothing else.** When it's time for a reply, one is chosen if any card outside
    its repeat gap has a known answer, however many others are waiting for stock. That the loop never
    waits for the service is only tested.

@@ -39,9 +39,11 @@ fn without_stock_service(scene: fn()) {
   scenarios.run(main, autostart: false, files: [("show.json", show_file)], scene)
 }
 
+const empty_screen = `{"type":"screen","cards":[]}`
+
 test "a show file that's missing or wrong is refused" {
   with_studio(() => {
-    expect run_command("show.json") == CommandResult {}
+    expect run_command("show.json") == CommandResult { stdout: "{empty_screen}\n" }
     expect run_command("missing.json").exit_code == 2
 
     write_file("typo.json", `{"products": [], "topics": [], "topcs": []}`)
@@ -191,13 +193,12 @@ test "the host sees a card, and answers it" {
     worker.close_input()
     expect worker.wait_for_exit(1s) == 0
     expect worker.stdout().lines() == [
+      empty_screen,
       `{"type":"screen","cards":[{"card":1,"product":"coat","topic":"size","question":"尺码准吗","askers":1}]}`,
       `{"type":"screen","cards":[]}`,
     ]
   })
 }
-
-const empty_screen = `{"type":"screen","cards":[]}`
 
 test "a run that follows a kill clears the cards that were left on the screen" {
   with_studio(() => {
@@ -240,6 +241,7 @@ test "the last replies keep their pace after the feed ends" {
     worker.close_input()
     wait(1900ms)
     expect worker.stdout().lines() == [
+      empty_screen,
       `{"type":"reply","card":1,"product":"tea","topic":"price","askers":1,"text":"西湖龙井：128元一罐"}`,
     ]
     expect worker.wait_for_exit(1s) == 0

@@ -3,7 +3,7 @@ import client
 import tasks
 import ./desk { Desk }
 import ./feed { Feed }
-import ./messages { Reply }
+import ./messages { Reply, View }
 import ./output { hand_over, rescue, send, send_within }
 import ./show { Show }
 import ./stock { Check, Checked, delivery_time }
@@ -47,6 +47,8 @@ fn serve(edit desk: Desk, edit feed: Feed, linger: Duration) {
   claim if succeeds { Desk.close called }
   claim after Desk.close returned open { hand_over(open) called }
 
+  // This isn't one of the desk's redraws, since the first cards would then have to wait a second.
+  send(:screen(View { cards: [] }))
   while is_live(feed) {
     read_for_a_tick(edit desk, edit feed)
     publish(edit desk)

@@ -17,22 +17,27 @@ show = {
 }
 
 
-def full_pipe():
-    reader, writer = os.pipe()
+def fill(writer):
+    was_blocking = os.get_blocking(writer)
     os.set_blocking(writer, False)
     try:
         while True:
             os.write(writer, b"\n" * 4096)
     except BlockingIOError:
-        os.set_blocking(writer, True)
-    return reader, writer
+        os.set_blocking(writer, was_blocking)
+
+
+def start_with_output(url, writer):
+    return start_worker(show, url, stdin=subprocess.PIPE, stdout=writer, stderr=subprocess.PIPE)
 
 
 def ask_while_stalled():
-    """Returns once the worker has asked for the stock."""
+    """Stalls after the first, empty screen, and returns once the worker has asked for the stock."""
     url, calls = start_stock_service(delay=0)
-    reader, writer = full_pipe()
-    worker = start_worker(show, url, stdin=subprocess.PIPE, stdout=writer, stderr=subprocess.PIPE)
+    reader, writer = os.pipe()
+    worker = start_with_output(url, writer)
+    assert json.loads(os.read(reader, 4096)) == {"type": "screen", "cards": []}
+    fill(writer)
     os.close(writer)
     worker.stdin.write(line("comment", viewer="ann", position_ms=0, text="大衣有货吗"))
     worker.stdin.flush()
@@ -57,6 +62,19 @@ assert worker.wait(10) == 0
 worker, output, _ = ask_while_stalled()
 worker.terminate()
 assert worker.wait(20) == 3
+[handoff] = [json.loads(each) for each in worker.stderr if each.startswith(b"{")]
+assert handoff["askers"] == [{"viewer": "ann", "question": "大衣有货吗"}]
+
+# It's left there too if the reader has no room even for the first screen, and then goes away.
+reader, writer = os.pipe()
+fill(writer)
+worker = start_with_output(start_stock_service(delay=0)[0], writer)
+os.close(writer)
+worker.stdin.write(line("comment", viewer="ann", position_ms=0, text="大衣有货吗"))
+worker.stdin.flush()
+time.sleep(0.5)
+os.close(reader)
+assert worker.wait(10) == 3
 [handoff] = [json.loads(each) for each in worker.stderr if each.startswith(b"{")]
 assert handoff["askers"] == [{"viewer": "ann", "question": "大衣有货吗"}]
 
