@@ -12,6 +12,17 @@ fn Desk.expired_askers(edit self, now: MonotonicTime) -> List<List<Text>> {
   @expire(now).map(handoff => handoff.askers.map(asker => asker.viewer))
 }
 
+// ## The studio's reports
+
+test "a resent report doesn't put an old product back on air" {
+  start = Clock.monotonic()
+  var desk = desk_with_coat(start)
+  desk.handle(feature("tea", 60_000), start)
+  desk.handle(feature("coat", 0), start)
+  desk.handle(comment("ann", 65_000, "多少钱"), start)
+  expect desk.send_reply(start) == "西湖龙井：128元一罐 1"
+}
+
 // ## Expiry
 
 test "a card lasts while its product is on air, and then waits for delayed viewers" {
