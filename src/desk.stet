@@ -71,6 +71,11 @@ pub fn Desk.new(take show: Show, has_stock_service: Bool = true) -> Desk {
 pub fn Desk.handle(edit self, event: Event, now: MonotonicTime) {
   claim identical(self, Desk { ..old self, timeline: @timeline, cards: @cards })
 
+  // A resent report that the studio never corrected changes nothing.
+  spec is_resent = event is :feature(report)
+    and (old @timeline).has_uncorrected(report.product, report.position_ms)
+  claim if is_resent { identical(self, old self) }
+
   // A studio report holds from its own position onward, and nothing else changes the timeline.
   claim every position: Position {
     @timeline.product_at(position) == match event {

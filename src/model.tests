@@ -35,6 +35,7 @@ table Span | seconds: Int {
 
 type Step =
   | present(Item?)
+  | resend(back: u8)
   | ask(Person, lag: Span, named: Item?, Theme)
   | host_answers
   | stock_answers(is_up: Bool)
@@ -68,7 +69,8 @@ data Note { id: Int, item: Item?, theme: Theme, people: List<Person>, off_air_si
 
 data Model {
   rules: Rules,
-  pictures: List<Item?> = [none],  // what was on air in each second so far
+  pictures: List<Item?> = [none],    // what was on air in each second so far
+  reports: List<(Item?, Int)> = [],  // those that were accepted, with the second that each starts
   notes: List<Note> = [],
   notes_made: Int = 0,
   replies: List<(Note, Int)> = [],  // with when it was sent
@@ -78,9 +80,15 @@ data Model {
 fn Model.now(self) -> Int { @pictures.size - 1 }
 fn Model.on_air(self) -> Item? { @pictures[@now()] }
 
-fn Model.present(edit self, item: Item?) {
+fn Model.present(edit self, item: Item?, from: Int) {
+  if @reports.find_last_where(report => report == (item, from)) is some(earlier)
+      and not @reports[earlier + 1..].any(((_, start)) => start <= from) {
+    return
+  }
+
+  @reports.push((item, from))
   now = @now()
-  @pictures[now] = item
+  for second in from..=now { @pictures[second] = item }
   for edit note in @notes {
     if note.item == item { note.off_air_since = none }
     if note.item != item and note.off_air_since is none { note.off_air_since = now }
@@ -148,12 +156,17 @@ type Studio {
 
 fn Studio.now(self) -> MonotonicTime { @start + 1s * @model.now() }
 
+fn Studio.report(edit self, item: Item?, from: Int) {
+  @desk.handle(feature(item.map(each => copy each.name), from * 1000), @now())
+  @model.present(item, from)
+}
+
 fn Studio.play(edit self, step: Step) {
   now = @now()
   match step {
-    :present(item) => {
-      @desk.handle(feature(item.map(each => copy each.name), @model.now() * 1000), now)
-      @model.present(item)
+    :present(item) => @report(item, @model.now())
+    :resend(back) => if @model.reports.last_items(back % 8 + 1).first() is some((item, from)) {
+      @report(item, from)
     }
     :ask(person, lag, named, theme) => {
       watched = max(@model.now() - lag.seconds, 0)
@@ -241,11 +254,12 @@ fn pick<T: Copy>(edit rng: random.Rng, choices: [T]) -> T { choices[rng.below(ch
 
 fn busy_step(edit rng: random.Rng) -> Step {
   item: Item? = Item.all.get(rng.below(Item.all.size + 1))
-  match rng.below(10) {
+  match rng.below(11) {
     0 => :present(item)
     1 => :host_answers
     2 => :stock_answers(rng.below(3) > 0)
     3 | 4 => :pass(pick(edit rng, Span.all))
+    5 => :resend(u8(rng.below(8)))
     else => {
       :ask(pick(edit rng, Person.all), pick(edit rng, Span.all), item, pick(edit rng, Theme.all))
     }

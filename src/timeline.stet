@@ -14,6 +14,15 @@ pub fn Timeline.new() -> Timeline {
   Timeline {}
 }
 
+// Whether this report has been accepted, and none since then starts at or before it.
+pub spec fn Timeline.has_uncorrected(self, product: Text?, from: Position) -> Bool {
+  any at, cue in @cues {
+    cue.product == product
+      and cue.from == from
+      and every later in at + 1..@cues.size { @cues[later].from > from }
+  }
+}
+
 // The newest report wins from its position onward, so the studio can correct an earlier one.
 pub fn Timeline.feature(edit self, product: Text?, from: Position) {
   claim every position: Position {
