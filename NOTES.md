@@ -12,9 +12,12 @@ None.
 5. Replies never flood the chat.
 6. As the host, I see only a few cards, the most wanted first, and none that has expired.
 7. A slow or broken stock service holds up nothing but the stock answers.
+8. A resent report that the studio never corrected changes nothing.
 
 ## Other rules
-- When two reports from the studio cover the same part of the stream, the newer one wins.
+- When two reports from the studio cover the same part of the stream, the newer one wins. But one
+  with the same product and position as an earlier one is ignored, unless a report accepted since
+  then starts at or before that position.
 - Keywords ignore case and full-width forms. Where they overlap, the first wins, and then the
   longest. None is found inside a longer number, date or Latin word, so "21号", "2.1号" and "2月1号"
   don't name "1号".

@@ -62,9 +62,10 @@ stops in the same way, with the handoffs on standard error.
   viewers are still asking.
 - **A product that the show file lacks gets no replies.** If the studio presents one, its questions
   go to the host.
-- **A report has to come before the comments on it.** A late one is a correction, which moves no
-  question that's already on a card. A malformed one is logged and skipped, so viewers get the
-  previous product's answers until the next report.
+- **A report has to come before the comments on it.** A resent one is ignored, unless it has been
+  corrected since. Any other late one is a correction, which moves no question that's already on a
+  card. A malformed one is logged and skipped, so viewers get the previous product's answers until
+  the next report.
 - **Cards don't survive a kill** or a power cut, since they're only in memory. A second Ctrl-C, or a
   stop that takes over 10 s, is like a kill. A line that's sent after the last read is never seen.
 - **A reply counts as served once it's written.** Keeping up is the poster's job. One that has
@@ -76,7 +77,7 @@ stops in the same way, with the handoffs on standard error.
 The numbers are those of the rules in NOTES.md. Each proof holds for any settings, and is about one
 step, such as handling an event or choosing a reply. None covers a step that panics.
 
-1. **The right product.** A studio report holds from its own position onward, and nothing else
+1. **The right product.** A studio report that isn't ignored (8) holds from its own position onward, and nothing else
    changes what was in the picture. A question in which no product's keyword is found belongs to the
    product at that viewer's position, and any other to the products that were found. Finding the
    keywords, and telling a question on no topic from chatter, are only tested.
@@ -107,6 +108,8 @@ step, such as handling an event or choosing a reply. None covers a step that pan
 7. **Stock holds up nothing else.** When it's time for a reply, one is chosen if any card outside
    its repeat gap has a known answer, however many others are waiting for stock. That the loop never
    waits for the service is only tested.
+8. **Resent reports.** A report is ignored exactly when the same one has been accepted, and none
+   since then starts at or before it. It then changes no picture, card or deadline.
 
 ## What's only tested
 - Finding keywords, against a plain search.

@@ -1,6 +1,6 @@
 // All that the worker knows about a show in progress. It uses no ports.
 import ./cards { Card, Cards }
-import ./messages { Event, Handoff, Reply, View, are_handoffs_for }
+import ./messages { Event, Feature, Handoff, Reply, View, are_handoffs_for }
 import ./pace { Pace }
 import ./questions { Classifier, Subject }
 import ./screen { Screen }
@@ -76,19 +76,23 @@ pub fn Desk.handle(edit self, event: Event, now: MonotonicTime) {
     and (old @timeline).has_uncorrected(report.product, report.position_ms)
   claim if is_resent { identical(self, old self) }
 
-  // A studio report holds from its own position onward, and nothing else changes the timeline.
+  // Any other holds from its own position onward, and nothing else changes the timeline.
   claim every position: Position {
     @timeline.product_at(position) == match event {
-      :feature(feature) if position >= feature.position_ms => feature.product
+      :feature(feature) if not is_resent and position >= feature.position_ms => feature.product
       else => (old @timeline).product_at(position)
     }
   }
 
   claim @timeline.on_air()
-    == if event is :feature(feature) { feature.product } else { (old @timeline).on_air() }
+    == if event is :feature(feature) and not is_resent {
+      feature.product
+    } else {
+      (old @timeline).on_air()
+    }
 
   // It keeps every card, and those that it takes off air have `linger` left.
-  claim if event is :feature(feature) {
+  claim if event is :feature(feature) and not is_resent {
     @cards.has_followed(old @cards, feature.product, now + @show.seconds.linger)
   }
 
@@ -118,7 +122,7 @@ pub fn Desk.handle(edit self, event: Event, now: MonotonicTime) {
 
   deadline = now + @show.seconds.linger
   match event {
-    :feature(feature) => {
+    :feature(feature) => if not @is_resent(feature) {
       @timeline.feature(feature.product, feature.position_ms)
       @cards.follow(feature.product, deadline)
     }
@@ -133,6 +137,10 @@ pub fn Desk.handle(edit self, event: Event, now: MonotonicTime) {
     }
     :answered(answered) => @cards.close(answered.card)
   }
+}
+
+pub fn Desk.is_resent(self, feature: Feature) -> Bool {
+  @timeline.is_resent(feature.product, feature.position_ms)
 }
 
 pub fn Desk.expire(edit self, now: MonotonicTime) -> List<Handoff> {

@@ -28,11 +28,15 @@ pub fn Feed.read_into(edit self, edit desk: Desk, timeout: Duration) {
       continue
     }
 
-    desk.handle(event, now)
-    if event is :feature(feature) and feature.product is some(id) and not desk.has_product(id) {
+    if event is :feature(feature)
+        and feature.product is some(id)
+        and not desk.has_product(id)
+        and not desk.is_resent(feature) {
       Log.line("question-cards: line {@lines.number}: the show has no product {id}")
       @had_errors = true
     }
+
+    desk.handle(event, now)
   }
 }
 

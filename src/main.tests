@@ -130,6 +130,7 @@ test "a product that the show file lacks is reported, and keeps its viewers' que
     type_events(worker, [
       feature("coat", 0),
       feature("hat", 1000),
+      feature("hat", 1000),
       comment("ann", 999, "多少钱"),
       comment("bo", 1000, "多少钱，有货吗"),
     ])

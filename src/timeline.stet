@@ -23,6 +23,12 @@ pub spec fn Timeline.has_uncorrected(self, product: Text?, from: Position) -> Bo
   }
 }
 
+pub fn Timeline.is_resent(self, product: Text?, from: Position) -> Bool {
+  claim result == @has_uncorrected(product, from)
+
+  @cue_at(from) is some(cue) and cue.product == product and cue.from == from
+}
+
 // The newest report wins from its position onward, so the studio can correct an earlier one.
 pub fn Timeline.feature(edit self, product: Text?, from: Position) {
   claim every position: Position {
@@ -35,8 +41,10 @@ pub fn Timeline.feature(edit self, product: Text?, from: Position) {
   @cues.push(Cue { from, product })
 }
 
-pub fn Timeline.product_at(self, position: Position) -> Text? {
-  (try @cues.last_where(cue => cue.from <= position)).product
+pub fn Timeline.product_at(self, position: Position) -> Text? { (try @cue_at(position)).product }
+
+fn Timeline.cue_at(self, position: Position) -> read Cue? {
+  @cues.last_where(cue => cue.from <= position)
 }
 
 // The product that the host is presenting now, which viewers will see a little later.
