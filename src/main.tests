@@ -95,6 +95,23 @@ test "a bad line is reported, and the show goes on" {
   })
 }
 
+test "a position with a fraction is rounded down" {
+  input = [
+    `{"type":"feature","position_ms":0,"product":"coat"}`,
+    `{"type":"feature","position_ms":60000.5,"product":"tea"}`,
+    `{"type":"comment","viewer":"ann","position_ms":60000.25,"text":"尺码"}`,
+    `{"type":"comment","viewer":"bo","position_ms":59999.9,"text":"尺码"}`,
+  ]
+  with_studio(() => {
+    worker = start_command("show.json")
+    worker.type_text(input.join("\n"))
+    worker.close_input()
+    expect worker.wait_for_exit(1s) == 0
+    expect handoffs(worker).map(handoff => (handoff.product, handoff.askers[0].viewer))
+      == [("tea", "ann"), ("coat", "bo")]
+  })
+}
+
 test "the line after a bad one is read, even if it comes with the end of the input" {
   input = "{"not json\n".repeat(3)}{json.encode(comment("ann", 5, "尺码"))}"
   with_studio(() => {
