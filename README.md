@@ -25,9 +25,9 @@ are optional:
 | `seconds.repeat_gap` | 15 | The same, for two replies on one product and topic |
 | `seconds.stock_life` | 10 | How long a stock answer is good for |
 
-**Standard input** has one JSON event on each line. `position_ms` is a position in the stream, as a
-whole number: where the studio changed product, or where the viewer's player was as they typed. A
-break has no `product`.
+**Standard input** has one JSON event on each line. `position_ms` is a position in the stream: where
+the studio changed product, or where the viewer's player was as they typed. A fraction is rounded
+down, and a negative position is refused. A break has no `product`.
 
     {"type":"feature","product":"coat","position_ms":0}
     {"type":"comment","viewer":"小红","position_ms":52000,"text":"尺码偏大吗"}

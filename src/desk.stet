@@ -2,11 +2,12 @@
 import ./cards { Card, Cards }
 import ./messages { Event, Feature, Handoff, Reply, View, are_handoffs_for }
 import ./pace { Pace }
+import ./position { Position }
 import ./questions { Classifier, Subject }
 import ./screen { Screen }
 import ./show { Show }
 import ./stock { Check, Checked, Stock }
-import ./timeline { Position, Timeline }
+import ./timeline { Timeline }
 
 pub type Desk {
   show: Show,

@@ -1,9 +1,9 @@
 // The JSON lines that the worker reads and writes.
 import json { Json }
 import ./cards { Card, CardId }
+import ./position { Position }
 import ./questions { Comment, Subject }
 import ./screen { Row }
-import ./timeline { Position }
 
 pub type Event = feature(Feature) | comment(Comment) | answered(Answered)
 pub Event is Json { tag = :member("type") }

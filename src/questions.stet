@@ -2,8 +2,9 @@
 import json { Json }
 import unicode
 import ./keywords { Keywords, Mentions, has_word }
+import ./position { Position }
 import ./show { Show, fold, stock_topic }
-import ./timeline { Position, Timeline }
+import ./timeline { Timeline }
 
 // `position_ms` is where the viewer's player was when the comment was typed.
 pub data Comment is Json { viewer: Viewer, position_ms: Position, text: Text }

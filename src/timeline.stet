@@ -1,7 +1,5 @@
 // Which product was in the picture at each point of the stream.
-
-// Milliseconds into the stream. The studio and the viewers' players count them alike.
-pub type Position = Int where it >= 0
+import ./position { Position }
 
 // `product` is none during a break.
 data Cue { from: Position, product: Text? }
