@@ -78,6 +78,14 @@ test "support gets each unanswered card with its askers" {
   })
 }
 
+test "support gets a viewer's later words on a topic" {
+  input = lines_of([comment("ann", 1, "尺码偏大吗"), comment("ann", 2, "XL的袖子多长")])
+  with_studio(() => {
+    expect run_command("show.json", input: input).stdout
+      .contains(`"askers":[{"viewer":"ann","question":"尺码偏大吗","later":["XL的袖子多长"]}]`)
+  })
+}
+
 test "a bad line is reported, and the show goes on" {
   bad_line = each(
     "not json",
