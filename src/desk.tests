@@ -1,4 +1,6 @@
+import json
 import unicode
+import ./messages { Message }
 import ./samples { answered, comment, feature, sample_show }
 import ./stock { Level }
 
@@ -151,6 +153,46 @@ test "whatever a viewer types, the host sees one short line, and support gets it
   expect not question.is_blank() and unicode.display_width(question) <= 40
   expect not question.chars.any(char => char.is_unsafe_to_print())
   expect desk.close()[0].askers[0].question == text
+}
+
+// ## Handoffs
+
+// The first three are on one topic, and the others are one question on none.
+table Remark | text: Str {
+  fit        | "尺码偏大吗"
+  fit_again  | "尺码偏大吗？"
+  sleeves    | "XL的袖子多长"
+  pills      | "起球吗"
+  pills_too  | "起球吗？"
+}
+
+// An asker as support reads them.
+data Received is json.Json { viewer: Text, question: Text, later: List<Text>? }
+
+test "support gets each viewer once, with all that they said on a topic, once and in order" (
+  comments: List<(Bool, Remark)>,
+) {
+  start = Clock.monotonic()
+  var desk = desk_with_coat(start), said = Map<Text?, Map<Text, List<Text>>>()
+  for (is_ann, remark) in comments {
+    viewer = if is_ann { "ann" } else { "bo" }
+    topic: Text? = if remark is :pills | :pills_too { none } else { "size" }
+    desk.ask(viewer, remark.text, start)
+    said.get_or_insert(topic, Map()).get_or_insert(viewer, []).push_unique(remark.text)
+  }
+
+  desk.handle(feature("tea", 1000), start)
+  handoffs = if each(false, true) { desk.close() } else { desk.expire(start + 1h) }
+  expect handoffs.map(handoff => handoff.topic) == said.keys()
+  for handoff in handoffs {
+    expected = said[handoff.topic].map((viewer, words) => {
+      has_later = handoff.topic is not none and words.size > 1
+      Received { viewer, question: words[0], later: if has_later { words[1..] } else { none } }
+    })
+
+    sent = json.parse(Message.handoff(handoff).line())
+    expect sent.at("askers").decode<List<Received>>() == expected
+  }
 }
 
 // ## Replies
