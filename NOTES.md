@@ -5,7 +5,8 @@ None.
 
 ## Rules that must always hold
 1. If I name no product, my question is about the one that was on my screen when I typed it.
-2. I count once on a card, however often I repeat myself.
+2. I count once on a card, however often I repeat myself, and however many of my comments support
+   gets.
 3. I'm never sent a stock answer that has expired.
 4. Unless the worker is killed, my question is never lost. A reply to it is written, or the host
    answers it, or support gets it with my name on it, and only one of those happens.
@@ -30,7 +31,8 @@ None.
 - Questions on no topic share a card only if their letters and numbers are the same, leaving out the
   product's name. A minus sign counts, and so does whatever is between two digits. Those that name
   several products have to name the same ones, in the same order.
-- A card keeps each viewer's first words, and drops their repeats.
+- A card on no topic keeps only each viewer's first words. A viewer's `later` words on a topic's
+  card only go to support, so the host's answer or a reply closes those too.
 - A card that's opened while its product is off air expires `linger` after that. Asking again never
   extends it. If the product comes back on air first, the card stays.
 - A question that was typed while no product was in the picture has a card with no product, which

@@ -37,11 +37,12 @@ down, and a negative position is refused. A break has no `product`.
 has an `expires_at`, and whatever posts it must not do so after that time. A `screen` replaces the
 host's whole screen: the product on air first, then the most askers, then the oldest. Every run
 begins with an empty one, which clears any cards that a killed run left. A `handoff` is for support,
-and its `reason` is `expired` or `show_ended`.
+and its `reason` is `expired` or `show_ended`. If an asker made other comments on a topic's card,
+`later` lists them in order, without exact repeats of that asker's earlier words.
 
     {"type":"reply","card":2,"product":"tea","topic":"price","askers":1,"text":"西湖龙井：128元一罐"}
     {"type":"screen","cards":[{"card":1,"product":"coat","topic":"size","question":"尺码偏大吗","askers":1}]}
-    {"type":"handoff","card":1,"product":"coat","topic":"size","reason":"expired","askers":[{"viewer":"小红","question":"尺码偏大吗"}]}
+    {"type":"handoff","card":1,"product":"coat","topic":"size","reason":"expired","askers":[{"viewer":"小红","question":"尺码偏大吗","later":["XL的袖子多长"]}]}
 
 **The stock service** answers `GET $STOCK_URL/stock/ID` with `{"available": 12}`, and may add
 `valid_for_ms` to shorten that answer's life. While it's failing, the host sees the question. If
@@ -82,8 +83,8 @@ step, such as handling an event or choosing a reply. None covers a step that pan
    product at that viewer's position, and any other to the products that were found. Finding the
    keywords, and telling a question on no topic from chatter, are only tested.
 2. **Counting once.** A comment puts its viewer on each of its questions' cards, and on no other. A
-   repeat changes neither the count nor their first words. A reply and a redrawn screen give that
-   count. Which questions on no topic share a card is only tested.
+   repeat changes neither the count nor their first words. On a topic's card, words that they haven't used there are kept after
+   those. A reply and a redrawn screen give that count. Which questions on no topic share a card is only tested.
 3. **No stale stock.** A stock reply is only chosen while that product's latest answer has over a
    second left, counting from when it was asked for, and its text has that answer's count. The
    worker allows the write to wait only until that last second. That each answer comes back with its
@@ -92,7 +93,7 @@ step, such as handling an event or choosing a reply. None covers a step that pan
 4. **Served once.** A card only closes by its reply, the host's answer, its expiry or the show's
    end. Each of those closes just its own cards, and no number is used twice in a run. A reply
    closes its card exactly when it has been written. A card that expires or is open at the end gets
-   one handoff, with each asker once and their first words, and the worker tries to write each of
+   one handoff, with each asker once and all their words that it kept, and the worker tries to write each of
    those in turn. That they reach standard error if the output breaks, and that waiting input is
    read at a stop, are only tested. All of this is about cards, and a question that the keywords
    miss never gets one (see Limits).

@@ -3,12 +3,16 @@ import ./questions { Subject }
 
 pub type CardId = Int where it >= 1
 
+// A viewer's comments on a card. Only a topic's card keeps `later` ones, since any other card's
+// comments all ask the same question.
+pub data Words { first: Text, later: Set<Text> = Set() }
+
 pub type Card {
   pub readonly id: CardId,
   pub readonly subject: Subject,
 
-  // Each viewer's first words on the subject, in the order that they asked.
-  pub readonly askers: Map<Text, Text>,
+  // Each viewer's words on the subject, in the order that they first asked.
+  pub readonly askers: Map<Text, Words>,
 
   // This is none while the card's product is on air.
   pub readonly expires_at: MonotonicTime?,
@@ -72,8 +76,12 @@ pub fn Cards.is_live(self, subject: Subject, id: CardId, now: MonotonicTime) -> 
   @open.get(subject) is some(card) and card.id == id and not card.is_expired(now)
 }
 
-pub spec fn Cards.words_of(self, subject: Subject, viewer: Text) -> Text? {
-  if @open.get(subject) is some(card) { card.askers.get(viewer) } else { none }
+pub spec fn Cards.words_of(self, subject: Subject, viewer: Text) -> [Text] {
+  if @open.get(subject) is some(card) and card.askers.get(viewer) is some(words) {
+    [words.first] + words.later.keys()
+  } else {
+    []
+  }
 }
 
 // Whether these are the cards from `before`, once the viewer has asked about each subject.
@@ -88,8 +96,11 @@ pub spec fn Cards.has_gained(
     joins = subjects.has(subject) and not before.has_asker(subject, viewer)
     @count(subject) == before.count(subject) + if joins { 1 } else { 0 }
       and every anyone: Text {
-        @words_of(subject, anyone)
-          == if joins and anyone == viewer { words } else { before.words_of(subject, anyone) }
+        said = before.words_of(subject, anyone)
+        is_kept = subjects.has(subject)
+          and anyone == viewer
+          and (joins or (subject.about is :topic(_) and not said.has(words)))
+        @words_of(subject, anyone) == if is_kept { said + [words] } else { said }
       }
       and if before.open.get(subject) is some(card) {
         @open.get(subject) is some(kept)
@@ -119,7 +130,7 @@ pub fn Cards.ask(
   claim @count(subject)
     == (old self).count(subject) + if (old self).has_asker(subject, viewer) { 0 } else { 1 }
 
-  // Everyone keeps their first words, and an open card keeps its number and its deadline.
+  // Everyone keeps their words, and an open card keeps its number and its deadline.
   claim @has_gained(old self, [subject], viewer, words)
   claim (old @open).has(subject) or @open[subject].expires_at == expires_at
   claim every other: Subject {
@@ -131,7 +142,8 @@ pub fn Cards.ask(
     @next_id += 1
   }
 
-  if not @open[subject].askers.has(viewer) { @open[subject].askers[viewer] = words }
+  edit said = @open[subject].askers.get_or_insert_by(viewer, () => Words { first: words })
+  if subject.about is :topic(_) and words != said.first { said.later.add(words) }
 }
 
 // Whether these are the cards from `before`, with the deadlines that `follow` should give them.

@@ -72,7 +72,7 @@ test "support gets each unanswered card with its askers" {
     run = run_command("show.json", input: input.join("\n"))
     expect run.exit_code == 0
     expect run.stdout.lines().filter(line => line.contains("handoff")) == [
-      `{"type":"handoff","card":1,"product":"coat","topic":"size","reason":"show_ended","askers":[{"viewer":"ann","question":"尺码准吗"},{"viewer":"bo","question":"1号有XL吗"}]}`,
+      `{"type":"handoff","card":1,"product":"coat","topic":"size","reason":"show_ended","askers":[{"viewer":"ann","question":"尺码准吗","later":["尺码！"]},{"viewer":"bo","question":"1号有XL吗"}]}`,
       `{"type":"handoff","card":2,"product":"tea","reason":"show_ended","askers":[{"viewer":"cy","question":"苦不苦？"}]}`,
     ]
   })

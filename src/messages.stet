@@ -33,7 +33,10 @@ pub data View { cards: List<Row> }
 // An unanswered card, for the support staff.
 pub data Handoff { card: CardId, product: Text?, topic: Text?, reason: Reason, askers: List<Asker> }
 pub type Reason = expired | show_ended
-pub data Asker { viewer: Text, question: Text }
+
+// `later` has their other comments on a topic's card.
+pub data Asker { viewer: Text, question: Text, later: List<Text> = [] }
+Asker is Json { omits_defaults = true }
 
 // Support gets every asker, once, with their own words.
 spec fn Handoff.is_for(self, card: Card, reason: Reason) -> Bool {
@@ -42,7 +45,11 @@ spec fn Handoff.is_for(self, card: Card, reason: Reason) -> Bool {
     and @topic == card.subject.topic()
     and @reason == reason
     and @askers.map(asker => asker.viewer) == card.askers.keys()
-    and every asker in @askers { card.askers.get(asker.viewer) == asker.question }
+    and every asker in @askers {
+      card.askers.get(asker.viewer) is some(words)
+        and asker.question == words.first
+        and asker.later == words.later.keys()
+    }
 }
 
 // Whether there's one handoff for each of these cards, and no other.
@@ -58,7 +65,10 @@ pub fn Handoff.of(card: Card, reason: Reason) -> Handoff {
     product: card.subject.product,
     topic: card.subject.topic(),
     reason,
-    askers: card.askers.keys().map(viewer => Asker { viewer, question: card.askers[viewer] }),
+    askers: card.askers.keys().map(viewer => {
+      words = card.askers[viewer]
+      Asker { viewer, question: words.first, later: words.later.keys() }
+    }),
   }
 }
 
