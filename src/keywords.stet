@@ -8,6 +8,15 @@ pub type Keywords { searcher: multi_search.Searcher, meanings: List<Meaning> }
 // `rest` is its text with a space in place of each keyword.
 pub data Mentions { products: List<Text> = [], topics: List<Text> = [], rest: Text = "" }
 
+// A keyword that was found between these offsets.
+pub data Hit { start: Size, end: Size, meaning: Meaning }
+
+// A comment's folded text, or a stretch of it, with its keywords in order.
+pub type Passage { pub readonly text: Str, hits: List<Hit>, pub readonly mentions: Mentions }
+  claim every id: Text {
+    @mentions.products.has(id) == any hit in @hits { hit.meaning == :product(id) }
+  }
+
 pub fn Keywords.new(show: Show) -> Keywords {
   vocabulary = show.vocabulary()
   words = vocabulary.keys()
@@ -61,7 +70,7 @@ pub fn has_word(text: Str, word: Str) -> Bool {
 }
 
 // Where keywords overlap, the first one wins, and then the longest. `text` has been folded.
-pub fn Keywords.find(self, text: Str) -> Mentions {
+pub fn Keywords.find(self, text: Str) -> Passage {
   var found = List<multi_search.Match>()
   @searcher.each_end(text, (end, index) => {
     start = end - @searcher.needle_size(index)
@@ -71,17 +80,43 @@ pub fn Keywords.find(self, text: Str) -> Mentions {
   })
 
   found.sort_by(each => (each.start, -each.end))
-  var mentions = Mentions {}, covered = 0
+  var hits = List<Hit>()
   for each in found {
-    if each.start < covered { continue }
-    mentions.rest.add("{text[covered..each.start]} ")
-    covered = each.end
-    match @meanings[each.index] {
+    if hits.last() is some(last) and each.start < last.end { continue }
+    hits.push(Hit { start: each.start, end: each.end, meaning: @meanings[each.index] })
+  }
+
+  Passage.of(text, hits)
+}
+
+fn Passage.of(text: Str, take hits: List<Hit>) -> Passage {
+  var mentions = Mentions {}, covered = 0
+  for hit in hits {
+    mentions.rest.add("{text[covered..hit.start]} ")
+    covered = hit.end
+    match hit.meaning {
       :product(id) => mentions.products.push_unique(id)
       :topic(name) => mentions.topics.push_unique(name)
     }
   }
 
   mentions.rest.add(text[covered..])
-  mentions
+  Passage { text, hits, mentions }
+}
+
+// Returns the keyword that the byte at this offset belongs to.
+pub fn Passage.keyword_at(self, offset: Int) -> read Hit? {
+  hit = try @hits.get(@hits.partition_point(each => each.end <= offset))
+  if hit.start <= offset { hit } else { none }
+}
+
+// Neither offset may be inside a keyword.
+pub fn Passage.between(self, start: Size, end: Size) -> Passage {
+  claim every id in result.mentions.products { @mentions.products.has(id) }
+
+  first = @hits.partition_point(hit => hit.start < start)
+  past = @hits.partition_point(hit => hit.start < end)
+  hits =
+    @hits[first..past].map(hit => Hit { ..hit, start: hit.start - start, end: hit.end - start })
+  Passage.of(@text[start..end], hits)
 }

@@ -1,7 +1,7 @@
 import ./samples { sample_show }
 import ./show { Product }
 
-fn mentions(text: Str) -> Mentions { Keywords.new(sample_show()).find(text) }
+fn mentions(text: Str) -> Mentions { Keywords.new(sample_show()).find(text).mentions }
 
 expect mentions("") == Mentions {}
 expect mentions("主播好") == Mentions { rest: "主播好" }
@@ -19,7 +19,7 @@ test "a keyword isn't found inside a longer number or word" {
 
 fn products_named(keyword: Text, text: Str) -> List<Text> {
   show = Show { products: [Product { id: "oil", name: keyword }], topics: [] }
-  Keywords.new(show).find(text).products
+  Keywords.new(show).find(text).mentions.products
 }
 
 test "a date or a decimal doesn't name a product" {
@@ -46,12 +46,28 @@ test "a stop or a month that isn't inside a number hides no keyword" {
 test "a keyword inside a longer one doesn't count" {
   var show = sample_show()
   show.products.push(Product { id: "knife", name: "大衣快递开箱刀" })
-  expect Keywords.new(show).find("大衣快递开箱刀") == Mentions { products: ["knife"], rest: " " }
+  expect Keywords.new(show).find("大衣快递开箱刀").mentions
+    == Mentions { products: ["knife"], rest: " " }
 }
 
 test "a show may have no keywords" {
-  expect Keywords.new(Show { products: [], topics: [] }).find("多少钱")
+  expect Keywords.new(Show { products: [], topics: [] }).find("多少钱").mentions
     == Mentions { rest: "多少钱" }
+}
+
+test "a stretch of a comment has the keywords that it would have alone" {
+  keywords = Keywords.new(sample_show())
+  stretches: [Str] = ["", "1号多少钱,", "好,", "大衣和2号?"]
+  (before, middle, after) = (each(stretches), each(stretches), each(stretches))
+  text = "{before}{middle}{after}"
+  expect keywords.find(text).between(before.size, before.size + middle.size).mentions
+    == mentions(middle)
+}
+
+test "each byte of a keyword belongs to it, and no other does" {
+  passage = Keywords.new(sample_show()).find("a 1号xl b")
+  expect List.filled_by(10, offset => passage.keyword_at(offset)?.start else -1)
+    == [-1, -1, 2, 2, 2, 2, 6, 6, -1, -1]
 }
 
 // ## A plain model, which tries every keyword at every character
@@ -127,6 +143,6 @@ test "they are in every text of three pieces" {
   keywords = Keywords.new(sample_show())
   vocabulary = sample_show().vocabulary()
   for text in pieces.flat_map(a => pieces.flat_map(b => pieces.map(c => "{a}{b}{c}"))) {
-    expect keywords.find(text) == plain_mentions(vocabulary, text)
+    expect keywords.find(text).mentions == plain_mentions(vocabulary, text)
   }
 }

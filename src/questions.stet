@@ -41,7 +41,7 @@ pub fn Classifier.new(show: Show) -> Classifier {
 // chatter.
 pub fn Classifier.subjects(self, comment: Comment, timeline: Timeline) -> List<Subject> {
   // Its products are those that it names, or else the one that its viewer was watching.
-  spec found = @keywords.find(fold(comment.text))
+  spec found = @keywords.find(fold(comment.text)).mentions
   spec watched = timeline.product_at(comment.position_ms)
   claim every subject in result {
     if found.products.is_empty() {
@@ -60,7 +60,7 @@ pub fn Classifier.subjects(self, comment: Comment, timeline: Timeline) -> List<S
     }
   }
 
-  mentions = @keywords.find(fold(comment.text))
+  mentions = @keywords.find(fold(comment.text)).mentions
   subjects_for(mentions.products, @abouts(mentions), timeline, comment.position_ms)
 }
 
