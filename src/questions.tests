@@ -31,6 +31,13 @@ test "a comment can ask several questions" {
   ]
 }
 
+fn worded(product: Text, wording: Str) -> Subject { Subject { product, about: :wording(wording) } }
+
+test "a question on no topic isn't lost behind one on a topic" {
+  expect subjects_at(1000, "多少钱？会起球吗？")
+    == [topic("coat", "price"), worded("coat", "会起球吗")]
+}
+
 test "a question on no topic is known by its wording, without punctuation" {
   expect subjects_at(1000, each("会起球吗", "会起球吗？？", " 会 起球吗😭"))
     == [Subject { product: "coat", about: :wording("会起球吗") }]
