@@ -137,3 +137,119 @@ test "a question word counts as a whole word, and never as part of one" {
 test "any text can be classified" (text: Text) {
   expect subjects_at(1000, text).all(subject => subject.product is not none)
 }
+
+// ## Comments with several parts
+
+// What a part is, taken by itself.
+type Role = on_topic | question | chatter
+
+table Phrase  | text: Str        | role: Role {
+  price       | "多少钱"         | :on_topic
+  tea_stock   | "2号有货吗"      | :on_topic
+  pills       | "会起球吗"       | :question
+  weight      | "穿1,200次行吗"  | :question
+  range       | "能不能 3 4岁穿" | :question
+  latin       | "哪有 l 码"      | :question
+  kettle      | "水壶重吗"       | :question
+  comparison  | "大衣比龙井好吗" | :question
+  excuse_me   | "请问"           | :chatter
+  only_named  | "大衣呢😭"       | :chatter
+  overlapping | "是不是不是"     | :chatter
+  thanks      | "谢谢"           | :chatter
+}
+
+const stops: List<Text> = ["?", "？", "!", "！", ",", "，", ";", "；", "。", "｡"]
+
+fn topic_subjects(subjects: [Subject]) -> List<Subject> {
+  subjects.filter(subject => subject.about is :topic(_))
+}
+
+test "each question in a comment gets the card that it would get alone, after the topics' cards" (
+  before: List<Phrase>,
+  after: List<Phrase>,
+) {
+  phrases = before + [Phrase.price] + after + [Phrase.pills]
+  text = phrases.map(phrase => phrase.text).join(each("，", "!! ", "；"))
+  subjects = subjects_at(1000, text)
+
+  // With no marks the comment is one part, and has only its topics' cards.
+  var expected = topic_subjects(subjects_at(1000, phrases.map(phrase => phrase.text).join("~")))
+  products = expected.filter(subject => subject.topic() == "price").map(subject => subject.product)
+  for phrase in phrases.filter(phrase => phrase.role == :question) {
+    alone = subjects_at(1000, phrase.text)
+    names_product = phrase is :kettle | :comparison
+    expected += if names_product {
+      alone
+    } else {
+      products.map(product => Subject { ..alone[0], product })
+    }
+  }
+
+  expect subjects == expected
+}
+
+test "a comment is cut after each stop, and at spaces between Chinese characters" {
+  for cut in stops + [" ", "\u{3000}", "  ", "\n"] {
+    for text in ["多少钱{cut}会起球吗", "会起球吗{cut}多少钱", "1号多少钱{cut}大衣会起球吗"] {
+      expect subjects_at(1000, text) == [topic("coat", "price"), worded("coat", "会起球吗")]
+    }
+  }
+}
+
+test "it's cut nowhere else" {
+  for text in [
+    "多少钱.起球吗", "多少钱、起球吗", "多少钱~ 起球吗", "多少钱 a起球吗", "多少钱a 起球吗",
+  ] {
+    expect subjects_at(1000, text) == [topic("coat", "price")]
+  }
+
+  for stop in stops {
+    expect subjects_at(1000, "多少钱1{stop}2起球吗") == [topic("coat", "price")]
+    expect subjects_at(1000, "多少钱1{stop}起球吗").size == 2
+    expect subjects_at(1000, "多少钱{stop}2起球吗").size == 2
+  }
+}
+
+test "it's never cut inside a keyword, but may be just after one" {
+  for cut in stops + [" "] {
+    var show = sample_show()
+    show.products.push(Product { id: "hat", name: "你好{cut}帽子", keywords: ["哇{cut}"] })
+    for (text, wording) in [
+      ("多少钱,这你好{cut}帽子暖吗", "这暖吗"),
+      ("多少钱哇{cut}暖吗", "暖吗"),
+    ] {
+      comment = Comment { viewer: "ann", position_ms: 0, text }
+      expect Classifier.new(show).subjects(comment, Timeline.new())
+        == [topic("hat", "price"), worded("hat", wording)]
+    }
+  }
+}
+
+test "a part that's only question words and keywords, or has no question word, asks nothing" {
+  for part in [
+    "请问", "谢谢", "大衣呢", "1号？", "是不是不是", "请问，大衣吗😭", "？？", "？？谢谢",
+  ] {
+    expect subjects_at(1000, "多少钱？{part}") == [topic("coat", "price")]
+  }
+
+  expect subjects_at(1000, each("请问，多少钱？谢谢", "请问，主播，多少钱"))
+    == [topic("coat", "price")]
+}
+
+// Of these, only 起球 and 3 are outside question words, keywords and marks.
+const pieces: List<Text> = ["起球", "3", "吗", "请问", "大衣", "？", "，", " ", "😭"]
+
+test "no question is lost because it follows 多少钱？, however it's punctuated" {
+  classifier = Classifier.new(sample_show())
+  pairs = pieces.flat_map(a => pieces.map(b => "{a}{b}"))
+  for text in pairs.flat_map(a => pairs.map(b => "{a}{b}")) {
+    // Any stops at the start would be part of the first question, as in "多少钱？？".
+    question = unicode.split_prefix_where(text, char => char is '？' | '，' | ' ').1
+    alone = Comment { viewer: "ann", position_ms: 0, text: question }
+    if (question.contains("起球") or question.contains("3"))
+        and not classifier.subjects(alone, Timeline.new()).is_empty() {
+      second = Comment { ..alone, text: "多少钱？{text}" }
+      expect classifier.subjects(second, Timeline.new()).any(subject => subject.topic() is none)
+    }
+  }
+}
