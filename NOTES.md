@@ -1,10 +1,13 @@
 # Notes
 
 ## Open questions
-None.
+- Is it right to read the end of a comment as one question, when cutting would lose it? "起球！？" gets
+  a card alone, but in "多少钱？起球！？" no part has both a question word and words of its own. Rule 9
+  outranks the rule for parts there, at the cost of a card for "多少钱？请问，谢谢". Stops that come
+  straight after the topic's part belong to it, so "多少钱？？谢谢" gets no second card.
 
 ## Rules that must always hold
-1. If I name no product, my question is about the one that was on my screen when I typed it.
+1. If my comment names no product, my question is about the one that was on my screen when I typed it.
 2. I count once on a card, however often I repeat myself, and however many of my comments support
    gets.
 3. I'm never sent a stock answer that has expired.
@@ -14,6 +17,8 @@ None.
 6. As the host, I see only a few cards, the most wanted first, and none that has expired.
 7. A slow or broken stock service holds up nothing but the stock answers.
 8. A resent report that the studio never corrected changes nothing.
+9. A question that would get a card alone isn't lost because I put it after "多少钱？", unless it's
+   only question words and keywords.
 
 ## Other rules
 - When two reports from the studio cover the same part of the stream, the newer one wins. But one
@@ -28,6 +33,14 @@ None.
 - A comment that names several products or topics asks about each pair of them.
 - A comment with a topic's keyword is a question, even with no question word. A question word
   doesn't count inside a product's name or keyword, or inside a longer Latin word.
+- A comment with a topic is read in parts. It's cut after each ? ! , ; or 。 of either width, and at
+  spaces between Chinese characters, but never inside a keyword, or at a mark with a digit on each
+  side. A comment with no topic isn't cut.
+- A part with no topic is a question if it has a question word, and a letter or digit outside
+  question words and keywords. If no part after the last topic's is one, they're tried together.
+- Such a question is about the products that it names, or else those of the comment's topic cards,
+  which open first. It shares a card with the same question asked alone, and its asker's words are
+  the whole comment.
 - Questions on no topic share a card only if their letters and numbers are the same, leaving out the
   product's name. A minus sign counts, and so does whatever is between two digits. Those that name
   several products have to name the same ones, in the same order.

@@ -33,6 +33,9 @@ down, and a negative position is refused. A break has no `product`.
     {"type":"comment","viewer":"小红","position_ms":52000,"text":"尺码偏大吗"}
     {"type":"answered","card":1}
 
+A comment can ask several questions. "多少钱？会起球吗？" gets the price, and a card for the host too.
+NOTES.md has the rules for finding them.
+
 **Standard output** has one JSON message on each line. A `reply` is for the chat. One about stock
 has an `expires_at`, and whatever posts it must not do so after that time. A `screen` replaces the
 host's whole screen: the product on air first, then the most askers, then the oldest. Every run
@@ -57,7 +60,8 @@ stops in the same way, with the handoffs on standard error.
 ## Limits
 - **Finding questions can guess wrong.** It goes by keywords, question words and punctuation, so it
   can miss a question, make a card of chatter, or pick the wrong product or topic. Spellings such as
-  "2 号" have to be listed in the show file, and the date in "2号能到吗" names product "2号".
+  "2 号" have to be listed in the show file, and the date in "2号能到吗" names product "2号". A part
+  is matched by its own words, so "多少钱？我160斤，能穿吗" shares the card of "能穿吗".
 - **The formats are the ones above.** Any other chat platform or stock service needs an adapter.
 - **Cards linger.** One stays open for `linger` after its product leaves the air, since delayed
   viewers are still asking.
@@ -79,9 +83,10 @@ The numbers are those of the rules in NOTES.md. Each proof holds for any setting
 step, such as handling an event or choosing a reply. None covers a step that panics.
 
 1. **The right product.** A studio report that isn't ignored (8) holds from its own position onward, and nothing else
-   changes what was in the picture. A question in which no product's keyword is found belongs to the
-   product at that viewer's position, and any other to the products that were found. Finding the
-   keywords, and telling a question on no topic from chatter, are only tested.
+   changes what was in the picture. If no product's keyword is found in a comment, its questions
+   belong to the product at that viewer's position. Otherwise they belong to products that were
+   found, and each topic to all of them. Finding the keywords, cutting a comment into parts, which of
+   those products a part is about, and telling a question from chatter, are only tested.
 2. **Counting once.** A comment puts its viewer on each of its questions' cards, and on no other. A
    repeat changes neither the count nor their first words. On a topic's card, words that they haven't used there are kept after
    those. A reply and a redrawn screen give that count. Which questions on no topic share a card is only tested.
@@ -114,6 +119,8 @@ step, such as handling an event or choosing a reply. None covers a step that pan
 
 ## What's only tested
 - Finding keywords, against a plain search.
+- That a comment's parts get the cards that they'd get alone, on generated comments, and that no
+  short question is lost after "多少钱？" (rule 9).
 - The order of replies, against a plain model that plays generated shows with generated settings.
 - When stock is checked and retried, a row's words, reading the show file and the feed, and the JSON
   that's written, by examples.

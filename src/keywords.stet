@@ -54,19 +54,23 @@ fn splits_a_word(text: Str, offset: Int) -> Bool {
       and joins(run_of(before), after, run_of(later)))
 }
 
-fn first_char(text: Str) -> Char? { text.chars.first() }
-fn last_char(text: Str) -> Char? { text.last_bytes(4).chars.last() }
+pub fn first_char(text: Str) -> Char? { text.chars.first() }
+pub fn last_char(text: Str) -> Char? { text.last_bytes(4).chars.last() }
 
-// Whether the text has this word, other than inside a longer one. Both have been folded.
-pub fn has_word(text: Str, word: Str) -> Bool {
-  var from = 0
+// Returns each offset where the text has this word, other than inside a longer one. Both have been
+// folded.
+pub fn word_starts(text: Str, word: Str) -> List<Size> {
+  var starts = List<Size>(), from = 0
   while text.bytes[from..].find_bytes(word) is some(skipped) {
     start = from + skipped
-    if not splits_a_word(text, start) and not splits_a_word(text, start + word.size) { return true }
+    if not splits_a_word(text, start) and not splits_a_word(text, start + word.size) {
+      starts.push(start)
+    }
+
     from = start + 1
   }
 
-  false
+  starts
 }
 
 // Where keywords overlap, the first one wins, and then the longest. `text` has been folded.

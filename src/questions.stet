@@ -1,7 +1,8 @@
 // Works out what a comment asks, and about which product.
 import json { Json }
 import unicode
-import ./keywords { Keywords, Mentions, has_word }
+import ./keywords { Keywords, Mentions, Passage, word_starts }
+import ./parts { is_only_stops, part_ends }
 import ./position { Position }
 import ./show { Show, fold, stock_topic }
 import ./timeline { Timeline }
@@ -37,8 +38,8 @@ pub fn Classifier.new(show: Show) -> Classifier {
   }
 }
 
-// Returns a subject for each topic of each product that the comment asks about, or none for
-// chatter.
+// Returns a subject for each topic of each product that the comment asks about, and then those of
+// its questions on no topic. Chatter has none.
 pub fn Classifier.subjects(self, comment: Comment, timeline: Timeline) -> List<Subject> {
   // Its products are those that it names, or else the one that its viewer was watching.
   spec found = @keywords.find(fold(comment.text)).mentions
@@ -60,29 +61,105 @@ pub fn Classifier.subjects(self, comment: Comment, timeline: Timeline) -> List<S
     }
   }
 
-  mentions = @keywords.find(fold(comment.text)).mentions
-  subjects_for(mentions.products, @abouts(mentions), timeline, comment.position_ms)
+  text = fold(comment.text)
+  whole = @keywords.find(text)
+  named = whole.mentions.products
+  topics = whole.mentions.topics.map(name => About.topic(name))
+  var subjects = subjects_for(named, topics, timeline, comment.position_ms)
+  for question in @questions_on_no_topic(whole) {
+    own = question.mentions.products
+    products = if own.is_empty() { named } else { own }
+    subjects.append(
+      subjects_for(products, [about(question.mentions)], timeline, comment.position_ms)
+    )
+  }
+
+  subjects
 }
 
-fn Classifier.abouts(self, mentions: Mentions) -> List<About> {
-  if not mentions.topics.is_empty() { return mentions.topics.map(name => About.topic(name)) }
-  if not @question_words.any(word => has_word(mentions.rest, word)) { return [] }
+// A comment with a topic is read in parts, and any other is one question or none.
+fn Classifier.questions_on_no_topic(self, whole: Passage) -> List<Passage> {
+  claim every question in result {
+    every id in question.mentions.products { whole.mentions.products.has(id) }
+  }
 
-  wording = wording_of(mentions.rest)
-  if mentions.products.size > 1 { return [:comparison(mentions.products, wording)] }
-  if wording.is_empty() and mentions.products.is_empty() { [] } else { [:wording(wording)] }
+  if whole.mentions.topics.is_empty() {
+    return if @is_question(whole) { [whole] } else { [] }
+  }
+
+  // The tail is what follows the last topic's part and its stops, if no part of that is a question.
+  var questions = List<Passage>(), start: Size = 0, tail_start: Size? = none
+  for end in part_ends(whole) {
+    part = whole.between(start, end)
+    if not part.mentions.topics.is_empty() or (tail_start == start and is_only_stops(part)) {
+      tail_start = end
+    } else if @is_own_question(part) {
+      questions.push(part)
+      tail_start = none
+    }
+
+    start = end
+  }
+
+  // Cutting can separate a question from its question word, as in "多少钱？起球！？".
+  if tail_start is some(from) {
+    tail = whole.between(from, whole.text.size)
+    if @is_own_question(tail) { questions.push(tail) }
+  }
+
+  questions
 }
+
+fn Classifier.is_question(self, whole: Passage) -> Bool {
+  not @question_words_in(whole).is_empty()
+    and not (whole.mentions.products.is_empty() and whole.mentions.rest.chars.all(is_mark))
+}
+
+// A part has to say something of its own, or the "请问" in "请问，多少钱" would get a card.
+fn Classifier.is_own_question(self, part: Passage) -> Bool {
+  words = @question_words_in(part)
+  if words.is_empty() { return false }
+
+  var is_in_word = List.filled(part.mentions.rest.size, false)
+  for (start, end) in words {
+    for at in start..end { is_in_word[at] = true }
+  }
+
+  unicode.char_indices(part.mentions.rest)
+    .any(((at, char)) => not is_in_word[at] and not is_mark(char))
+}
+
+// Returns where each one starts and ends in `mentions.rest`. They may overlap.
+fn Classifier.question_words_in(self, passage: Passage) -> List<(Int, Int)> {
+  var found = List<(Int, Int)>()
+  for word in @question_words {
+    for start in word_starts(passage.mentions.rest, word) { found.push((start, start + word.size)) }
+  }
+
+  found
+}
+
+fn about(question: Mentions) -> About {
+  wording = wording_of(question.rest)
+  if question.products.size > 1 {
+    :comparison(question.products, wording)
+  } else {
+    :wording(wording)
+  }
+}
+
+fn is_mark(char: Char) -> Bool { not unicode.is_letter(char) and not unicode.is_digit(char) }
 
 // Keeps the letters and digits, and the marks that belong to a number, as in "1-2岁" and "-5度".
 fn wording_of(text: Str) -> Text {
   var wording = "", marks = "", follows_digit = false
   for char in text.chars {
-    is_digit = unicode.is_digit(char)
-    if not is_digit and not unicode.is_letter(char) {
+    if is_mark(char) {
       marks.push_char(char)
       continue
     }
 
+    is_digit = unicode.is_digit(char)
     if is_digit and follows_digit {
       wording.add(marks)
     } else if is_digit and marks.ends_with("-") {
