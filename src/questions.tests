@@ -98,6 +98,11 @@ test "naming the product doesn't make it another question" {
   expect subjects_at(60_000, "1号？") == [Subject { product: "coat", about: :wording("") }]
 }
 
+test "a question can end in 不 or 么, or ask how many days" {
+  text = each("起球不", "保暖么", "几天能到")
+  expect subjects_at(1000, text) == [worded("coat", text)]
+}
+
 test "chatter asks nothing" {
   expect subjects_at(1000, each("", "666", "大衣真好看", "？？？")).is_empty()
 }
