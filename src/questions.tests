@@ -139,6 +139,49 @@ test "a question word counts as a whole word, and never as part of one" {
   }
 }
 
+test "不 or 么 asks just when it follows a letter, and only marks follow it" {
+  // A keyword's letter is a letter too, but a keyword isn't a mark.
+  stems = [
+    ("起球", true),
+    ("ok", true),
+    ("这是龙井", true),
+    ("3", false),
+    ("好，", false),
+    ("", false),
+  ]
+  endings = [
+    ("", true),
+    ("～", true),
+    ("。。 😭", true),
+    ("错", false),
+    ("，3", false),
+    (" 大衣", false),
+  ]
+  particle = each("不", "么")
+  for (stem, is_letter) in stems {
+    for (ending, is_marks) in endings {
+      text = "{stem}{particle}{ending}"
+      expect is_question(sample_show(), text) == (is_letter and is_marks)
+    }
+  }
+}
+
+test "it can end any part, where it's a question word like the others" {
+  particle = each("不", "么")
+  for text in ["多少钱？起球{particle}", "起球{particle}，多少钱", "起球{particle} 多少钱"] {
+    expect subjects_at(1000, text) == [topic("coat", "price"), worded("coat", "起球{particle}")]
+  }
+
+  expect subjects_at(1000, "多少钱？大衣{particle}，几天") == [topic("coat", "price")]
+  expect not is_question(show_selling("好{particle}"), "行{particle}好{particle}")
+}
+
+test "a show that sets its question words has no others" {
+  words: List<Text> = each([], ["吗"], ["?", "吗", "呢", "什么", "怎么"])
+  show = Show { ..sample_show(), question_words: words }
+  expect not is_question(show, each("起球不", "保暖么", "几天能到"))
+}
+
 test "any text can be classified" (text: Text) {
   expect subjects_at(1000, text).all(subject => subject.product is not none)
 }
@@ -241,8 +284,8 @@ test "a part that's only question words and keywords, or has no question word, a
     == [topic("coat", "price")]
 }
 
-// Of these, only 起球 and 3 are outside question words, keywords and marks.
-const pieces: List<Text> = ["起球", "3", "吗", "请问", "大衣", "？", "，", " ", "😭"]
+// Of these, 起球 and 3 are never question words, keywords or marks.
+const pieces: List<Text> = ["起球", "3", "吗", "请问", "不", "大衣", "？", "，", " ", "😭"]
 
 test "no question is lost because it follows 多少钱？, however it's punctuated" {
   classifier = Classifier.new(sample_show())
