@@ -33,9 +33,11 @@
 - A comment that names several products or topics asks about each pair of them.
 - A comment with a topic's keyword is a question, even with no question word. A question word
   doesn't count inside a product's name or keyword, or inside a longer Latin word.
+- Unless the show sets `question_words`, 不 or 么 is one when it follows a letter and ends a comment
+  or part, marks aside.
 - A comment with a topic is read in parts. It's cut after each ? ! , ; or 。 of either width, and at
   spaces between Chinese characters, but never inside a keyword, or at a mark with a digit on each
-  side. A comment with no topic isn't cut.
+  side. A comment with no topic isn't cut, so "起球不，主播" is chatter.
 - A part with no topic is a question if it has a question word, and a letter or digit outside
   question words and keywords. If no part after the last topic's is one, they're tried together.
 - Such a question is about the products that it names, or else those of the comment's topic cards,

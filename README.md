@@ -19,7 +19,7 @@ are optional:
 | Setting | Default | Meaning |
 |-|-|-|
 | `screen_cards` | 3 | How many cards the host sees |
-| `question_words` | ?, 吗, 怎么 and others | What makes a comment on no topic a question |
+| `question_words` | ?, 吗, 怎么, 几天, a final 不 or 么, and others | What makes a comment or a part on no topic a question |
 | `seconds.linger` | 30 | How long a card stays open while its product is off air |
 | `seconds.reply_gap` | 2 | The least time between two replies |
 | `seconds.repeat_gap` | 15 | The same, for two replies on one product and topic |

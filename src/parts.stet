@@ -20,19 +20,30 @@ fn is_break_between(before: Str, after: Str) -> Bool {
       and unicode.is_digit(char))
 }
 
-// Returns the offset at which each part ends.
-pub fn part_ends(comment: Passage) -> List<Size> {
-  var ends = List<Size>()
+pub fn parts_of(comment: Passage) -> List<Passage> {
+  claim every part in result {
+    every id in part.mentions.products { comment.mentions.products.has(id) }
+  }
+
+  var parts = List<Passage>(), start: Size = 0
   for (at, _) in unicode.char_indices(comment.text) {
     if not is_break_between(comment.text[..at], comment.text[at..]) { continue }
     if comment.keyword_at(at) is some(keyword) and keyword.start < at { continue }
-    ends.push(at)
+    parts.push(comment.between(start, at))
+    start = at
   }
 
-  ends.push(comment.text.size)
-  ends
+  parts.push(comment.between(start, comment.text.size))
+  parts
 }
 
-pub fn is_only_stops(part: Passage) -> Bool {
+// Returns the parts that come after the last topic's, and after any more stops that end it.
+pub fn tail_of(parts: [Passage]) -> [Passage] {
+  last = parts.find_last_where(part => not part.mentions.topics.is_empty()) else return []
+  after = parts[last + 1..]
+  after[(after.find_where(part => not is_only_stops(part)) else after.size)..]
+}
+
+fn is_only_stops(part: Passage) -> Bool {
   part.text.chars.all(char => is_stop(char) or char.is_space())
 }

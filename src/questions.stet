@@ -1,8 +1,8 @@
 // Works out what a comment asks, and about which product.
 import json { Json }
 import unicode
-import ./keywords { Keywords, Mentions, Passage, word_starts }
-import ./parts { is_only_stops, part_ends }
+import ./keywords { Keywords, Mentions, Passage, last_char, word_starts }
+import ./parts { parts_of, tail_of }
 import ./position { Position }
 import ./show { Show, fold, stock_topic }
 import ./timeline { Timeline }
@@ -29,12 +29,21 @@ pub fn Subject.stock_product(self) -> Text? {
   if @about is :topic(name) and name == stock_topic { @product } else { none }
 }
 
-pub type Classifier { keywords: Keywords, question_words: List<Text> }
+const usual_question_words: List<Text> = [
+  "?", "吗", "呢", "什么", "怎么", "啥", "哪", "多少", "多久", "几天", "有没有", "能不能", "是不是",
+  "会不会", "请问",
+]
+
+// These are usual too, but only at the end, since "不错" and "这么好看" ask nothing.
+const usual_final_words: List<Text> = ["不", "么"]
+
+pub type Classifier { keywords: Keywords, question_words: List<Text>, final_words: List<Text> }
 
 pub fn Classifier.new(show: Show) -> Classifier {
   Classifier {
     keywords: Keywords.new(show),
-    question_words: show.question_words.map(word => fold(word)),
+    question_words: (show.question_words else usual_question_words).map(word => fold(word)),
+    final_words: if show.question_words is none { usual_final_words } else { [] },
   }
 }
 
@@ -87,24 +96,14 @@ fn Classifier.questions_on_no_topic(self, whole: Passage) -> List<Passage> {
     return if @is_question(whole) { [whole] } else { [] }
   }
 
-  // The tail is what follows the last topic's part and its stops, if no part of that is a question.
-  var questions = List<Passage>(), start: Size = 0, tail_start: Size? = none
-  for end in part_ends(whole) {
-    part = whole.between(start, end)
-    if not part.mentions.topics.is_empty() or (tail_start == start and is_only_stops(part)) {
-      tail_start = end
-    } else if @is_own_question(part) {
-      questions.push(part)
-      tail_start = none
-    }
-
-    start = end
-  }
+  parts = parts_of(whole)
+  var questions = parts.filter(part => part.mentions.topics.is_empty() and @is_own_question(part))
 
   // Cutting can separate a question from its question word, as in "多少钱？起球！？".
-  if tail_start is some(from) {
-    tail = whole.between(from, whole.text.size)
-    if @is_own_question(tail) { questions.push(tail) }
+  tail = tail_of(parts)
+  if tail.any(part => @has_own_words(part)) and not tail.any(part => @is_own_question(part)) {
+    joined = whole.between(whole.text.size - tail.sum(part => part.text.size), whole.text.size)
+    if @is_own_question(joined) { questions.push(joined) }
   }
 
   questions
@@ -117,11 +116,13 @@ fn Classifier.is_question(self, whole: Passage) -> Bool {
 
 // A part has to say something of its own, or the "请问" in "请问，多少钱" would get a card.
 fn Classifier.is_own_question(self, part: Passage) -> Bool {
-  words = @question_words_in(part)
-  if words.is_empty() { return false }
+  not @question_words_in(part).is_empty() and @has_own_words(part)
+}
 
+// Whether it has a letter or a digit outside question words and keywords.
+fn Classifier.has_own_words(self, part: Passage) -> Bool {
   var is_in_word = List.filled(part.mentions.rest.size, false)
-  for (start, end) in words {
+  for (start, end) in @question_words_in(part) {
     for at in start..end { is_in_word[at] = true }
   }
 
@@ -136,8 +137,24 @@ fn Classifier.question_words_in(self, passage: Passage) -> List<(Int, Int)> {
     for start in word_starts(passage.mentions.rest, word) { found.push((start, start + word.size)) }
   }
 
+  if @final_words.first_where(word => ends_with_word(passage, word)) is some(word) {
+    end = without_last_marks(passage.mentions.rest).size
+    found.push((end - word.size, end))
+  }
+
   found
 }
+
+// Whether it follows a letter, and ends the passage, marks aside. The letter may be a keyword's, as
+// in "这是龙井么", but the word may not.
+fn ends_with_word(passage: Passage, word: Str) -> Bool {
+  stem = without_last_marks(passage.text).strip_suffix(word) else return false
+  last_char(stem) is some(char)
+    and unicode.is_letter(char)
+    and passage.keyword_at(stem.size) is none
+}
+
+fn without_last_marks(text: Str) -> Str { unicode.split_suffix_where(text, is_mark).0 }
 
 fn about(question: Mentions) -> About {
   wording = wording_of(question.rest)

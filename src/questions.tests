@@ -121,7 +121,7 @@ test "the 呢 in a woollen coat's name doesn't make a question" {
 }
 
 test "a question word counts beside a product's name, and never inside it" {
-  for word in sample_show().question_words {
+  for word in usual_question_words {
     for name in ["{word}吒", "毛{word}大衣", "你好{word}"] {
       expect not is_question(show_selling(name), "已拍{name}啦")
       expect is_question(show_selling(name), "{name}保暖{word}")

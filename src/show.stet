@@ -7,18 +7,18 @@ import ./stock
 // Questions on this topic are answered by the stock service, and never from the show file.
 pub const stock_topic = "stock"
 
-pub data Show is Json {
+pub data Show {
   products: List<Product>,
   topics: List<Topic>,
   screen_cards: ScreenSize = 3,
   seconds: Timing = Timing {},
 
-  // A comment on none of the topics is a question only if it has one of these.
-  question_words: List<Text> = [
-    "?", "吗", "呢", "什么", "怎么", "啥", "哪", "多少", "多久", "有没有", "能不能", "是不是",
-    "会不会", "请问",
-  ],
+  // A comment on none of the topics is a question only if it has one of these. With none set, the
+  // usual ones count.
+  question_words: List<Text>? = none,
 }
+
+pub Show is Json { null_is_none = false }
 
 pub data Product is Json {
   id: Text,
@@ -125,7 +125,7 @@ pub fn Show.check(self) {
     }
   }
 
-  if @question_words.any(word => fold(word).is_empty()) {
+  if @question_words is some(words) and words.any(word => fold(word).is_empty()) {
     fail Mistake.blank_keyword("question_words")
   }
 

@@ -1,3 +1,4 @@
+import json
 import ./samples { sample_show }
 
 fn with_product(take product: Product) -> Show {
@@ -36,6 +37,11 @@ test "a fact is about a listed topic, and never about stock" {
     .check() fails :unknown_topic("color")
   expect with_product(Product { ..hat(), facts: Map.of_pairs([("stock", "有")]) })
     .check() fails :stock_as_fact("hat")
+}
+
+test "question words can be left out, but can't be null" {
+  expect sample_show().question_words is none
+  expect json.decode_strict<Show>(`{"products": [], "topics": [], "question_words": null}`) fails _
 }
 
 test "a blank question word, which every comment has, is refused" {
