@@ -89,7 +89,10 @@ step, such as handling an event or choosing a reply. None covers a step that pan
    those products a part is about, and telling a question from chatter, are only tested.
 2. **Counting once.** A comment puts its viewer on each of its questions' cards, and on no other. A
    repeat changes neither the count nor their first words. On a topic's card, words that they haven't used there are kept after
-   those. A reply and a redrawn screen give that count. Which questions on no topic share a card is only tested.
+   those. A reply and a redrawn screen give that count. Each question on no topic that's found gets a card, and two share one only if all their
+   letters and digits outside keywords match, however long they are. Folding their case and width,
+   taking out the keywords, keeping the marks in a number, and that matching questions do share a
+   card, are only tested.
 3. **No stale stock.** A stock reply is only chosen while that product's latest answer has over a
    second left, counting from when it was asked for, and its text has that answer's count. The
    worker allows the write to wait only until that last second. That each answer comes back with its

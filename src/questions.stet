@@ -15,6 +15,16 @@ pub type Viewer = Text where not it.is_empty(), "can't be empty"
 // share a card. One that names several products is also known by those, in their order.
 pub type About = topic(Text) | wording(Text) | comparison(products: List<Text>, wording: Text)
 
+spec fn letters_and_numbers(text: Str) -> [Char] {
+  text.char_list().filter(char => unicode.is_letter(char) or unicode.is_digit(char))
+}
+
+// Whether this has just the letters and numbers that the question has outside its keywords.
+spec fn About.spells(self, question: Mentions) -> Bool {
+  self is :wording(wording) | :comparison(_, wording)
+    and letters_and_numbers(wording) == letters_and_numbers(question.rest)
+}
+
 // Questions with the same subject share a card. `product` is none if none was in the picture.
 pub data Subject { product: Text?, about: About }
 
@@ -70,12 +80,32 @@ pub fn Classifier.subjects(self, comment: Comment, timeline: Timeline) -> List<S
     }
   }
 
+  // Each question on no topic gets a subject, and any such subject has all of a question's letters
+  // and numbers. So questions share a card only if those match.
+  spec questions = @questions_on_no_topic(@keywords.find(fold(comment.text)))
+  claim every question in questions {
+    any subject in result { subject.about.spells(question.mentions) }
+  }
+
+  claim every subject in result {
+    subject.about is :topic(_)
+      or any question in questions { subject.about.spells(question.mentions) }
+  }
+
   text = fold(comment.text)
   whole = @keywords.find(text)
   named = whole.mentions.products
   topics = whole.mentions.topics.map(name => About.topic(name))
   var subjects = subjects_for(named, topics, timeline, comment.position_ms)
-  for question in @questions_on_no_topic(whole) {
+  for at, question in @questions_on_no_topic(whole) {
+    invariant every done in questions[..at] {
+      any subject in subjects { subject.about.spells(done.mentions) }
+    }
+
+    invariant every subject in subjects {
+      subject.about is :topic(_) or any done in questions { subject.about.spells(done.mentions) }
+    }
+
     own = question.mentions.products
     products = if own.is_empty() { named } else { own }
     subjects.append(
@@ -157,6 +187,8 @@ fn ends_with_word(passage: Passage, word: Str) -> Bool {
 fn without_last_marks(text: Str) -> Str { unicode.split_suffix_where(text, is_mark).0 }
 
 fn about(question: Mentions) -> About {
+  claim result.spells(question)
+
   wording = wording_of(question.rest)
   if question.products.size > 1 {
     :comparison(question.products, wording)
@@ -169,8 +201,13 @@ fn is_mark(char: Char) -> Bool { not unicode.is_letter(char) and not unicode.is_
 
 // Keeps the letters and digits, and the marks that belong to a number, as in "1-2岁" and "-5度".
 fn wording_of(text: Str) -> Text {
+  claim letters_and_numbers(result) == letters_and_numbers(text)
+
   var wording = "", marks = "", follows_digit = false
   for char in text.chars {
+    invariant letters_and_numbers(wording) + letters_and_numbers(_rest) == letters_and_numbers(text)
+    invariant letters_and_numbers(marks).is_empty()
+
     if is_mark(char) {
       marks.push_char(char)
       continue
@@ -208,7 +245,8 @@ fn subjects_for(
     every subject in result { subject.product is some(id) and named.has(id) }
   }
 
-  // No question is dropped.
+  // No question is made up, or dropped.
+  claim every subject in result { abouts.has(subject.about) }
   claim every about in abouts {
     if named.is_empty() {
       result.has(Subject { product: timeline.product_at(position), about })

@@ -80,6 +80,23 @@ test "so is every choice and order of products to compare" {
   expect_separate_cards(pairs)
 }
 
+test "questions that differ only near their ends don't share a card" {
+  expect_separate_cards(["这件衣服放进洗衣机里会掉色吗", "这件衣服放进洗衣机里会缩水吗"])
+}
+
+test "one character, anywhere in a question of any length, makes it another question" {
+  (opening, padding) = (each("", "多少钱？", "1号比2号"), each("长", "w", "7"))
+  middles: [Str] = ["", "甲", "乙", "a", "b", "é", "1", "2", "12", "1-2", "1.2"]
+  for (before, after) in [(0, 0), (1, 40), (40, 1), (300, 300), (20_000, 0), (0, 20_000)] {
+    abouts = middles.map(middle => {
+      text = "{opening}这{padding.repeat(before)}是{middle}的{padding.repeat(after)}吗"
+      (subjects_at(1000, text).last() else panic("it's a question")).about
+    })
+
+    expect Set.of(abouts).size == middles.size
+  }
+}
+
 test "the same number or comparison, written another way, shares its card" {
   expect subjects_at(1000, "请问，１．５米能用吗？") == subjects_at(1000, "请问1.5米能用吗")
   expect subjects_at(1000, "能用吗 1.5...") == subjects_at(1000, "能用吗1.5")
