@@ -47,6 +47,8 @@ test "questions that differ only in a number don't share a card" {
   expect subjects_at(1000, "120斤能穿吗") != subjects_at(1000, "160斤能穿吗")
 }
 
+test "a Chinese zero is a number" { expect_separate_cards(["一〇〇斤能穿吗", "一〇斤能穿吗"]) }
+
 test "a range of ages isn't taken for one age" {
   expect subjects_at(1000, "1-2岁能穿吗") != subjects_at(1000, "12岁能穿吗")
 }
