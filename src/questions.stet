@@ -16,7 +16,10 @@ pub type Viewer = Text where not it.is_empty(), "can't be empty"
 pub type About = topic(Text) | wording(Text) | comparison(products: List<Text>, wording: Text)
 
 spec fn letters_and_numbers(text: Str) -> [Char] {
-  text.char_list().filter(char => unicode.is_letter(char) or unicode.is_digit(char))
+  text.char_list().filter(char => {
+    unicode.is_letter(char)
+      or unicode.category(char) is :decimal_number | :letter_number | :other_number
+  })
 }
 
 // Whether this has just the letters and numbers that the question has outside its keywords.
