@@ -38,7 +38,7 @@
 - A comment with a topic is read in parts. It's cut after each ? ! , ; or 。 of either width, and at
   spaces between Chinese characters, but never inside a keyword, or at a mark with a digit on each
   side. A comment with no topic isn't cut, so "起球不，主播" is chatter.
-- A part with no topic is a question if it has a question word, and a letter or digit outside
+- A part with no topic is a question if it has a question word, and a letter or number outside
   question words and keywords. If no part after the last topic's is one, they're tried together.
 - Such a question is about the products that it names, or else those of the comment's topic cards,
   which open first. It shares a card with the same question asked alone, and its asker's words are

@@ -90,7 +90,7 @@ step, such as handling an event or choosing a reply. None covers a step that pan
 2. **Counting once.** A comment puts its viewer on each of its questions' cards, and on no other. A
    repeat changes neither the count nor their first words. On a topic's card, words that they haven't used there are kept after
    those. A reply and a redrawn screen give that count. Each question on no topic that's found gets a card, and two share one only if all their
-   letters and digits outside keywords match, however long they are. Folding their case and width,
+   letters and numbers outside keywords match, however long they are. Folding their case and width,
    taking out the keywords, keeping the marks in a number, and that matching questions do share a
    card, are only tested.
 3. **No stale stock.** A stock reply is only chosen while that product's latest answer has over a

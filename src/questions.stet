@@ -15,11 +15,13 @@ pub type Viewer = Text where not it.is_empty(), "can't be empty"
 // share a card. One that names several products is also known by those, in their order.
 pub type About = topic(Text) | wording(Text) | comparison(products: List<Text>, wording: Text)
 
+spec fn is_letter_or_number(char: Char) -> Bool {
+  unicode.is_letter(char)
+    or unicode.category(char) is :decimal_number | :letter_number | :other_number
+}
+
 spec fn letters_and_numbers(text: Str) -> [Char] {
-  text.char_list().filter(char => {
-    unicode.is_letter(char)
-      or unicode.category(char) is :decimal_number | :letter_number | :other_number
-  })
+  text.char_list().filter(char => is_letter_or_number(char))
 }
 
 // Whether this has just the letters and numbers that the question has outside its keywords.
@@ -152,7 +154,7 @@ fn Classifier.is_own_question(self, part: Passage) -> Bool {
   not @question_words_in(part).is_empty() and @has_own_words(part)
 }
 
-// Whether it has a letter or a digit outside question words and keywords.
+// Whether it has a letter or a number outside question words and keywords.
 fn Classifier.has_own_words(self, part: Passage) -> Bool {
   var is_in_word = List.filled(part.mentions.rest.size, false)
   for (start, end) in @question_words_in(part) {
@@ -200,9 +202,14 @@ fn about(question: Mentions) -> About {
   }
 }
 
-fn is_mark(char: Char) -> Bool { not unicode.is_letter(char) and not unicode.is_digit(char) }
+fn is_mark(char: Char) -> Bool { not unicode.is_letter(char) and not is_number(char) }
 
-// Keeps the letters and digits, and the marks that belong to a number, as in "1-2岁" and "-5度".
+// Some numbers aren't digits, such as 〇 and ❶.
+fn is_number(char: Char) -> Bool {
+  unicode.category(char) is :decimal_number | :letter_number | :other_number
+}
+
+// Keeps the letters and numbers, and the marks that belong to a number, as in "1-2岁" and "-5度".
 fn wording_of(text: Str) -> Text {
   claim letters_and_numbers(result) == letters_and_numbers(text)
 
@@ -216,6 +223,7 @@ fn wording_of(text: Str) -> Text {
       continue
     }
 
+    spec kept = letters_and_numbers(wording)
     is_digit = unicode.is_digit(char)
     if is_digit and follows_digit {
       wording.add(marks)
@@ -223,7 +231,9 @@ fn wording_of(text: Str) -> Text {
       wording.push('-')
     }
 
+    prove letters_and_numbers(wording) == kept
     wording.push_char(char)
+    prove letters_and_numbers(wording) == kept + [char]
     marks.clear()
     follows_digit = is_digit
   }
