@@ -518,3 +518,169 @@ test "whatever the stock service and the network do, every question is served" {
     expect askers_served(worker) == List.filled(9, 2)
   })
 }
+
+// ## Whole runs, as the owner has given them
+
+const small_show: List<Text> = [
+  `{"products": [`,
+  `  {"id": "coat", "name": "羊毛大衣", "keywords": ["1号"], "facts": {"price": "399元"}},`,
+  `  {"id": "tea", "name": "西湖龙井", "keywords": ["2号"], "facts": {"price": "128元"}}`,
+  `], "topics": [`,
+  `  {"name": "price", "keywords": ["多少钱"]},`,
+  `  {"name": "stock", "keywords": ["有货"]},`,
+  `  {"name": "size", "keywords": ["尺码", "XL"]}`,
+  `]}`,
+]
+
+fn expect_run(input: [Str], output: [Str]) {
+  without_stock_service(() => {
+    write_file("small.json", small_show.join("\n"))
+    expect run_command("small.json", input: "{input.join("\n")}\n")
+      == CommandResult { stdout: "{output.join("\n")}\n", stderr: no_service_notice }
+  })
+}
+
+test "a second question gets a card, which those who ask it alone share" {
+  expect_run(
+    [
+      `{"type":"feature","position_ms":0,"product":"coat"}`,
+      `{"type":"comment","viewer":"a","position_ms":1,"text":"多少钱？会起球吗？"}`,
+      `{"type":"comment","viewer":"b","position_ms":2,"text":"会起球吗"}`,
+      `{"type":"comment","viewer":"c","position_ms":3,"text":"请问，多少钱？谢谢"}`,
+      `{"type":"comment","viewer":"d","position_ms":4,"text":"多少钱 会起球吗"}`,
+    ],
+    [
+      empty_screen,
+      `{"type":"reply","card":1,"product":"coat","topic":"price","askers":3,"text":"羊毛大衣：399元"}`,
+      `{"type":"screen","cards":[{"card":2,"product":"coat","question":"多少钱？会起球吗？","askers":3}]}`,
+      `{"type":"handoff","card":2,"product":"coat","reason":"show_ended","askers":[{"viewer":"a","question":"多少钱？会起球吗？"},{"viewer":"b","question":"会起球吗"},{"viewer":"d","question":"多少钱 会起球吗"}]}`,
+      empty_screen,
+    ],
+  )
+}
+
+test "a second question is about the product that the first one names" {
+  expect_run(
+    [
+      `{"type":"feature","position_ms":0,"product":"coat"}`,
+      `{"type":"comment","viewer":"a","position_ms":1,"text":"2号多少钱，是明前的吗"}`,
+    ],
+    [
+      empty_screen,
+      `{"type":"reply","card":1,"product":"tea","topic":"price","askers":1,"text":"西湖龙井：128元"}`,
+      `{"type":"screen","cards":[{"card":2,"product":"tea","question":"2号多少钱，是明前的吗","askers":1}]}`,
+      `{"type":"handoff","card":2,"product":"tea","reason":"show_ended","askers":[{"viewer":"a","question":"2号多少钱，是明前的吗"}]}`,
+      empty_screen,
+    ],
+  )
+}
+
+test "a report that was corrected can be sent again, and one that wasn't is ignored" {
+  expect_run(
+    [
+      `{"type":"feature","position_ms":0,"product":"coat"}`,
+      `{"type":"feature","position_ms":60000,"product":"tea"}`,
+      `{"type":"feature","position_ms":60000,"product":"coat"}`,
+      `{"type":"feature","position_ms":60000,"product":"tea"}`,
+      `{"type":"feature","position_ms":0,"product":"coat"}`,
+      `{"type":"comment","viewer":"a","position_ms":65000,"text":"多少钱"}`,
+    ],
+    [
+      empty_screen,
+      `{"type":"reply","card":1,"product":"tea","topic":"price","askers":1,"text":"西湖龙井：128元"}`,
+    ],
+  )
+}
+
+test "replies and cards go by positions that have been rounded down" {
+  expect_run(
+    [
+      `{"type":"feature","position_ms":0,"product":"coat"}`,
+      `{"type":"feature","position_ms":60000.5,"product":"tea"}`,
+      `{"type":"comment","viewer":"a","position_ms":60000.25,"text":"多少钱"}`,
+      `{"type":"comment","viewer":"b","position_ms":59999.9,"text":"尺码偏大吗"}`,
+    ],
+    [
+      empty_screen,
+      `{"type":"reply","card":1,"product":"tea","topic":"price","askers":1,"text":"西湖龙井：128元"}`,
+      `{"type":"screen","cards":[{"card":2,"product":"coat","topic":"size","question":"尺码偏大吗","askers":1}]}`,
+      `{"type":"handoff","card":2,"product":"coat","topic":"size","reason":"show_ended","askers":[{"viewer":"b","question":"尺码偏大吗"}]}`,
+      empty_screen,
+    ],
+  )
+}
+
+test "an asker counts once, and only their own repeats are left out" {
+  expect_run(
+    [
+      `{"type":"feature","position_ms":0,"product":"coat"}`,
+      `{"type":"comment","viewer":"a","position_ms":1,"text":"尺码偏大吗"}`,
+      `{"type":"comment","viewer":"a","position_ms":2,"text":"XL的袖子多长"}`,
+      `{"type":"comment","viewer":"b","position_ms":3,"text":"有XL吗"}`,
+      `{"type":"comment","viewer":"a","position_ms":4,"text":"尺码偏大吗"}`,
+      `{"type":"comment","viewer":"a","position_ms":5,"text":"XL的袖子多长"}`,
+      `{"type":"comment","viewer":"a","position_ms":6,"text":"有XL吗"}`,
+      `{"type":"comment","viewer":"b","position_ms":7,"text":"有XL吗"}`,
+    ],
+    [
+      empty_screen,
+      `{"type":"screen","cards":[{"card":1,"product":"coat","topic":"size","question":"尺码偏大吗","askers":2}]}`,
+      `{"type":"handoff","card":1,"product":"coat","topic":"size","reason":"show_ended","askers":[{"viewer":"a","question":"尺码偏大吗","later":["XL的袖子多长","有XL吗"]},{"viewer":"b","question":"有XL吗"}]}`,
+      empty_screen,
+    ],
+  )
+}
+
+test "a final 不 or 么 makes a question, and any other doesn't" {
+  expect_run(
+    [
+      `{"type":"feature","position_ms":0,"product":"coat"}`,
+      `{"type":"comment","viewer":"a","position_ms":1,"text":"起球不"}`,
+      `{"type":"comment","viewer":"b","position_ms":2,"text":"保暖么～"}`,
+      `{"type":"comment","viewer":"c","position_ms":3,"text":"几天能到"}`,
+      `{"type":"comment","viewer":"d","position_ms":4,"text":"不错"}`,
+      `{"type":"comment","viewer":"e","position_ms":5,"text":"这么好看"}`,
+      `{"type":"comment","viewer":"f","position_ms":6,"text":"不"}`,
+    ],
+    [
+      empty_screen,
+      `{"type":"screen","cards":[{"card":1,"product":"coat","question":"起球不","askers":1},{"card":2,"product":"coat","question":"保暖么～","askers":1},{"card":3,"product":"coat","question":"几天能到","askers":1}]}`,
+      `{"type":"handoff","card":1,"product":"coat","reason":"show_ended","askers":[{"viewer":"a","question":"起球不"}]}`,
+      `{"type":"handoff","card":2,"product":"coat","reason":"show_ended","askers":[{"viewer":"b","question":"保暖么～"}]}`,
+      `{"type":"handoff","card":3,"product":"coat","reason":"show_ended","askers":[{"viewer":"c","question":"几天能到"}]}`,
+      empty_screen,
+    ],
+  )
+}
+
+test "long questions that differ get a card each" {
+  expect_run(
+    [
+      `{"type":"feature","position_ms":0,"product":"coat"}`,
+      `{"type":"comment","viewer":"a","position_ms":1,"text":"这件衣服放进洗衣机里会掉色吗"}`,
+      `{"type":"comment","viewer":"b","position_ms":2,"text":"这件衣服放进洗衣机里会缩水吗"}`,
+    ],
+    [
+      empty_screen,
+      `{"type":"screen","cards":[{"card":1,"product":"coat","question":"这件衣服放进洗衣机里会掉色吗","askers":1},{"card":2,"product":"coat","question":"这件衣服放进洗衣机里会缩水吗","askers":1}]}`,
+      `{"type":"handoff","card":1,"product":"coat","reason":"show_ended","askers":[{"viewer":"a","question":"这件衣服放进洗衣机里会掉色吗"}]}`,
+      `{"type":"handoff","card":2,"product":"coat","reason":"show_ended","askers":[{"viewer":"b","question":"这件衣服放进洗衣机里会缩水吗"}]}`,
+      empty_screen,
+    ],
+  )
+}
+
+test "with no stock service, a stock question goes to the host and then to support" {
+  expect_run(
+    [
+      `{"type":"feature","position_ms":0,"product":"coat"}`,
+      `{"type":"comment","viewer":"a","position_ms":1,"text":"有货吗"}`,
+    ],
+    [
+      empty_screen,
+      `{"type":"screen","cards":[{"card":1,"product":"coat","topic":"stock","question":"有货吗","askers":1}]}`,
+      `{"type":"handoff","card":1,"product":"coat","topic":"stock","reason":"show_ended","askers":[{"viewer":"a","question":"有货吗"}]}`,
+      empty_screen,
+    ],
+  )
+}
