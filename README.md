@@ -62,6 +62,8 @@ stops in the same way, with the handoffs on standard error.
   can miss a question, make a card of chatter, or pick the wrong product or topic. Spellings such as
   "2 号" have to be listed in the show file, and the date in "2号能到吗" names product "2号". A part
   is matched by its own words, so "多少钱？我160斤，能穿吗" shares the card of "能穿吗".
+- **Comments are expected to be chat-sized.** Each of a comment's cards keeps all of its words, so one
+  of 15 KB with 1,000 different questions makes 15 MB of handoffs, and one of 80 KB makes 400 MB.
 - **The formats are the ones above.** Any other chat platform or stock service needs an adapter.
 - **Cards linger.** One stays open for `linger` after its product leaves the air, since delayed
   viewers are still asking.
@@ -130,7 +132,7 @@ step, such as handling an event or choosing a reply. None covers a step that pan
 - The loop as a whole: that it keeps running each step with the right time, that a broken service
   holds up nothing else, and that no question is lost or served twice. These run under simulated
   faults, with a reader that stalls, or against the built program.
-- Size: 500,000 comments from 20,000 viewers take one or two seconds of CPU time and 170 MB.
+- Size: 500,000 comments from 20,000 viewers take one or two seconds of CPU time and about 200 MB.
 
 ## What's checked as it runs
 The keyword search's offsets, and that the stock service's queues never overflow. Only a bug could

@@ -26,13 +26,18 @@ asked = collections.defaultdict(set)
 with open("feed", "wb") as feed:
     for slot in range(PRODUCTS):
         feed.write(line("feature", product=f"p{slot}", position_ms=slot * SLOT_MS))
+        resent = rng.randrange(slot + 1)
+        feed.write(line("feature", product=f"p{resent}", position_ms=resent * SLOT_MS + 0.5))
         for index in range(COMMENTS_EACH):
             viewer = rng.randrange(VIEWERS)
             position = max(slot * SLOT_MS + index * SLOT_MS // COMMENTS_EACH - lags[viewer], 0)
             topic = rng.choice([*TOPICS, None])
             text = TOPICS[topic] if topic else f"第{slot}个{index}怎么用"
-            feed.write(line("comment", viewer=f"v{viewer}", position_ms=position, text=text))
             asked[f"p{position // SLOT_MS}", topic].add(f"v{viewer}")
+            if topic and rng.randrange(4) == 0:
+                text += "？起球不"
+                asked[f"p{position // SLOT_MS}", None].add(f"v{viewer}")
+            feed.write(line("comment", viewer=f"v{viewer}", position_ms=position + 0.9, text=text))
 
 url, _ = start_stock_service(delay=0.5)
 started = time.monotonic()
