@@ -5,11 +5,11 @@
   a card alone, but in "多少钱？起球！？" no part has both a question word and words of its own. Rule 9
   outranks the rule for parts there, at the cost of a card for "多少钱？请问，谢谢". Stops that come
   straight after the topic's part belong to it, so "多少钱？？谢谢" gets no second card.
-- Does the chat limit a comment's length? We set no limit, and each question in a comment carries the
-  whole comment, so a huge one with thousands of questions could use up the worker's memory.
+- Does the chat limit a comment's length? We set no limit, and each question in a comment carries
+  the whole comment, so a huge one with thousands of questions could use up the worker's memory.
 
 ## Rules that must always hold
-1. If my comment names no product, my question is about the one that was on my screen when I typed it.
+1. If I name no product, my question is about the one that was on my screen when I typed it.
 2. I count once on a card, however often I repeat myself, and however many of my comments support
    gets.
 3. I'm never sent a stock answer that has expired.

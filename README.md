@@ -49,7 +49,8 @@ and its `reason` is `expired` or `show_ended`. If an asker made other comments o
 
 **The stock service** answers `GET $STOCK_URL/stock/ID` with `{"available": 12}`, and may add
 `valid_for_ms` to shorten that answer's life. While it's failing, the host sees the question. If
-STOCK_URL isn't set, the worker says so once on standard error, and the host gets all such questions.
+STOCK_URL isn't set, the worker says so once on standard error, and the host gets all such
+questions.
 
 **When the input ends,** replies go on for up to `linger`, and then the open cards go to support. At
 SIGTERM, SIGHUP or Ctrl-C, the worker reads its input for a last tenth of a second, and then they go
@@ -62,8 +63,9 @@ stops in the same way, with the handoffs on standard error.
   can miss a question, make a card of chatter, or pick the wrong product or topic. Spellings such as
   "2 号" have to be listed in the show file, and the date in "2号能到吗" names product "2号". A part
   is matched by its own words, so "多少钱？我160斤，能穿吗" shares the card of "能穿吗".
-- **Comments are expected to be chat-sized.** Each of a comment's cards keeps all of its words, so one
-  of 15 KB with 1,000 different questions makes 15 MB of handoffs, and one of 80 KB makes 400 MB.
+- **Comments are expected to be chat-sized.** Each of a comment's cards keeps all of its words, so
+  one of 15 KB with 1,000 different questions makes 15 MB of handoffs, and one of 80 KB makes 400
+  MB.
 - **The formats are the ones above.** Any other chat platform or stock service needs an adapter.
 - **Cards linger.** One stays open for `linger` after its product leaves the air, since delayed
   viewers are still asking.
@@ -84,17 +86,19 @@ stops in the same way, with the handoffs on standard error.
 The numbers are those of the rules in NOTES.md. Each proof holds for any settings, and is about one
 step, such as handling an event or choosing a reply. None covers a step that panics.
 
-1. **The right product.** A studio report that isn't ignored (8) holds from its own position onward, and nothing else
-   changes what was in the picture. If no product's keyword is found in a comment, its questions
-   belong to the product at that viewer's position. Otherwise they belong to products that were
-   found, and each topic to all of them. Finding the keywords, cutting a comment into parts, which of
-   those products a part is about, and telling a question from chatter, are only tested.
+1. **The right product.** A studio report that isn't ignored (8) holds from its own position onward,
+   and nothing else changes what was in the picture. If no product's keyword is found in a comment,
+   its questions belong to the product at that viewer's position. Otherwise they belong to products
+   that were found, and each topic to all of them. Finding the keywords, cutting a comment into
+   parts, which of those products a part is about, and telling a question from chatter, are only
+   tested.
 2. **Counting once.** A comment puts its viewer on each of its questions' cards, and on no other. A
-   repeat changes neither the count nor their first words. On a topic's card, words that they haven't used there are kept after
-   those. A reply and a redrawn screen give that count. Each question on no topic that's found gets a card, and two share one only if all their
-   letters and numbers outside keywords match, however long they are. Folding their case and width,
-   taking out the keywords, keeping the marks in a number, and that matching questions do share a
-   card, are only tested.
+   repeat changes neither the count nor their first words. On a topic's card, words that they
+   haven't used there are kept after those. A reply and a redrawn screen give that count. Each
+   question on no topic that's found gets a card, and two share one only if all their letters and
+   numbers outside keywords match, however long they are. Folding their case and width, taking out
+   the keywords, keeping the marks in a number, and that matching questions do share a card, are
+   only tested.
 3. **No stale stock.** A stock reply is only chosen while that product's latest answer has over a
    second left, counting from when it was asked for, and its text has that answer's count. The
    worker allows the write to wait only until that last second. That each answer comes back with its
@@ -103,10 +107,10 @@ step, such as handling an event or choosing a reply. None covers a step that pan
 4. **Served once.** A card only closes by its reply, the host's answer, its expiry or the show's
    end. Each of those closes just its own cards, and no number is used twice in a run. A reply
    closes its card exactly when it has been written. A card that expires or is open at the end gets
-   one handoff, with each asker once and all their words that it kept, and the worker tries to write each of
-   those in turn. That they reach standard error if the output breaks, and that waiting input is
-   read at a stop, are only tested. All of this is about cards, and a question that the keywords
-   miss never gets one (see Limits).
+   one handoff, with each asker once and all their words that it kept, and the worker tries to write
+   each of those in turn. That they reach standard error if the output breaks, and that waiting
+   input is read at a stop, are only tested. All of this is about cards, and a question that the
+   keywords miss never gets one (see Limits).
 5. **No flood.** Sending a reply starts both gaps and leaves other subjects' gaps alone, and no
    reply is chosen during a gap that applies to it. Only the code that keeps those gaps can write a
    reply. That it gives the desk the right time is only tested.
@@ -126,6 +130,7 @@ step, such as handling an event or choosing a reply. None covers a step that pan
 - Finding keywords, against a plain search.
 - That a comment's parts get the cards that they'd get alone, on generated comments, and that no
   short question is lost after "多少钱？" (rule 9).
+- That a position is rounded down, on generated numbers.
 - The order of replies, against a plain model that plays generated shows with generated settings.
 - When stock is checked and retried, a row's words, reading the show file and the feed, and the JSON
   that's written, by examples.
@@ -135,5 +140,5 @@ step, such as handling an event or choosing a reply. None covers a step that pan
 - Size: 500,000 comments from 20,000 viewers take one or two seconds of CPU time and about 200 MB.
 
 ## What's checked as it runs
-The keyword search's offsets, and that the stock service's queues never overflow. Only a bug could
-fail one of those checks, but the worker would then stop and lose its open cards.
+The offsets of keywords and parts, and that the stock service's queues never overflow. Only a bug
+could fail one of those checks, but the worker would then stop and lose its open cards.
