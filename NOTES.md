@@ -1,12 +1,10 @@
 # Notes
 
 ## Open questions
-- Is it right to read the end of a comment as one question, when cutting would lose it? "起球！？" gets
-  a card alone, but in "多少钱？起球！？" no part has both a question word and words of its own. Rule 9
-  outranks the rule for parts there, at the cost of a card for "多少钱？请问，谢谢". Stops that come
-  straight after the topic's part belong to it, so "多少钱？？谢谢" gets no second card.
-- Does the chat limit a comment's length? We set no limit, and each question in a comment carries
-  the whole comment, so a huge one with thousands of questions could use up the worker's memory.
+- Should a merge carry over the `repeat_gap` of the card that it closes? We take it that only
+  `into`'s gap counts, since the askers move as if they had just asked there, and carrying it over
+  would hold up `into`'s own askers. So a wording that has just had a reply can get `into`'s answer
+  sooner than `repeat_gap` after that.
 
 ## Rules that must always hold
 1. If I name no product, my question is about the one that was on my screen when I typed it.
@@ -21,6 +19,11 @@
 8. A resent report that the studio never corrected changes nothing.
 9. A question that would get a card alone isn't lost because I put it after "多少钱？", unless it's
    only question words and keywords.
+10. Once the worker has read a change to an answer, it never begins a reply with the replaced or
+    withdrawn one.
+11. I only get an answer that was given for my product, and for my question or the one that it was
+    merged into.
+12. A merge never loses my question, or counts me twice.
 
 ## Other rules
 - When two reports from the studio cover the same part of the stream, the newer one wins. But one
@@ -41,7 +44,9 @@
   spaces between Chinese characters, but never inside a keyword, or at a mark with a digit on each
   side. A comment with no topic isn't cut, so "起球不，主播" is chatter.
 - A part with no topic is a question if it has a question word, and a letter or number outside
-  question words and keywords. If no part after the last topic's is one, they're tried together.
+  question words and keywords. If no part after the last topic's is one, they're tried together,
+  so "多少钱？起球！？" gets a second card, and so does "多少钱？请问，谢谢". Stops that come straight
+  after the topic's part belong to it, so "多少钱？？谢谢" gets none.
 - Such a question is about the products that it names, or else those of the comment's topic cards,
   which open first. It shares a card with the same question asked alone, and its asker's words are
   the whole comment.
@@ -56,8 +61,25 @@
   counts as on air during a break.
 - The screen changes at most once a second, but a card that has closed or expired leaves it at once.
   It shows the first asker's words on one line, with no control characters, cut to 40 columns.
-- The host's answer to a card that has already closed is ignored. A viewer who asks after a card has
-  closed opens a new one, even if their picture hasn't reached the answer yet.
+- The host's answer to a card that has already closed closes no other, but its text is still saved.
+  A viewer who asks after a card has closed opens a new one, even if their picture hasn't reached
+  the answer yet.
+- A card's question is its product with its topic or wording. The newest `fact`, or `answered` with
+  a `text`, sets that question's answer, even for an open card, and outranks the show file.
+- A `text` that's empty or only white space withdraws the answer, and the show file's doesn't come
+  back. Zero-width spaces count as white space. A `text` of null is the same as none.
+- A card that gains or loses an answer leaves or joins the screen at its next change, within a
+  second.
+- `repeat_gap` applies to each question. No change to an answer, and no merge, touches a gap.
+- A merged card's askers join `into`'s question as if they had just asked it. So an open card keeps
+  its deadline, a new one gets its own, and someone on both cards keeps both comments only if `into`
+  is on a topic.
+- From then on, for that product alone, the merged wording and any that were merged into it count as
+  `into`'s question. So do their cards' numbers, when saving a text or as `into`.
+- Two cards with no product can be merged, and so can two on one product that the show file lacks,
+  though no text can be saved for them.
+- A refused event changes nothing, except that an answered card still closes. A line with a field of
+  the wrong type is skipped whole, so an `answered` whose `text` is a number closes no card.
 - Replies are taken in the screen's order, so under heavy load a card with few askers can expire
   first, and go to support.
 - A stock answer ages from when it was asked for, and isn't sent in its last second.
