@@ -1,4 +1,5 @@
 // All that the worker knows about a show in progress. It uses no ports.
+import ./answers { Answers }
 import ./cards { Card, Cards }
 import ./messages { Event, Feature, Handoff, Reply, View, are_handoffs_for }
 import ./pace { Pace }
@@ -15,6 +16,7 @@ pub type Desk {
   classifier: Classifier,
   timeline: Timeline,
   cards: Cards,
+  answers: Answers,
   screen: Screen,
   pace: Pace,
   stock: Stock,
@@ -43,7 +45,7 @@ pub type Draft {
   subject: Subject,
 }
 
-// A fact never expires, and a stock answer does.
+// A saved answer never expires, and a stock answer does.
 data Answer { words: Text, expires_at: MonotonicTime? }
 
 pub fn Desk.new(take show: Show, has_stock_service: Bool = true) -> Desk {
@@ -65,12 +67,14 @@ pub fn Desk.new(take show: Show, has_stock_service: Bool = true) -> Desk {
     has_stock_service,
     timeline: Timeline.new(),
     cards: Cards.new(),
+    answers: Answers.new(),
     screen: Screen.new(),
   }
 }
 
+// Fails with a Refusal if the event can't be carried out.
 pub fn Desk.handle(edit self, event: Event, now: MonotonicTime) {
-  claim identical(self, Desk { ..old self, timeline: @timeline, cards: @cards })
+  claim identical(self, Desk { ..old self, timeline: @timeline, cards: @cards, answers: @answers })
 
   // A resent report that the studio never corrected changes nothing.
   spec is_resent = event is :feature(report)
@@ -137,6 +141,7 @@ pub fn Desk.handle(edit self, event: Event, now: MonotonicTime) {
       }
     }
     :answered(answered) => @cards.close(answered.card)
+    :fact(fact) => @answers.set(fact.subject(), fact.text, @show)
   }
 }
 
@@ -162,18 +167,17 @@ fn Desk.stock_product(self, subject: Subject) -> Text? {
 }
 
 fn Desk.needs_host(self, subject: Subject) -> Bool {
-  // The host gets whatever the show file and a working stock service can't answer.
+  // The host gets whatever has no saved answer, and a working stock service can't answer.
   claim result
     == not (subject.product is some(id)
-      and @show.product(id) is some(product)
-      and subject.about is :topic(name)
-      and if name == "stock" {
+      and @has_product(id)
+      and if subject.about == :topic("stock") {
         @has_stock_service and not @stock.is_failing(id)
       } else {
-        product.facts.has(name)
+        @saved_answer(subject) is not none
       })
 
-  id = @stock_product(subject) else return @fact(subject) is none
+  id = @stock_product(subject) else return @saved_answer(subject) is none
   not @has_stock_service or @stock.is_failing(id)
 }
 
@@ -183,13 +187,10 @@ fn Desk.answer(self, subject: Subject, now: MonotonicTime) -> Answer? {
     return Answer { words: count.words(), expires_at: count.expires_at }
   }
 
-  Answer { words: try @fact(subject), expires_at: none }
+  Answer { words: try @saved_answer(subject), expires_at: none }
 }
 
-fn Desk.fact(self, subject: Subject) -> Str? {
-  product = try @show.product(try subject.product)
-  try product.facts.get(try subject.topic())
-}
+fn Desk.saved_answer(self, subject: Subject) -> Str? { @answers.get(subject, @show) }
 
 pub fn Desk.has_replies_waiting(self) -> Bool {
   @cards.open.any((subject, _) => not @needs_host(subject))
@@ -197,12 +198,12 @@ pub fn Desk.has_replies_waiting(self) -> Bool {
 
 spec fn Desk.knows_answer(self, subject: Subject, now: MonotonicTime) -> Bool {
   subject.product is some(id)
-    and @show.product(id) is some(product)
+    and @has_product(id)
     and subject.about is :topic(name)
     and if name == "stock" {
       @stock.fresh_count(id, now) is not none
     } else {
-      product.facts.has(name)
+      @saved_answer(subject) is not none
     }
 }
 
@@ -222,7 +223,7 @@ pub fn Desk.next_reply(self, now: MonotonicTime) -> Draft? {
   }
 
   // A reply about stock gives that product's count, which has over a second left. Any other gives
-  // that product's fact.
+  // the answer that its own question has now.
   claim if result is some(draft) {
     @show.product(draft.reply.product) is some(product)
       and if draft.reply.topic == "stock" {
@@ -231,8 +232,8 @@ pub fn Desk.next_reply(self, now: MonotonicTime) -> Draft? {
           and draft.expires_at == count.expires_at
           and now + 1s < count.expires_at
       } else {
-        product.facts.get(draft.reply.topic) is some(fact)
-          and draft.reply.text == "{product.name}：{fact}"
+        @saved_answer(draft.subject) is some(saved)
+          and draft.reply.text == "{product.name}：{saved}"
           and draft.expires_at is none
       }
   }

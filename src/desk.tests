@@ -1,7 +1,7 @@
 import json
 import unicode
 import ./messages { Message }
-import ./samples { answered, comment, feature, sample_show }
+import ./samples { answered, comment, fact, feature, sample_show }
 import ./stock { Level }
 
 fn desk_with_coat(start: MonotonicTime) -> Desk {
@@ -235,6 +235,50 @@ test "a fact that this product lacks is left to the host" {
   desk.ask("ann", "水壶多少钱", start)
   expect desk.send_reply(start) is none and not desk.has_replies_waiting()
   expect desk.rows(start) == some(["水壶多少钱 1"])
+}
+
+// ## Changing answers
+
+test "a fact replaces the show file's answer as given, for its own product and topic alone" {
+  start = Clock.monotonic()
+  var desk = desk_with_coat(start)
+  desk.handle(fact("coat", "price", " 359元\n"), start)
+  expect desk.send_reply(start) is none
+
+  desk.ask("ann", "1号2号多少钱", start)
+  desk.ask("ann", "包邮吗", start)
+  expect desk.send_reply(start) == "羊毛大衣： 359元\n 1"
+  expect desk.send_reply(start + 2s) == "羊毛大衣：48小时内发货，全国包邮 1"
+  expect desk.send_reply(start + 4s) == "西湖龙井：128元一罐 1"
+}
+
+test "an open card goes to the host when its answer is withdrawn, and back when it has one" {
+  start = Clock.monotonic()
+  var desk = desk_with_coat(start)
+  desk.ask("ann", "多少钱", start)
+  desk.handle(fact("coat", "price", each("", " \t\r\n", "\u{3000}\u{a0}", "\u{200b}")), start)
+  expect desk.send_reply(start) is none and not desk.has_replies_waiting()
+  expect desk.rows(start) == some(["多少钱 1"])
+
+  desk.handle(fact("coat", "price", "359元"), start + 1s)
+  expect desk.rows(start + 1s) == some([])
+  expect desk.send_reply(start + 1s) == "羊毛大衣：359元 1"
+}
+
+test "no change to an answer shortens or restarts a gap" {
+  start = Clock.monotonic()
+  var desk = desk_with_coat(start)
+  desk.ask("ann", "多少钱", start)
+  expect desk.send_reply(start) is not none
+
+  desk.ask("bo", "多少钱，尺码", start)
+  desk.handle(fact("coat", "price", ""), start + 1s)
+  desk.handle(fact("coat", "price", "359元"), start + 1s)
+  desk.handle(fact("coat", "size", "尺码标准"), start + 1s)
+  expect desk.send_reply(start + 1999ms) is none
+  expect desk.send_reply(start + 2s) == "羊毛大衣：尺码标准 1"
+  expect desk.send_reply(start + 14_999ms) is none
+  expect desk.send_reply(start + 15s) == "羊毛大衣：359元 1"
 }
 
 // ## Stock

@@ -36,7 +36,10 @@ pub fn Feed.read_into(edit self, edit desk: Desk, timeout: Duration) {
       @had_errors = true
     }
 
-    desk.handle(event, now)
+    desk.handle(event, now) catch refusal {
+      Log.line("question-cards: line {@lines.number}: {refusal}")
+      @had_errors = true
+    }
   }
 }
 

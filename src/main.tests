@@ -6,7 +6,7 @@ import server/scenarios {
 }
 import unix { SignalKind }
 import ./messages { Event, Handoff, Message, Reply }
-import ./samples { answered, comment, feature, sample_show, show_file }
+import ./samples { answered, comment, fact, feature, sample_show, show_file }
 import ./show { Product, Timing }
 
 // Each answer's count is its number among the calls, so a reply shows which call it came from.
@@ -285,6 +285,37 @@ test "a reply whose turn doesn't come before the end goes to support" {
     expect worker.wait_for_exit(2s) == 0
     expect replies(worker).map(reply => reply.topic) == ["price"]
     expect handoffs(worker).map(handoff => handoff.topic) == ["shipping"]
+  })
+}
+
+test "a reply that's waiting for its turn gives the price as it is by then" {
+  with_studio(() => {
+    worker = start_command("show.json")
+    type_events(worker, [feature("coat", 0), comment("ann", 5, "多少钱")])
+    wait(1s)
+    type_events(worker, [comment("bo", 5, "多少钱")])
+    wait(13s)
+    type_events(worker, [fact("coat", "price", "359元")])
+    worker.close_input()
+    expect worker.wait_for_exit(2s) == 0
+    expect replies(worker).map(reply => reply.text) == ["羊毛大衣：直播价399元", "羊毛大衣：359元"]
+  })
+}
+
+test "a fact that's refused is logged with its line number, and changes nothing" {
+  (refused, message) = each(
+    (`"product":"coat","topic":"price"`, "skipped line 3: "),
+    (`"product":"coat","topic":"price","text":null`, "skipped line 3: "),
+    (`"product":"coat","topic":"stock","text":"5件"`, "line 3: an answer about stock "),
+    (`"product":"coat","topic":"stock","text":""`, "line 3: an answer about stock "),
+    (`"product":"hat","topic":"price","text":"59元"`, "line 3: the show has no product hat"),
+    (`"product":"coat","topic":"color","text":"红"`, "line 3: the show has no topic color"),
+  )
+  asked = lines_of([feature("coat", 0), comment("ann", 5, "多少钱，有货吗")])
+  without_stock_service(() => {
+    run = run_command("show.json", input: "{asked}\{\"type\":\"fact\",{refused}\}\n")
+    expect run.exit_code == 1 and run.stderr.contains("question-cards: {message}")
+    expect run.stdout == run_command("show.json", input: asked).stdout
   })
 }
 
@@ -681,6 +712,23 @@ test "with no stock service, a stock question goes to the host and then to suppo
       `{"type":"screen","cards":[{"card":1,"product":"coat","topic":"stock","question":"有货吗","askers":1}]}`,
       `{"type":"handoff","card":1,"product":"coat","topic":"stock","reason":"show_ended","askers":[{"viewer":"a","question":"有货吗"}]}`,
       empty_screen,
+    ],
+  )
+}
+
+test "the newest fact wins, even for an open card, and sends nothing by itself" {
+  expect_run(
+    [
+      `{"type":"feature","position_ms":0,"product":"coat"}`,
+      `{"type":"comment","viewer":"a","position_ms":1000,"text":"多少钱"}`,
+      `{"type":"fact","product":"coat","topic":"price","text":"379元"}`,
+      `{"type":"fact","product":"coat","topic":"price","text":"359元"}`,
+      `{"type":"fact","product":"tea","topic":"price","text":"99元"}`,
+      `{"type":"comment","viewer":"b","position_ms":1000,"text":"多少钱"}`,
+    ],
+    [
+      empty_screen,
+      `{"type":"reply","card":1,"product":"coat","topic":"price","askers":2,"text":"羊毛大衣：359元"}`,
     ],
   )
 }

@@ -5,7 +5,7 @@ import ./position { Position }
 import ./questions { Comment, Subject }
 import ./screen { Row }
 
-pub type Event = feature(Feature) | comment(Comment) | answered(Answered)
+pub type Event = feature(Feature) | comment(Comment) | answered(Answered) | fact(Fact)
 pub Event is Json { tag = :member("type") }
 
 // The studio has moved on to this product, or to a break if there's none.
@@ -13,6 +13,11 @@ pub data Feature { product: Text?, position_ms: Position }
 
 // The host has answered this card on air.
 pub data Answered { card: CardId }
+
+// The answer on this product and topic from now on. A blank text withdraws it.
+pub data Fact { product: Text, topic: Text, text: Text }
+
+pub fn Fact.subject(self) -> Subject { Subject { product: @product, about: :topic(@topic) } }
 
 pub type Message = reply(Reply) | screen(View) | handoff(Handoff)
 pub Message is Json { tag = :member("type") }

@@ -1,6 +1,6 @@
 // The show and the events that most tests use.
 import json
-import ./messages { Answered, Event, Feature }
+import ./messages { Answered, Event, Fact, Feature }
 import ./questions { Comment }
 import ./show { Show }
 
@@ -19,3 +19,7 @@ pub fn comment(viewer: Text, position_ms: Int, text: Text) -> Event {
 }
 
 pub fn answered(card: Int) -> Event { :answered(Answered { card }) }
+
+pub fn fact(product: Text, topic: Text, text: Text) -> Event {
+  :fact(Fact { product, topic, text })
+}
