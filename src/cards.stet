@@ -42,8 +42,15 @@ fn Card.rank(self, on_air: Text?) -> (Bool, Int, Int) {
   (@subject.product != on_air, -@askers.size, @id)
 }
 
-pub type Cards { pub readonly open: Map<Subject, Card> = Map(), next_id: CardId = 1 }
-  claim every subject, card in @open { card.subject == subject and card.id < @next_id }
+pub type Cards {
+  pub readonly open: Map<Subject, Card> = Map(),
+
+  // What each card was opened on, from card 1 onward. The host may still name one that has closed.
+  opened_on: List<Subject> = [],
+}
+  claim every subject, card in @open {
+    card.subject == subject and @opened_on.get(card.id - 1) == subject
+  }
 
   // The screen shows the first asker's words, and would panic on a card with none.
   claim every _, card in @open { not card.askers.is_empty() }
@@ -55,12 +62,15 @@ pub type Cards { pub readonly open: Map<Subject, Card> = Map(), next_id: CardId 
 
 // Whether each card either was open `before`, or has a number that was still to be given then.
 pub spec fn Cards.reuses_no_id(self, before: Cards) -> Bool {
-  @next_id >= before.next_id and every subject, card in @open {
-    card.id >= before.next_id or before.open.get(subject)?.id == card.id
+  @opened_on.size >= before.opened_on.size and every subject, card in @open {
+    card.id > before.opened_on.size or before.open.get(subject)?.id == card.id
   }
 }
 
 pub fn Cards.new() -> Cards { Cards {} }
+
+// Returns none if the number hasn't been given yet.
+pub fn Cards.subject_of(self, id: CardId) -> Subject? { try @opened_on.get(id - 1) }
 
 pub spec fn Cards.has_asker(self, subject: Subject, viewer: Text) -> Bool {
   @open.get(subject) is some(card) and card.askers.has(viewer)
@@ -138,8 +148,8 @@ pub fn Cards.ask(
   }
 
   if not @open.has(subject) {
-    @open[subject] = Card { id: @next_id, subject, askers: Map(), expires_at }
-    @next_id += 1
+    @opened_on.push(subject)
+    @open[subject] = Card { id: @opened_on.size, subject, askers: Map(), expires_at }
   }
 
   edit said = @open[subject].askers.get_or_insert_by(viewer, () => Words { first: words })

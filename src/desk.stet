@@ -1,10 +1,11 @@
 // All that the worker knows about a show in progress. It uses no ports.
 import ./answers { Answers }
-import ./cards { Card, Cards }
+import ./cards { Card, CardId, Cards }
 import ./messages { Event, Feature, Handoff, Reply, View, are_handoffs_for }
 import ./pace { Pace }
 import ./position { Position }
 import ./questions { Classifier, Subject }
+import ./refusal { Refusal }
 import ./screen { Screen }
 import ./show { Show }
 import ./stock { Check, Checked, Stock }
@@ -140,9 +141,16 @@ pub fn Desk.handle(edit self, event: Event, now: MonotonicTime) {
         @cards.ask(subject, comment.viewer, comment.text, expires_at)
       }
     }
-    :answered(answered) => @cards.close(answered.card)
+    :answered(answered) => {
+      @cards.close(answered.card)
+      if answered.text is some(text) { @answers.set(@subject_of(answered.card), text, @show) }
+    }
     :fact(fact) => @answers.set(fact.subject(), fact.text, @show)
   }
+}
+
+fn Desk.subject_of(self, id: CardId) -> Subject {
+  @cards.subject_of(id) else fail Refusal.unknown_card(id)
 }
 
 pub fn Desk.is_resent(self, feature: Feature) -> Bool {
@@ -199,8 +207,7 @@ pub fn Desk.has_replies_waiting(self) -> Bool {
 spec fn Desk.knows_answer(self, subject: Subject, now: MonotonicTime) -> Bool {
   subject.product is some(id)
     and @has_product(id)
-    and subject.about is :topic(name)
-    and if name == "stock" {
+    and if subject.about == :topic("stock") {
       @stock.fresh_count(id, now) is not none
     } else {
       @saved_answer(subject) is not none
@@ -219,7 +226,7 @@ pub fn Desk.next_reply(self, now: MonotonicTime) -> Draft? {
       and draft.reply.card == card.id
       and draft.reply.askers == card.askers.size
       and draft.subject.product == draft.reply.product
-      and draft.subject.about == :topic(draft.reply.topic)
+      and draft.subject.topic() == draft.reply.topic
   }
 
   // A reply about stock gives that product's count, which has over a second left. Any other gives
@@ -259,15 +266,20 @@ pub fn Desk.next_reply(self, now: MonotonicTime) -> Draft? {
 
 fn Desk.awaiting_reply(self, now: MonotonicTime) -> List<read Card> {
   claim every subject, _ in @cards.open {
-    if subject.about is :topic(_) and not @pace.is_resting(subject, now) {
+    if @may_get_reply(subject) and not @pace.is_resting(subject, now) {
       any card in result { card.subject == subject }
     }
   }
 
   @cards.ranked(
     @timeline.on_air(),
-    card => card.subject.about is :topic(_) and not @pace.is_resting(card.subject, now),
+    card => @may_get_reply(card.subject) and not @pace.is_resting(card.subject, now),
   )
+}
+
+// Most cards are on no topic and have no answer, and it would be slow to rank them all.
+fn Desk.may_get_reply(self, subject: Subject) -> Bool {
+  subject.about is :topic(_) or @saved_answer(subject) is not none
 }
 
 // A reply names its product, since each viewer may be watching a different one.
@@ -275,12 +287,11 @@ fn Desk.draft(self, card: Card, now: MonotonicTime) -> Draft? {
   claim (result is not none) == @knows_answer(card.subject, now)
 
   product = try @show.product(try card.subject.product)
-  topic = try card.subject.topic()
   answer = try @answer(card.subject, now)
   reply = Reply {
     card: card.id,
     product: product.id,
-    topic,
+    topic: card.subject.topic(),
     askers: card.askers.size,
     text: "{product.name}：{answer.words}",
   }

@@ -1,7 +1,7 @@
 import json
 import unicode
 import ./messages { Message }
-import ./samples { answered, comment, fact, feature, sample_show }
+import ./samples { answered, answered_with, comment, fact, feature, sample_show }
 import ./stock { Level }
 
 fn desk_with_coat(start: MonotonicTime) -> Desk {
@@ -279,6 +279,81 @@ test "no change to an answer shortens or restarts a gap" {
   expect desk.send_reply(start + 2s) == "羊毛大衣：尺码标准 1"
   expect desk.send_reply(start + 14_999ms) is none
   expect desk.send_reply(start + 15s) == "羊毛大衣：359元 1"
+}
+
+test "the host's text answers that wording for that product, however its card closed" {
+  start = Clock.monotonic()
+  var desk = desk_with_coat(start)
+  desk.ask("ann", "龙井苦吗", start)
+  match each("still open", "answered", "expired", "replied to") {
+    "answered" => desk.handle(answered(1), start)
+    "expired" => expect desk.expired_askers(start + 30s) == [["ann"]]
+    "replied to" => {
+      desk.handle(answered_with(1, "有点苦"), start)
+      desk.ask("ann", "龙井苦吗", start)
+      expect desk.send_reply(start) == "西湖龙井：有点苦 1"
+    }
+    else => {}
+  }
+
+  later = start + 1h
+  desk.handle(answered_with(1, "不苦"), later)
+  desk.ask("bo", "苦吗", later)
+  desk.ask("cy", "龙井很苦吗", later)
+  desk.ask("di", "２号，苦吗？", later)
+  expect desk.rows(later) == some(["苦吗 1", "龙井很苦吗 1"])
+  expect desk.send_reply(later) == "西湖龙井：不苦 1"
+  expect desk.send_reply(later + 1m) is none
+}
+
+test "a wording has a gap of its own" {
+  start = Clock.monotonic()
+  var desk = desk_with_coat(start)
+  desk.ask("ann", "起球吗", start)
+  desk.ask("ann", "掉色吗", start)
+  desk.handle(answered_with(1, "不起球"), start)
+  desk.handle(answered_with(2, "不掉色"), start)
+  desk.ask("bo", "起球吗", start)
+  expect desk.send_reply(start) == "羊毛大衣：不起球 1"
+
+  desk.ask("cy di", "起球吗", start)
+  desk.ask("cy", "掉色吗", start)
+  desk.handle(answered_with(3, "基本不起球"), start + 1s)
+  expect desk.send_reply(start + 2s) == "羊毛大衣：不掉色 1"
+  expect desk.send_reply(start + 14_999ms) is none
+  expect desk.send_reply(start + 15s) == "羊毛大衣：基本不起球 2"
+}
+
+test "a text that can't be saved is refused, and its card still closes" {
+  (product, asked, refusal): (Text?, Text, Refusal) = each(
+    ("coat", "有货吗", :on_stock),
+    ("hat", "多少钱", :unknown_product("hat")),
+    (none, "起球吗", :no_product),
+  )
+  start = Clock.monotonic()
+  var desk = Desk.new(sample_show(), has_stock_service: false)
+  desk.handle(feature(product, 0), start)
+  desk.ask("ann", asked, start)
+  expect desk.try_event(answered_with(1, each("好", "")), start) == refusal
+
+  desk.ask("bo", asked, start)
+  expect desk.send_reply(start) is none
+  expect desk.close().map(handoff => handoff.card) == [2]
+}
+
+fn Desk.try_event(edit self, event: Event, now: MonotonicTime) -> Refusal? {
+  @handle(event, now) catch refusal { return refusal }
+  none
+}
+
+test "a text for a number that hasn't been given isn't kept for the card that gets it" {
+  start = Clock.monotonic()
+  var desk = desk_with_coat(start)
+  expect desk.handle(answered_with(each(1, Int.max_value()), "好"), start) fails :unknown_card(_)
+  expect desk.handle(answered(1), start) succeeds
+
+  desk.ask("ann", "起球吗", start)
+  expect desk.rows(start) == some(["起球吗 1"])
 }
 
 // ## Stock

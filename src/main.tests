@@ -732,3 +732,62 @@ test "the newest fact wins, even for an open card, and sends nothing by itself" 
     ],
   )
 }
+
+test "the host's text answers the next viewer, for that product alone" {
+  expect_run(
+    [
+      `{"type":"feature","position_ms":0,"product":"coat"}`,
+      `{"type":"comment","viewer":"a","position_ms":1000,"text":"会起球吗"}`,
+      `{"type":"answered","card":1,"text":"这款不起球"}`,
+      `{"type":"comment","viewer":"b","position_ms":1000,"text":"会起球吗？"}`,
+      `{"type":"comment","viewer":"c","position_ms":1000,"text":"2号会起球吗"}`,
+      `{"type":"comment","viewer":"b","position_ms":1000,"text":"会起球吗"}`,
+      `{"type":"answered","card":1}`,
+    ],
+    [
+      empty_screen,
+      `{"type":"reply","card":2,"product":"coat","askers":1,"text":"羊毛大衣：这款不起球"}`,
+      `{"type":"screen","cards":[{"card":3,"product":"tea","question":"2号会起球吗","askers":1}]}`,
+      `{"type":"handoff","card":3,"product":"tea","reason":"show_ended","askers":[{"viewer":"c","question":"2号会起球吗"}]}`,
+      empty_screen,
+    ],
+  )
+}
+
+test "a text for a closed card replaces a fact, and closes no other card" {
+  expect_run(
+    [
+      `{"type":"feature","position_ms":0,"product":"coat"}`,
+      `{"type":"comment","viewer":"a","position_ms":1000,"text":"尺码偏大吗"}`,
+      `{"type":"answered","card":1,"text":"偏大一码"}`,
+      `{"type":"fact","product":"coat","topic":"size","text":"偏小一码"}`,
+      `{"type":"comment","viewer":"b","position_ms":1000,"text":"有XL吗"}`,
+      `{"type":"answered","card":1,"text":"尺码标准，有XL"}`,
+    ],
+    [
+      empty_screen,
+      `{"type":"reply","card":2,"product":"coat","topic":"size","askers":1,"text":"羊毛大衣：尺码标准，有XL"}`,
+    ],
+  )
+}
+
+test "a blank text sends a question back to the host" {
+  expect_run(
+    [
+      `{"type":"feature","position_ms":0,"product":"coat"}`,
+      `{"type":"comment","viewer":"a","position_ms":1000,"text":"多少钱"}`,
+      `{"type":"fact","product":"coat","topic":"price","text":""}`,
+      `{"type":"comment","viewer":"b","position_ms":1000,"text":"会起球吗"}`,
+      `{"type":"answered","card":2,"text":"这款不起球"}`,
+      `{"type":"comment","viewer":"c","position_ms":1000,"text":"会起球吗"}`,
+      `{"type":"answered","card":2,"text":" "}`,
+    ],
+    [
+      empty_screen,
+      `{"type":"screen","cards":[{"card":1,"product":"coat","topic":"price","question":"多少钱","askers":1},{"card":3,"product":"coat","question":"会起球吗","askers":1}]}`,
+      `{"type":"handoff","card":1,"product":"coat","topic":"price","reason":"show_ended","askers":[{"viewer":"a","question":"多少钱"}]}`,
+      `{"type":"handoff","card":3,"product":"coat","reason":"show_ended","askers":[{"viewer":"c","question":"会起球吗"}]}`,
+      empty_screen,
+    ],
+  )
+}

@@ -11,8 +11,9 @@ pub Event is Json { tag = :member("type") }
 // The studio has moved on to this product, or to a break if there's none.
 pub data Feature { product: Text?, position_ms: Position }
 
-// The host has answered this card on air.
-pub data Answered { card: CardId }
+// The host has answered this card on air. A `text` is saved as a fact's is, for the card's
+// question.
+pub data Answered { card: CardId, text: Text? = none }
 
 // The answer on this product and topic from now on. A blank text withdraws it.
 pub data Fact { product: Text, topic: Text, text: Text }
@@ -26,7 +27,7 @@ pub Message is Json { tag = :member("type") }
 pub data Reply {
   card: CardId,
   product: Text,
-  topic: Text,
+  topic: Text?,
   askers: Int,
   text: Text,
   expires_at: Moment? = none,  // for a stock answer, the time after which it mustn't be posted

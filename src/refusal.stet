@@ -1,9 +1,17 @@
 // Why an event that's well formed can't be carried out.
-pub type Refusal = no_product | unknown_product(Text) | unknown_topic(Text) | on_stock
+import ./cards { CardId }
+
+pub type Refusal =
+  | unknown_card(CardId)
+  | no_product
+  | unknown_product(Text)
+  | unknown_topic(Text)
+  | on_stock
 
 pub Refusal is Shown {
   fn text(self) -> LogLine {
     match self {
+      :unknown_card(id) => "there has been no card {id}"
       :no_product => "an answer can't be saved for a question with no product"
       :unknown_product(id) => "the show has no product {id}"
       :unknown_topic(name) => "the show has no topic {name}"

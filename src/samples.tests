@@ -23,3 +23,5 @@ pub fn answered(card: Int) -> Event { :answered(Answered { card }) }
 pub fn fact(product: Text, topic: Text, text: Text) -> Event {
   :fact(Fact { product, topic, text })
 }
+
+pub fn answered_with(card: Int, text: Text) -> Event { :answered(Answered { card, text }) }
