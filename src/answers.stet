@@ -15,6 +15,8 @@ pub fn Answers.get(self, subject: Subject, show: Show) -> Str? {
   try product.facts.get(name)
 }
 
+pub fn Answers.withdraw(edit self, subject: Subject) { @changes[subject] = none }
+
 // A blank text withdraws the answer.
 pub fn Answers.set(edit self, subject: Subject, text: Text, show: Show) {
   id = subject.product else fail Refusal.no_product

@@ -156,6 +156,13 @@ pub fn Cards.ask(
   if subject.about is :topic(_) and words != said.first { said.later.add(words) }
 }
 
+// Closes the card on `from`, and has each of its askers ask `into` in the same words.
+pub fn Cards.merge(edit self, from: Subject, into: Subject, expires_at: MonotonicTime?) {
+  card = @open[from]
+  @close(card.id)
+  for viewer, words in card.askers { @ask(into, viewer, words.first, expires_at) }
+}
+
 // Whether these are the cards from `before`, with the deadlines that `follow` should give them.
 pub spec fn Cards.has_followed(
   self,

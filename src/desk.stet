@@ -1,10 +1,11 @@
 // All that the worker knows about a show in progress. It uses no ports.
 import ./answers { Answers }
 import ./cards { Card, CardId, Cards }
-import ./messages { Event, Feature, Handoff, Reply, View, are_handoffs_for }
+import ./merges { Merges }
+import ./messages { Event, Feature, Handoff, Merge, Reply, View, are_handoffs_for }
 import ./pace { Pace }
 import ./position { Position }
-import ./questions { Classifier, Subject }
+import ./questions { Classifier, Comment, Subject }
 import ./refusal { Refusal }
 import ./screen { Screen }
 import ./show { Show }
@@ -18,6 +19,7 @@ pub type Desk {
   timeline: Timeline,
   cards: Cards,
   answers: Answers,
+  merges: Merges,
   screen: Screen,
   pace: Pace,
   stock: Stock,
@@ -69,13 +71,20 @@ pub fn Desk.new(take show: Show, has_stock_service: Bool = true) -> Desk {
     timeline: Timeline.new(),
     cards: Cards.new(),
     answers: Answers.new(),
+    merges: Merges.new(),
     screen: Screen.new(),
   }
 }
 
 // Fails with a Refusal if the event can't be carried out.
 pub fn Desk.handle(edit self, event: Event, now: MonotonicTime) {
-  claim identical(self, Desk { ..old self, timeline: @timeline, cards: @cards, answers: @answers })
+  claim identical(self, Desk {
+    ..old self,
+    timeline: @timeline,
+    cards: @cards,
+    answers: @answers,
+    merges: @merges,
+  })
 
   // A resent report that the studio never corrected changes nothing.
   spec is_resent = event is :feature(report)
@@ -104,12 +113,7 @@ pub fn Desk.handle(edit self, event: Event, now: MonotonicTime) {
 
   // A comment puts its viewer on each of its questions' cards, and on no other.
   claim if event is :comment(comment) {
-    @cards.has_gained(
-      old @cards,
-      (old @classifier).subjects(comment, old @timeline),
-      comment.viewer,
-      comment.text,
-    )
+    @cards.has_gained(old @cards, (old self).questions_in(comment), comment.viewer, comment.text)
   }
 
   // A card that it opens while its product is off air has `linger` left.
@@ -126,31 +130,52 @@ pub fn Desk.handle(edit self, event: Event, now: MonotonicTime) {
     @cards.has_closed(old @cards, card => card.id == answered.card)
   }
 
-  deadline = now + @show.seconds.linger
   match event {
     :feature(feature) => if not @is_resent(feature) {
       @timeline.feature(feature.product, feature.position_ms)
-      @cards.follow(feature.product, deadline)
+      @cards.follow(feature.product, now + @show.seconds.linger)
     }
     :comment(comment) => {
-      subjects = @classifier.subjects(comment, @timeline)
+      subjects = @questions_in(comment)
       for at, subject in subjects {
         invariant @cards.has_gained(old @cards, subjects[..at], comment.viewer, comment.text)
 
-        expires_at = if subject.product == @timeline.on_air() { none } else { some(deadline) }
-        @cards.ask(subject, comment.viewer, comment.text, expires_at)
+        @cards.ask(subject, comment.viewer, comment.text, @new_deadline(subject, now))
       }
     }
     :answered(answered) => {
       @cards.close(answered.card)
-      if answered.text is some(text) { @answers.set(@subject_of(answered.card), text, @show) }
+      if answered.text is some(text) { @answers.set(@question_of(answered.card), text, @show) }
     }
     :fact(fact) => @answers.set(fact.subject(), fact.text, @show)
+    :merge(merge) => @merge(merge, now)
   }
 }
 
-fn Desk.subject_of(self, id: CardId) -> Subject {
-  @cards.subject_of(id) else fail Refusal.unknown_card(id)
+fn Desk.merge(edit self, merge: Merge, now: MonotonicTime) {
+  from = @cards.subject_of(merge.card) else fail Refusal.unknown_card(merge.card)
+  into = @question_of(merge.into)
+  if from.about is :topic(_) { fail Refusal.opened_on_topic(merge.card) }
+  if from.product != into.product { fail Refusal.different_products }
+  if @cards.open.get(from)?.id != merge.card or from == into { return }
+
+  @cards.merge(from, into, @new_deadline(into, now))
+  @merges.add(from, into)
+  @answers.withdraw(from)
+}
+
+fn Desk.questions_in(self, comment: Comment) -> List<Subject> {
+  @classifier.subjects(comment, @timeline).map(subject => @merges.resolve(subject))
+}
+
+// The question that a card's number stands for, whether or not the card is still open.
+fn Desk.question_of(self, id: CardId) -> Subject {
+  @merges.resolve(@cards.subject_of(id) else fail Refusal.unknown_card(id))
+}
+
+// The deadline for a card that opens now.
+fn Desk.new_deadline(self, subject: Subject, now: MonotonicTime) -> MonotonicTime? {
+  if subject.product == @timeline.on_air() { none } else { now + @show.seconds.linger }
 }
 
 pub fn Desk.is_resent(self, feature: Feature) -> Bool {

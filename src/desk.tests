@@ -1,7 +1,7 @@
 import json
 import unicode
 import ./messages { Message }
-import ./samples { answered, answered_with, comment, fact, feature, sample_show }
+import ./samples { answered, answered_with, comment, fact, feature, merge, sample_show }
 import ./stock { Level }
 
 fn desk_with_coat(start: MonotonicTime) -> Desk {
@@ -354,6 +354,96 @@ test "a text for a number that hasn't been given isn't kept for the card that ge
 
   desk.ask("ann", "起球吗", start)
   expect desk.rows(start) == some(["起球吗 1"])
+}
+
+// ## Merging
+
+test "a merged card leaves the screen at once, and its askers count once on the other" {
+  start = Clock.monotonic()
+  var desk = desk_with_coat(start)
+  desk.ask("ann bo", "起球吗", start)
+  desk.ask("cy bo", "容易起球吗", start)
+  expect desk.rows(start) == some(["起球吗 2", "容易起球吗 2"])
+
+  desk.handle(merge(2, 1), start)
+  expect desk.rows(start) == some(["起球吗 3"])
+
+  desk.ask("cy di", "多少钱？容易起球吗？起球吗？", start)
+  expect desk.rows(start + 1s) == some(["起球吗 4"])
+}
+
+test "merged askers get the open card's deadline, or else a new card's" {
+  (is_open, expiry) = each((true, 30s), (false, 50s))
+  start = Clock.monotonic()
+  var desk = desk_with_coat(start)
+  desk.ask("ann", "龙井苦吗", start)
+  desk.ask("bo", "龙井涩吗", start + 10s)
+  if not is_open { desk.handle(answered(1), start + 10s) }
+  desk.handle(merge(2, 1), start + 20s)
+  expect desk.expire(start + expiry - 1ms).is_empty()
+  expect desk.expired_askers(start + expiry).map(askers => askers.join(" "))
+    == [if is_open { "ann bo" } else { "bo" }]
+  expect desk.close().is_empty()
+}
+
+test "a merged wording loses its own answer, and goes by the other question's gap" {
+  start = Clock.monotonic()
+  var desk = desk_with_coat(start)
+  desk.ask("ann", "多少钱", start)
+  expect desk.send_reply(start) is not none
+
+  desk.ask("bo", "贵吗", start)
+  desk.handle(answered_with(2, "不贵"), start)
+  desk.ask("cy", "贵吗", start)
+  desk.handle(merge(3, 1), start + 1s)
+  expect desk.send_reply(start + 14_999ms) is none
+  expect desk.send_reply(start + 15s) == "羊毛大衣：直播价399元 1"
+
+  desk.handle(answered_with(2, ""), start + 15s)
+  desk.ask("di", "贵吗", start + 15s)
+  expect desk.send_reply(start + 1h) is none
+  expect desk.rows(start + 1h) == some(["贵吗 1"])
+}
+
+test "a wording that's merged into stock gets the service's count, and never a saved one" {
+  start = Clock.monotonic()
+  var desk = desk_with_coat(start)
+  desk.ask("ann", "有货吗", start)
+  desk.ask("bo", "还剩几件呢", start)
+  desk.handle(answered_with(2, "还剩5件"), start)
+  desk.ask("cy", "还剩几件呢", start)
+  desk.handle(merge(3, 1), start)
+  expect desk.handle(answered_with(each(2, 3), "还剩4件"), start) fails :on_stock
+  expect desk.send_reply(start) is none
+
+  desk.check_stock(start, 0s, 3)
+  expect desk.send_reply(start) == "羊毛大衣：有货，还剩3件 2"
+}
+
+test "a closed card isn't merged, and nor is a newer one with its wording" {
+  start = Clock.monotonic()
+  var desk = desk_with_coat(start)
+  desk.ask("ann", "起球吗", start)
+  desk.ask("bo", "掉色吗", start)
+  desk.handle(answered(2), start)
+  desk.ask("cy", "掉色吗", start)
+  desk.handle(each(merge(2, 1), merge(3, 2), merge(3, 3)), start)
+  expect desk.close().map(handoff => (handoff.card, handoff.askers.size)) == [(1, 1), (3, 1)]
+}
+
+test "a merge is refused before it's ignored" {
+  (card, into, refusal): (Int, Int, Refusal) = each(
+    (4, 1, :unknown_card(4)),
+    (1, 4, :unknown_card(4)),
+    (2, 1, :opened_on_topic(2)),
+    (2, 2, :opened_on_topic(2)),
+    (1, 3, :different_products),
+  )
+  start = Clock.monotonic()
+  var desk = desk_with_coat(start)
+  for text in ["起球吗", "尺码", "龙井苦吗"] { desk.ask("ann", text, start) }
+  if each(false, true) { _ = desk.close() }
+  expect desk.try_event(merge(card, into), start) == refusal
 }
 
 // ## Stock

@@ -563,11 +563,14 @@ const small_show: List<Text> = [
   `]}`,
 ]
 
-fn expect_run(input: [Str], output: [Str]) {
+fn expect_run(input: [Str], output: [Str], refusals: [Str] = []) {
   without_stock_service(() => {
     write_file("small.json", small_show.join("\n"))
-    expect run_command("small.json", input: "{input.join("\n")}\n")
-      == CommandResult { stdout: "{output.join("\n")}\n", stderr: no_service_notice }
+    expect run_command("small.json", input: "{input.join("\n")}\n") == CommandResult {
+      exit_code: if refusals.is_empty() { 0 } else { 1 },
+      stdout: "{output.join("\n")}\n",
+      stderr: no_service_notice + refusals.map(each => "question-cards: {each}\n").join(""),
+    }
   })
 }
 
@@ -788,6 +791,103 @@ test "a blank text sends a question back to the host" {
       `{"type":"handoff","card":1,"product":"coat","topic":"price","reason":"show_ended","askers":[{"viewer":"a","question":"多少钱"}]}`,
       `{"type":"handoff","card":3,"product":"coat","reason":"show_ended","askers":[{"viewer":"c","question":"会起球吗"}]}`,
       empty_screen,
+    ],
+  )
+}
+
+test "merges chain, and one that's repeated or turned around is ignored" {
+  expect_run(
+    [
+      `{"type":"feature","position_ms":0,"product":"coat"}`,
+      `{"type":"comment","viewer":"a","position_ms":1000,"text":"孕妇能穿吗"}`,
+      `{"type":"comment","viewer":"b","position_ms":1000,"text":"孕妇可以穿吗"}`,
+      `{"type":"comment","viewer":"a","position_ms":1000,"text":"孕妇可以穿吗"}`,
+      `{"type":"comment","viewer":"c","position_ms":1000,"text":"怀孕能不能穿"}`,
+      `{"type":"merge","card":3,"into":2}`,
+      `{"type":"merge","card":2,"into":1}`,
+      `{"type":"merge","card":2,"into":1}`,
+      `{"type":"merge","card":1,"into":3}`,
+      `{"type":"comment","viewer":"d","position_ms":1000,"text":"怀孕能不能穿"}`,
+      `{"type":"answered","card":2}`,
+    ],
+    [
+      empty_screen,
+      `{"type":"screen","cards":[{"card":1,"product":"coat","question":"孕妇能穿吗","askers":4}]}`,
+      `{"type":"handoff","card":1,"product":"coat","reason":"show_ended","askers":[{"viewer":"a","question":"孕妇能穿吗"},{"viewer":"b","question":"孕妇可以穿吗"},{"viewer":"c","question":"怀孕能不能穿"},{"viewer":"d","question":"怀孕能不能穿"}]}`,
+      empty_screen,
+    ],
+  )
+}
+
+test "a merge into a closed card gets its answer, and both numbers then stand for it" {
+  expect_run(
+    [
+      `{"type":"feature","position_ms":0,"product":"coat"}`,
+      `{"type":"comment","viewer":"a","position_ms":1000,"text":"孕妇能穿吗"}`,
+      `{"type":"answered","card":1,"text":"孕妇可以穿"}`,
+      `{"type":"comment","viewer":"b","position_ms":1000,"text":"孕妇可以穿吗"}`,
+      `{"type":"merge","card":2,"into":1}`,
+      `{"type":"comment","viewer":"c","position_ms":1000,"text":"孕妇可以穿吗"}`,
+      `{"type":"comment","viewer":"d","position_ms":1000,"text":"孕妇能穿吗"}`,
+      `{"type":"answered","card":2,"text":"孕妇可以穿，建议大一码"}`,
+    ],
+    [
+      empty_screen,
+      `{"type":"reply","card":3,"product":"coat","askers":3,"text":"羊毛大衣：孕妇可以穿，建议大一码"}`,
+    ],
+  )
+}
+
+test "a merge into a topic keeps a viewer's other words, and is for that product alone" {
+  expect_run(
+    [
+      `{"type":"feature","position_ms":0,"product":"coat"}`,
+      `{"type":"comment","viewer":"a","position_ms":1000,"text":"尺码偏大吗"}`,
+      `{"type":"comment","viewer":"a","position_ms":1000,"text":"160斤能穿吗"}`,
+      `{"type":"comment","viewer":"b","position_ms":1000,"text":"160斤能穿吗"}`,
+      `{"type":"merge","card":2,"into":1}`,
+      `{"type":"comment","viewer":"c","position_ms":1000,"text":"2号，160斤能穿吗"}`,
+    ],
+    [
+      empty_screen,
+      `{"type":"screen","cards":[{"card":1,"product":"coat","topic":"size","question":"尺码偏大吗","askers":2},{"card":3,"product":"tea","question":"2号，160斤能穿吗","askers":1}]}`,
+      `{"type":"handoff","card":1,"product":"coat","topic":"size","reason":"show_ended","askers":[{"viewer":"a","question":"尺码偏大吗","later":["160斤能穿吗"]},{"viewer":"b","question":"160斤能穿吗"}]}`,
+      `{"type":"handoff","card":3,"product":"tea","reason":"show_ended","askers":[{"viewer":"c","question":"2号，160斤能穿吗"}]}`,
+      empty_screen,
+    ],
+  )
+}
+
+test "each refusal is logged with its line number, and an answered card still closes" {
+  expect_run(
+    [
+      `{"type":"feature","position_ms":0,"product":"coat"}`,
+      `{"type":"comment","viewer":"a","position_ms":1000,"text":"有货吗"}`,
+      `{"type":"answered","card":1,"text":"还有5件"}`,
+      `{"type":"fact","product":"coat","topic":"stock","text":"还有5件"}`,
+      `{"type":"comment","viewer":"b","position_ms":1000,"text":"有货吗"}`,
+      `{"type":"comment","viewer":"c","position_ms":1000,"text":"会起球吗"}`,
+      `{"type":"comment","viewer":"d","position_ms":1000,"text":"2号是明前的吗"}`,
+      `{"type":"merge","card":2,"into":3}`,
+      `{"type":"merge","card":4,"into":3}`,
+      `{"type":"merge","card":3,"into":9}`,
+      `{"type":"fact","product":"hat","topic":"price","text":"59元"}`,
+    ],
+    [
+      empty_screen,
+      `{"type":"screen","cards":[{"card":2,"product":"coat","topic":"stock","question":"有货吗","askers":1},{"card":3,"product":"coat","question":"会起球吗","askers":1},{"card":4,"product":"tea","question":"2号是明前的吗","askers":1}]}`,
+      `{"type":"handoff","card":2,"product":"coat","topic":"stock","reason":"show_ended","askers":[{"viewer":"b","question":"有货吗"}]}`,
+      `{"type":"handoff","card":3,"product":"coat","reason":"show_ended","askers":[{"viewer":"c","question":"会起球吗"}]}`,
+      `{"type":"handoff","card":4,"product":"tea","reason":"show_ended","askers":[{"viewer":"d","question":"2号是明前的吗"}]}`,
+      empty_screen,
+    ],
+    [
+      "line 3: an answer about stock can't be saved, since it would go out of date",
+      "line 4: an answer about stock can't be saved, since it would go out of date",
+      "line 8: card 2 is on a topic, so it can't be merged into another",
+      "line 9: cards on different products can't be merged",
+      "line 10: there has been no card 9",
+      "line 11: the show has no product hat",
     ],
   )
 }

@@ -5,7 +5,13 @@ import ./position { Position }
 import ./questions { Comment, Subject }
 import ./screen { Row }
 
-pub type Event = feature(Feature) | comment(Comment) | answered(Answered) | fact(Fact)
+pub type Event =
+  | feature(Feature)
+  | comment(Comment)
+  | answered(Answered)
+  | fact(Fact)
+  | merge(Merge)
+
 pub Event is Json { tag = :member("type") }
 
 // The studio has moved on to this product, or to a break if there's none.
@@ -19,6 +25,9 @@ pub data Answered { card: CardId, text: Text? = none }
 pub data Fact { product: Text, topic: Text, text: Text }
 
 pub fn Fact.subject(self) -> Subject { Subject { product: @product, about: :topic(@topic) } }
+
+// `card` asks the same as `into`, in other words.
+pub data Merge { card: CardId, into: CardId }
 
 pub type Message = reply(Reply) | screen(View) | handoff(Handoff)
 pub Message is Json { tag = :member("type") }

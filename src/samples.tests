@@ -1,6 +1,6 @@
 // The show and the events that most tests use.
 import json
-import ./messages { Answered, Event, Fact, Feature }
+import ./messages { Answered, Event, Fact, Feature, Merge }
 import ./questions { Comment }
 import ./show { Show }
 
@@ -25,3 +25,5 @@ pub fn fact(product: Text, topic: Text, text: Text) -> Event {
 }
 
 pub fn answered_with(card: Int, text: Text) -> Event { :answered(Answered { card, text }) }
+
+pub fn merge(card: Int, into: Int) -> Event { :merge(Merge { card, into }) }
