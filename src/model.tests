@@ -2,18 +2,18 @@
 // model counts whole seconds.
 import random
 import ./desk { Desk }
-import ./messages { Handoff }
-import ./samples { answered, comment, feature, sample_show }
+import ./messages { Event, Handoff }
+import ./samples { answered, answered_with, comment, fact, feature, merge, sample_show }
 import ./show { Show, Timing }
 import ./stock { Check, Checked, Level }
 
 type Person = ann | bo | cy
 
 // The show file has no hat, so it can't be named.
-table Item | keyword: Str {
-  coat     | "1号"
-  tea      | "龙井"
-  hat      | ""
+table Item | keyword: Str | title: Str {
+  coat     | "1号"        | "羊毛大衣"
+  tea      | "龙井"       | "西湖龙井"
+  hat      | ""           | ""
 }
 
 fn is_listed(item: Item?) -> Bool { item is some(:coat | :tea) }
@@ -24,7 +24,12 @@ table Theme | words: Str {
   stock     | "有货吗"
   size      | "尺码"
   other     | "好不好呢"
+  smell     | "有味道吗"
+  gift      | "能送人吗"
+  origin    | "哪里产的"
 }
+
+fn Theme.is_topic(self) -> Bool { self is :price | :shipping | :stock | :size }
 
 table Span | seconds: Int {
   instant  | 0
@@ -38,6 +43,9 @@ type Step =
   | resend(back: u8)
   | ask(Person, lag: Span, named: Item?, Theme)
   | host_answers
+  | host_saves(card: u8, is_blank: Bool)
+  | host_merges(card: u8, into: u8)
+  | set_fact(Item, Theme, is_blank: Bool)
   | stock_answers(is_up: Bool)
   | pass(Span)
 
@@ -65,14 +73,27 @@ fn Rules.show(self) -> Show {
   Show { ..sample_show(), screen_cards: @screen_cards, seconds }
 }
 
-data Note { id: Int, item: Item?, theme: Theme, people: List<Person>, off_air_since: Int? }
+data Note {
+  id: Int,
+  item: Item?,
+  theme: Theme,
+  people: List<Person>,
+  comments: List<(Person, Text)>,
+  off_air_since: Int?,
+}
 
 data Model {
   rules: Rules,
   pictures: List<Item?> = [none],    // what was on air in each second so far
   reports: List<(Item?, Int)> = [],  // those that were accepted, with the second that each starts
   notes: List<Note> = [],
-  notes_made: Int = 0,
+  made: List<(Item?, Theme)> = [],  // what each note was opened on
+  merges: List<(Item?, Theme, Theme)> = [],
+  texts: List<(Item?, Theme, Text)> = [  // all that were saved, oldest first
+    (:coat, :price, "直播价399元"),
+    (:coat, :shipping, "48小时内发货，全国包邮"),
+    (:tea, :price, "128元一罐"),
+  ],
   replies: List<(Note, Int)> = [],  // with when it was sent
   stock: List<(Item, Int?)> = [],   // each answer, with when it was asked for, or none if it failed
 }
@@ -95,15 +116,57 @@ fn Model.present(edit self, item: Item?, from: Int) {
   }
 }
 
-fn Model.ask(edit self, person: Person, item: Item?, theme: Theme) {
+fn Model.counts_as(self, item: Item?, asked: Theme) -> Theme {
+  var theme = asked
+  for (merged_item, from, into) in @merges {
+    if merged_item == item and from == theme { theme = into }
+  }
+
+  theme
+}
+
+fn Model.ask(edit self, person: Person, item: Item?, asked: Theme, words: Text) {
+  theme = @counts_as(item, asked)
   if edit @notes.first_where(note => note.item == item and note.theme == theme) is some(note) {
+    if theme.is_topic() or not note.people.has(person) {
+      note.comments.push_unique((person, words))
+    }
+
     note.people.push_unique(person)
     return
   }
 
-  @notes_made += 1
+  @made.push((item, theme))
   off_air_since = if item == @on_air() { none } else { some(@now()) }
-  @notes.push(Note { id: @notes_made, item, theme, people: [person], off_air_since })
+  comments: List<(Person, Text)> = [(person, words)]
+  @notes.push(Note { id: @made.size, item, theme, people: [person], comments, off_air_since })
+}
+
+// These three return false for a refusal.
+fn Model.save(edit self, item: Item?, theme: Theme, text: Text) -> Bool {
+  if not is_listed(item) or theme == :stock { return false }
+  @texts.push((item, theme, text))
+  true
+}
+
+fn Model.answer(edit self, id: Int, text: Text) -> Bool {
+  @notes.retain(note => note.id != id)
+  (item, theme) = @made.get(id - 1) else return false
+  @save(item, @counts_as(item, theme), text)
+}
+
+fn Model.merge(edit self, id: Int, into_id: Int) -> Bool {
+  (item, theme) = @made.get(id - 1) else return false
+  (into_item, into_theme) = @made.get(into_id - 1) else return false
+  if theme.is_topic() or item != into_item { return false }
+
+  into = @counts_as(item, into_theme)
+  if theme != into and @notes.find_where(note => note.id == id) is some(at) {
+    @merges.push((item, theme, into))
+    for (person, words) in @notes.remove(at).comments { @ask(person, item, into, words) }
+  }
+
+  true
 }
 
 fn Model.ranked(self) -> List<Note> {
@@ -112,8 +175,10 @@ fn Model.ranked(self) -> List<Note> {
     + most_asked.filter(note => note.item != @on_air())
 }
 
-fn Note.is_fact(self) -> Bool {
-  (@item, @theme) is (some(:coat), :price | :shipping) | (some(:tea), :price)
+fn Model.text_for(self, note: Note) -> Text? {
+  (_, _, text) =
+    try @texts.last_where(((item, theme, _)) => item == note.item and theme == note.theme)
+  if text == " " { none } else { text }
 }
 
 fn Model.is_fresh(self, asked: Int) -> Bool { @now() - asked < @rules.stock_life - 1 }
@@ -128,7 +193,7 @@ fn Model.next_reply(self) -> Note? {
     has_count = note.theme == :stock
       and @stock.last_where(((item, _)) => note.item == item) is some((_, some(asked)))
       and @is_fresh(asked)
-    if not is_repeat and (note.is_fact() or has_count) { return note }
+    if not is_repeat and (@text_for(note) is not none or has_count) { return note }
   }
 
   none
@@ -140,7 +205,7 @@ fn Model.screen(self) -> List<Note> {
       if note.theme == :stock and is_listed(note.item) {
         @stock.last_where(((item, _)) => note.item == item) is some((_, none))
       } else {
-        not note.is_fact()
+        @text_for(note) is none
       }
     })
     .first_items(@rules.screen_cards)
@@ -161,6 +226,25 @@ fn Studio.report(edit self, item: Item?, from: Int) {
   @model.present(item, from)
 }
 
+fn Studio.accepts(edit self, event: Event) -> Bool {
+  @desk.handle(event, @now()) catch _ { return false }
+  true
+}
+
+// Half of the choices are open cards. The rest are any number up to the next one to be given.
+fn Studio.card(self, choice: u8) -> Int {
+  if choice % 2 == 0 and not @model.notes.is_empty() {
+    @model.notes[choice / 2 % @model.notes.size].id
+  } else {
+    1 + choice / 2 % (@model.made.size + 1)
+  }
+}
+
+// No two answers are alike, so a reply shows which one it came from.
+fn Studio.new_text(self, is_blank: Bool) -> Text {
+  if is_blank { " " } else { "answer {@model.texts.size}" }
+}
+
 fn Studio.play(edit self, step: Step) {
   now = @now()
   match step {
@@ -170,15 +254,28 @@ fn Studio.play(edit self, step: Step) {
     }
     :ask(person, lag, named, theme) => {
       watched = max(@model.now() - lag.seconds, 0)
-      @desk.handle(
-        comment(person.name, watched * 1000, "{named?.keyword else ""}{theme.words}"),
-        now,
-      )
-      @model.ask(person, if is_listed(named) { named } else { @model.pictures[watched] }, theme)
+      words = "{named?.keyword else ""}{theme.words}"
+      @desk.handle(comment(person.name, watched * 1000, words), now)
+      item = if is_listed(named) { named } else { @model.pictures[watched] }
+      @model.ask(person, item, theme, words)
     }
     :host_answers => if @rows.first() is some((id, _)) {
       @desk.handle(answered(id), now)
       @model.notes.retain(note => note.id != id)
+    }
+    :host_saves(card, is_blank) => {
+      id = @card(card)
+      text = @new_text(is_blank)
+      expect @accepts(answered_with(id, text)) == @model.answer(id, text)
+    }
+    :host_merges(card, into) => {
+      (id, into_id) = (@card(card), @card(into))
+      expect @accepts(merge(id, into_id)) == @model.merge(id, into_id)
+    }
+    :set_fact(item, theme, is_blank) => {
+      text = @new_text(is_blank)
+      expect @accepts(fact(item.name, theme.name, text))
+        == (theme.is_topic() and @model.save(item, theme, text))
     }
     :stock_answers(is_up) => if @checks.pop() is some((check, asked)) {
       level = if is_up { some(Level { available: 7, valid_for_ms: none }) } else { none }
@@ -205,6 +302,9 @@ fn Studio.pass_a_second(edit self) {
   expect draft.map(each => (each.reply.card, each.reply.askers))
     == expected.map(note => (note.id, note.people.size))
   if draft is some(sent) and expected is some(note) {
+    answer = @model.text_for(note) else "有货，还剩7件"
+    expect sent.reply.text == "{note.item?.title else ""}：{answer}"
+    expect sent.reply.topic == note.topic()
     @desk.mark_sent(sent, now)
     @model.replies.push((note, second))
     @model.notes.retain(each => each != note)
@@ -215,12 +315,22 @@ fn Studio.pass_a_second(edit self) {
   expect @rows == @model.screen().map(note => (note.id, note.people.size))
 }
 
+fn Note.topic(self) -> Text? {
+  if @theme.is_topic() { @theme.name } else { none }
+}
+
 fn Note.summary(self) -> (Int, Text) {
-  (@id, "{@item?.name else "-"} {@people.map(person => person.name).join(" ")}")
+  askers = @people.map(person => {
+    "{person.name} {@comments.filter(each => each.0 == person).map(each => each.1)}"
+  })
+
+  (@id, "{@item?.name else "-"} {@topic() else "-"} {askers}")
 }
 
 fn summary(handoff: Handoff) -> (Int, Text) {
-  (handoff.card, "{handoff.product else "-"} {handoff.askers.map(asker => asker.viewer).join(" ")}")
+  askers =
+    handoff.askers.map(asker => "{asker.viewer} {List.filled(1, asker.question) + asker.later}")
+  (handoff.card, "{handoff.product else "-"} {handoff.topic else "-"} {askers}")
 }
 
 fn compare(show: Show, rules: Rules, steps: [Step]) {
@@ -266,9 +376,19 @@ fn busy_step(edit rng: random.Rng) -> Step {
   }
 }
 
+// Most merges between two cards at random are refused, so there are many of them.
+fn host_step(edit rng: random.Rng) -> Step {
+  match rng.below(12) {
+    0 => :set_fact(pick(edit rng, Item.all), pick(edit rng, Theme.all), rng.below(3) == 0)
+    1 | 2 => :host_saves(u8(rng.below(256)), rng.below(3) == 0)
+    else => :host_merges(u8(rng.below(256)), u8(rng.below(256)))
+  }
+}
+
 // Short shows seldom fill the screen, or have replies waiting for their turn.
 test "it does so in a long, busy show" {
   var rng = random.new(each(0..20))
+  has_changes = each(false, true)
   rules = Rules {
     screen_cards: 1 + rng.below(8),
     linger: 1 + rng.below(40),
@@ -278,6 +398,10 @@ test "it does so in a long, busy show" {
   }
 
   var steps = List<Step>()
-  for _ in 0..80 { steps.push(busy_step(edit rng)) }
+  for _ in 0..80 {
+    steps.push(busy_step(edit rng))
+    if has_changes { steps.push(host_step(edit rng)) }
+  }
+
   compare(rules.show(), rules, steps)
 }
