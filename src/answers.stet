@@ -17,8 +17,29 @@ pub fn Answers.get(self, subject: Subject, show: Show) -> Str? {
 
 pub fn Answers.withdraw(edit self, subject: Subject) { @changes[subject] = none }
 
+pub spec fn can_save(subject: Subject, show: Show) -> Bool {
+  (any product in show.products { product.id == subject.product })
+    and if subject.about is :topic(name) {
+      name != "stock" and any topic in show.topics { topic.name == name }
+    }
+}
+
+pub spec fn Answers.are_all_allowed(self, show: Show) -> Bool {
+  every subject, change in @changes { change is none or can_save(subject, show) }
+}
+
 // A blank text withdraws the answer.
 pub fn Answers.set(edit self, subject: Subject, text: Text, show: Show) {
+  claim succeeds == can_save(subject, show)
+  claim if fails { identical(self, old self) }
+  claim if succeeds {
+    @get(subject, show) == if text.is_blank() { none } else { some(text[..]) }
+  }
+
+  claim every other: Subject {
+    other == subject or @get(other, show) == (old self).get(other, show)
+  }
+
   id = subject.product else fail Refusal.no_product
   if show.product(id) is none { fail Refusal.unknown_product(id) }
   if subject.about is :topic(name) {

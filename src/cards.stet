@@ -60,17 +60,24 @@ pub type Cards {
     every other, other_card in @open { subject == other or card.id != other_card.id }
   }
 
-// Whether each card either was open `before`, or has a number that was still to be given then.
+// Whether each card either was open `before`, or has a number that was still to be given then. The
+// numbers that had been given keep their subjects.
 pub spec fn Cards.reuses_no_id(self, before: Cards) -> Bool {
-  @opened_on.size >= before.opened_on.size and every subject, card in @open {
-    card.id > before.opened_on.size or before.open.get(subject)?.id == card.id
-  }
+  @opened_on.size >= before.opened_on.size
+    and (every at, subject in before.opened_on { @opened_on[at] == subject })
+    and every subject, card in @open {
+      card.id > before.opened_on.size or before.open.get(subject)?.id == card.id
+    }
 }
 
 pub fn Cards.new() -> Cards { Cards {} }
 
 // Returns none if the number hasn't been given yet.
-pub fn Cards.subject_of(self, id: CardId) -> Subject? { try @opened_on.get(id - 1) }
+pub fn Cards.subject_of(self, id: CardId) -> Subject? {
+  claim every subject, card in @open { card.id != id or result == subject }
+
+  try @opened_on.get(id - 1)
+}
 
 pub spec fn Cards.has_asker(self, subject: Subject, viewer: Text) -> Bool {
   @open.get(subject) is some(card) and card.askers.has(viewer)
@@ -140,11 +147,18 @@ pub fn Cards.ask(
   claim @count(subject)
     == (old self).count(subject) + if (old self).has_asker(subject, viewer) { 0 } else { 1 }
 
+  claim @viewers(subject)
+    == if (old self).has_asker(subject, viewer) {
+      (old self).viewers(subject)
+    } else {
+      (old self).viewers(subject) + [viewer]
+    }
+
   // Everyone keeps their words, and an open card keeps its number and its deadline.
   claim @has_gained(old self, [subject], viewer, words)
   claim (old @open).has(subject) or @open[subject].expires_at == expires_at
   claim every other: Subject {
-    other == subject or @open.has(other) == (old @open).has(other)
+    other == subject or identical(@open.get(other), (old @open).get(other))
   }
 
   if not @open.has(subject) {
@@ -156,11 +170,63 @@ pub fn Cards.ask(
   if subject.about is :topic(_) and words != said.first { said.later.add(words) }
 }
 
+// Whether these are the cards from `before`, once `from` has closed and these askers have moved.
+spec fn Cards.has_moved(self, before: Cards, from: Subject, into: Subject, moved: [Text]) -> Bool {
+  not @open.has(from)
+    and (every viewer: Text {
+      @has_asker(into, viewer) == (before.has_asker(into, viewer) or moved.has(viewer))
+    })
+    and (every viewer: Text {
+      said = before.words_of(into, viewer)
+      if moved.has(viewer) and before.open.get(from)?.askers.get(viewer) is some(words) {
+        is_kept = said.is_empty() or (into.about is :topic(_) and not said.has(words.first))
+        @words_of(into, viewer) == if is_kept { said + [words.first] } else { said }
+      } else {
+        @words_of(into, viewer) == said
+      }
+    })
+    and (if before.open.get(into) is some(card) {
+      @open.get(into) is some(kept) and kept.id == card.id and kept.expires_at == card.expires_at
+    })
+    and every other: Subject {
+      other == from or other == into or identical(@open.get(other), before.open.get(other))
+    }
+}
+
+// Whether every asker has moved. Those who weren't on `into` yet follow the ones who were, in
+// order.
+pub spec fn Cards.has_merged(self, before: Cards, from: Subject, into: Subject) -> Bool {
+  before.open.has(from)
+    and @has_moved(before, from, into, before.viewers(from))
+    and @viewers(into) == before.viewers_with(into, before.viewers(from))
+}
+
+spec fn Cards.viewers(self, subject: Subject) -> [Text] {
+  if @open.get(subject) is some(card) { card.askers.keys() } else { [] }
+}
+
+spec fn Cards.viewers_with(self, subject: Subject, others: [Text]) -> [Text] {
+  @viewers(subject) + others.filter(viewer => not @has_asker(subject, viewer))
+}
+
 // Closes the card on `from`, and has each of its askers ask `into` in the same words.
 pub fn Cards.merge(edit self, from: Subject, into: Subject, expires_at: MonotonicTime?) {
+  proved require @open.has(from) and from != into
+  claim @has_merged(old self, from, into) and @reuses_no_id(old self)
+  claim @open.has(into) and ((old @open).has(into) or @open[into].expires_at == expires_at)
+
   card = @open[from]
   @close(card.id)
-  for viewer, words in card.askers { @ask(into, viewer, words.first, expires_at) }
+  viewers = card.askers.keys()
+  for at, viewer in viewers {
+    invariant @has_moved(old self, from, into, viewers[..at]) and @reuses_no_id(old self)
+    invariant @viewers(into) == (old self).viewers_with(into, viewers[..at])
+    invariant if @open.get(into) is some(open) {
+      (old @open).has(into) or open.expires_at == expires_at
+    }
+
+    @ask(into, viewer, card.askers[viewer].first, expires_at)
+  }
 }
 
 // Whether these are the cards from `before`, with the deadlines that `follow` should give them.

@@ -1,5 +1,5 @@
 // All that the worker knows about a show in progress. It uses no ports.
-import ./answers { Answers }
+import ./answers { Answers, can_save }
 import ./cards { Card, CardId, Cards }
 import ./merges { Merges }
 import ./messages { Event, Feature, Handoff, Merge, Reply, View, are_handoffs_for }
@@ -32,6 +32,12 @@ pub type Desk {
     (card.expires_at is none) == (subject.product == @timeline.on_air())
   }
 
+  // Nothing is ever saved about stock, or for a product or topic that the show file lacks.
+  claim @answers.are_all_allowed(@show)
+
+  // Nobody is left waiting on a wording that has been merged.
+  claim every subject, _ in @cards.open { @merges.resolve(subject) == subject }
+
   // A card that has closed never comes back, so it can't be served again.
   claim every method { @cards.reuses_no_id(old @cards) }
 
@@ -51,6 +57,11 @@ pub type Draft {
 // A saved answer never expires, and a stock answer does.
 data Answer { words: Text, expires_at: MonotonicTime? }
 
+spec fn listed_fact(show: Show, subject: Subject) -> Str? {
+  product = try show.product(try subject.product)
+  try product.facts.get(try subject.topic())
+}
+
 pub fn Desk.new(take show: Show, has_stock_service: Bool = true) -> Desk {
   claim if succeeds {
     identical(result.show, old show)
@@ -60,6 +71,14 @@ pub fn Desk.new(take show: Show, has_stock_service: Bool = true) -> Desk {
         every now: MonotonicTime { result.stock.fresh_count(id, now) is none }
       })
       and every position: Position { result.timeline.product_at(position) is none }
+  }
+
+  // The answers are the show file's, and no card has been opened or merged.
+  claim if succeeds {
+    (every id: CardId { result.cards.subject_of(id) is none }) and every subject: Subject {
+      result.merges.resolve(subject) == subject
+        and result.saved_answer(subject) == listed_fact(result.show, subject)
+    }
   }
 
   Desk {
@@ -73,6 +92,41 @@ pub fn Desk.new(take show: Show, has_stock_service: Bool = true) -> Desk {
     answers: Answers.new(),
     merges: Merges.new(),
     screen: Screen.new(),
+  }
+}
+
+spec fn Desk.stands_for(self, id: CardId) -> Subject? { @merges.resolve(try @cards.subject_of(id)) }
+
+spec fn Desk.refuses(self, event: Event) -> Bool {
+  match event {
+    :feature(_) | :comment(_) => false
+    :fact(fact) => not can_save(Subject { product: fact.product, about: :topic(fact.topic) }, @show)
+    :answered(answered) => answered.text is not none
+      and not (@stands_for(answered.card) is some(question) and can_save(question, @show))
+    :merge(merge) => not (@cards.subject_of(merge.card) is some(from)
+      and @cards.subject_of(merge.into) is some(into)
+      and from.about is not :topic(_)
+      and from.product == into.product)
+  }
+}
+
+// The questions that this event merges, unless it's refused or ignored.
+spec fn Desk.merged_by(self, event: Event) -> (Subject, Subject)? {
+  :merge(merge) = event else return none
+  from = try @cards.subject_of(merge.card)
+  into = try @stands_for(merge.into)
+  is_open = any _, card in @cards.open { card.id == merge.card }
+  if is_open and from != into and not @refuses(event) { (from, into) } else { none }
+}
+
+// The text that this event gives for this question, unless it's refused.
+spec fn Desk.text_in(self, event: Event, question: Subject) -> Text? {
+  if @refuses(event) { return none }
+  match event {
+    :fact(fact) if question.product == fact.product and question.about == :topic(fact.topic) =>
+      fact.text
+    :answered(answered) if @stands_for(answered.card) == question => answered.text
+    else => none
   }
 }
 
@@ -116,8 +170,8 @@ pub fn Desk.handle(edit self, event: Event, now: MonotonicTime) {
     @cards.has_gained(old @cards, (old self).questions_in(comment), comment.viewer, comment.text)
   }
 
-  // A card that it opens while its product is off air has `linger` left.
-  claim if event is :comment(_) {
+  // A card that's opened while its product is off air has `linger` left.
+  claim if event is :comment(_) | :merge(_) {
     every subject, card in @cards.open {
       (old @cards).open.has(subject)
         or card.expires_at is none
@@ -128,6 +182,44 @@ pub fn Desk.handle(edit self, event: Event, now: MonotonicTime) {
   // The host's answer closes that card alone.
   claim if event is :answered(answered) {
     @cards.has_closed(old @cards, card => card.id == answered.card)
+  }
+
+  // A refusal changes nothing, except that an answered card still closes.
+  claim fails == (old self).refuses(event)
+  claim if fails { identical(self, Desk { ..old self, cards: @cards }) }
+  claim if event is :fact(_) { identical(@cards, old @cards) }
+
+  // A question's answer only changes by a text for that question, or by its being merged away.
+  spec merged = (old self).merged_by(event)
+  claim every question: Subject {
+    @saved_answer(question)
+      == if (old self).text_in(event, question) is some(text) {
+        if text.is_blank() { none } else { some(text[..]) }
+      } else if merged is some((from, _)) and question == from {
+        none
+      } else {
+        (old self).saved_answer(question)
+      }
+  }
+
+  // A merge moves the card's askers, and whatever counted as its question. Nothing else does.
+  claim if merged is some((from, into)) {
+    @cards.has_merged(old @cards, from, into) and every subject: Subject {
+      before = (old @merges).resolve(subject)
+      @merges.resolve(subject) == if before == from { into } else { before }
+    }
+  } else {
+    identical(@merges, old @merges) and if event is :merge(_) { identical(self, old self) }
+  }
+
+  // Whatever is merged, each viewer who was waiting is still on a card for their own product.
+  claim if event is :merge(_) {
+    every subject, card in (old @cards).open {
+      every viewer, _ in card.askers {
+        question = @merges.resolve(subject)
+        @cards.has_asker(question, viewer) and question.product == subject.product
+      }
+    }
   }
 
   match event {
@@ -165,6 +257,10 @@ fn Desk.merge(edit self, merge: Merge, now: MonotonicTime) {
 }
 
 fn Desk.questions_in(self, comment: Comment) -> List<Subject> {
+  spec found = @classifier.subjects(comment, @timeline)
+  claim result.size == found.size
+    and every at, subject in found { result[at] == @merges.resolve(subject) }
+
   @classifier.subjects(comment, @timeline).map(subject => @merges.resolve(subject))
 }
 

@@ -106,6 +106,9 @@ fn reply(edit desk: Desk) {
     }
   }
 
+  // It takes no event between choosing a reply and writing it, so the answer can't have changed.
+  claim Desk.handle never called
+
   // The card closes, and the gaps start, exactly when the reply has been written.
   claim send_within.calls.size <= 1
   claim after send_within returned true { Desk.mark_sent called }
