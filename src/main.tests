@@ -319,6 +319,20 @@ test "a fact that's refused is logged with its line number, and changes nothing"
   })
 }
 
+test "an answer whose text is null changes no answer, and one that isn't text is a bad line" {
+  (text, exit_code, askers) = each(("null", 0, 1), ("5", 1, 2))
+  input = [
+    lines_of([feature("coat", 0), comment("ann", 5, "多少钱")]),
+    "\{\"type\":\"answered\",\"card\":1,\"text\":{text}\}\n",
+    lines_of([comment("bo", 5, "多少钱")]),
+  ]
+  with_studio(() => {
+    run = run_command("show.json", input: input.join(""))
+    expect run.exit_code == exit_code
+    expect run.stdout.contains("\"askers\":{askers},\"text\":\"羊毛大衣：直播价399元\"")
+  })
+}
+
 const no_service_notice = "question-cards: STOCK_URL isn't set, so stock questions go to the host\n"
 
 test "with no stock service, the host gets the stock questions, and nothing waits for one" {

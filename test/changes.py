@@ -1,0 +1,72 @@
+#!/usr/bin/env python3
+"""Changes answers and merges cards in the built worker, while 20,000 viewers are asking."""
+import json
+import re
+import subprocess
+import sys
+import threading
+import time
+
+sys.dont_write_bytecode = True
+from harness import line, start_stock_service, start_worker
+
+VIEWERS, WORDINGS, CUTS = 20_000, 200, 40
+show = {
+    "products": [{"id": "coat", "name": "大衣", "facts": {"price": "0"}}],
+    "topics": [{"name": "price", "keywords": ["多少钱"]}],
+    "seconds": {"reply_gap": 0.01, "repeat_gap": 0.01},
+}
+url, _ = start_stock_service(delay=0)
+
+
+def ask(viewer, text):
+    return line("comment", viewer=f"v{viewer}", position_ms=0, text=text)
+
+
+# Each viewer is on two cards, and each card is merged into the one before it. Then they all ask
+# again, in wordings that have been merged.
+with open("feed", "wb") as feed:
+    feed.write(line("feature", product="coat", position_ms=0))
+    for shift in [0, 7]:
+        for viewer in range(VIEWERS):
+            feed.write(ask(viewer, f"{(viewer + shift) % WORDINGS}斤能穿吗"))
+    for card in range(WORDINGS, 1, -1):
+        feed.write(line("merge", card=card, into=card - 1))
+    for viewer in range(VIEWERS + 1):
+        feed.write(ask(viewer, f"{(viewer + 99) % WORDINGS}斤能穿吗"))
+
+worker = start_worker(show, url, stdin=open("feed"), stdout=subprocess.PIPE)
+messages = [json.loads(each) for each in worker.communicate(timeout=120)[0].splitlines()]
+assert worker.returncode == 0
+[handoff] = [message for message in messages if message["type"] != "screen"]
+assert sorted(asker["viewer"] for asker in handoff["askers"]) == sorted(
+    f"v{viewer}" for viewer in range(VIEWERS + 1)
+)
+
+
+# A refused fact follows each price cut. Both outputs share one pipe, so its log line shows that the
+# worker has read that cut, and no reply after it may give an earlier price.
+def cut_prices():
+    worker.stdin.write(line("feature", product="coat", position_ms=0))
+    for cut in range(1, CUTS + 1):
+        worker.stdin.write(line("fact", product="coat", topic="price", text=str(cut)))
+        worker.stdin.write(line("fact", product=f"cut{cut}", topic="price", text="0"))
+        for viewer in range(cut - 1, VIEWERS, CUTS):
+            worker.stdin.write(ask(viewer, "多少钱"))
+        worker.stdin.flush()
+        time.sleep(0.05)
+    worker.stdin.close()
+
+
+worker = start_worker(
+    show, url, stdin=subprocess.PIPE, stdout=subprocess.PIPE, stderr=subprocess.STDOUT
+)
+threading.Thread(target=cut_prices, daemon=True).start()
+cuts_read, served = 0, 0
+for printed in worker.stdout:
+    if logged := re.search(rb"the show has no product cut(\d+)", printed):
+        cuts_read = int(logged[1])
+    elif (message := json.loads(printed))["type"] != "screen":
+        assert int(message["text"].removeprefix("大衣：")) >= cuts_read, message
+        served += message["askers"]
+assert (cuts_read, served, worker.wait(10)) == (CUTS, VIEWERS, 1)
