@@ -22,7 +22,7 @@ are optional:
 | `question_words` | ?, 吗, 怎么, 几天, a final 不 or 么, and others | What makes a comment or a part on no topic a question |
 | `seconds.linger` | 30 | How long a card stays open while its product is off air |
 | `seconds.reply_gap` | 2 | The least time between two replies |
-| `seconds.repeat_gap` | 15 | The same, for two replies on one product and topic |
+| `seconds.repeat_gap` | 15 | The same, for two replies to one question |
 | `seconds.stock_life` | 10 | How long a stock answer is good for |
 
 **Standard input** has one JSON event on each line. `position_ms` is a position in the stream: where
@@ -36,12 +36,39 @@ down, and a negative position is refused. A break has no `product`.
 A comment can ask several questions. "多少钱？会起球吗？" gets the price, and a card for the host too.
 NOTES.md has the rules for finding them.
 
-**Standard output** has one JSON message on each line. A `reply` is for the chat. One about stock
-has an `expires_at`, and whatever posts it must not do so after that time. A `screen` replaces the
-host's whole screen: the product on air first, then the most askers, then the oldest. Every run
-begins with an empty one, which clears any cards that a killed run left. A `handoff` is for support,
-and its `reason` is `expired` or `show_ended`. If an asker made other comments on a topic's card,
-`later` lists them in order, without exact repeats of that asker's earlier words.
+**Answers can change during the show.** A card's *question* is its product with its topic or
+wording.
+
+    {"type":"fact","product":"coat","topic":"price","text":"359元"}
+    {"type":"answered","card":2,"text":"这款不起球"}
+    {"type":"merge","card":5,"into":2}
+
+- `fact` sets the answer for a product and topic, in place of any other, even the show file's.
+- `answered` with a `text` saves that as the answer to the card's question, even if the card closed
+  long ago. Whoever asks it from then on gets a reply, and the host doesn't see the card.
+- In either, a blank `text` withdraws the answer, so the question goes to the host again.
+- `merge` says that `card`, which is on no topic, asks the same as `into`, which may have closed or
+  have a topic. Its askers move there, and for that product its wording counts as `into`'s question
+  from then on. It's ignored if `card` has closed, or the two have the same question already.
+
+**A saved text should make sense without its question,** since a reply is just the product's name
+and the text: "这款不起球", and not "不会". **It never expires, so it shouldn't give a stock count.**
+
+These are refused, and logged with their line numbers. They change nothing, except that an answered
+card still closes.
+- A `fact` with no `text`, on stock, or with a product or topic that the show file lacks.
+- An `answered` with a `text`, if the number hasn't been given yet, the question is on stock, or it
+  has no product from the show file.
+- A `merge`, if either number hasn't been given yet, `card` was opened on a topic, or their products
+  differ.
+
+**Standard output** has one JSON message on each line. A `reply` is for the chat, and has no `topic`
+if its card has none. One about stock has an `expires_at`, and whatever posts it must not do so
+after that time. A `screen` replaces the host's whole screen: the product on air first, then the
+most askers, then the oldest. Every run begins with an empty one, which clears any cards that a
+killed run left. A `handoff` is for support, and its `reason` is `expired` or `show_ended`. If an
+asker made other comments on a topic's card, `later` lists them in order, without exact repeats of
+that asker's earlier words.
 
     {"type":"reply","card":2,"product":"tea","topic":"price","askers":1,"text":"西湖龙井：128元一罐"}
     {"type":"screen","cards":[{"card":1,"product":"coat","topic":"size","question":"尺码偏大吗","askers":1}]}
@@ -54,18 +81,26 @@ questions.
 
 **When the input ends,** replies go on for up to `linger`, and then the open cards go to support. At
 SIGTERM, SIGHUP or Ctrl-C, the worker reads its input for a last tenth of a second, and then they go
-at once. The exit code is 1 if a line was skipped, the studio presented a product that isn't in the
-show file, or the input broke, and 2 for a bad setting. It's 3 if the output broke. The worker then
-stops in the same way, with the handoffs on standard error.
+at once. The exit code is 1 if a line was skipped or refused, the studio presented a product that
+isn't in the show file, or the input broke, and 2 for a bad setting. It's 3 if the output broke. The
+worker then stops in the same way, with the handoffs on standard error.
 
 ## Limits
 - **Finding questions can guess wrong.** It goes by keywords, question words and punctuation, so it
   can miss a question, make a card of chatter, or pick the wrong product or topic. Spellings such as
   "2 号" have to be listed in the show file, and the date in "2号能到吗" names product "2号". A part
-  is matched by its own words, so "多少钱？我160斤，能穿吗" shares the card of "能穿吗".
-- **Comments are expected to be chat-sized.** Each of a comment's cards keeps all of its words, so
-  one of 15 KB with 1,000 different questions makes 15 MB of handoffs, and one of 80 KB makes 400
-  MB.
+  is matched by its own words, so "多少钱？我160斤，能穿吗" shares the card of "能穿吗", and gets any
+  answer that's saved for it.
+- **Answers and merges last for the run.** The show file is never written, so a restart goes back to
+  its facts, with its old prices.
+- **A merge can't be undone.** After a wrong one, a text for either card answers both wordings.
+  Withdrawing it sends them both to the host. One into stock gets the stock count from then on.
+- **A change counts once it has been read.** The worker reads nothing while it waits for a slow
+  reader of its output, so the reply that ends such a wait can still have the old answer. A reply
+  that has been written isn't taken back.
+- **Comments are expected to be chat-sized,** and their length has no limit. Each of a comment's
+  cards keeps all of its words, so one of 15 KB with 1,000 different questions makes 15 MB of
+  handoffs, and one of 80 KB makes 400 MB.
 - **The formats are the ones above.** Any other chat platform or stock service needs an adapter.
 - **Cards linger.** One stays open for `linger` after its product leaves the air, since delayed
   viewers are still asking.
@@ -92,28 +127,28 @@ step, such as handling an event or choosing a reply. None covers a step that pan
    that were found, and each topic to all of them. Finding the keywords, cutting a comment into
    parts, which of those products a part is about, and telling a question from chatter, are only
    tested.
-2. **Counting once.** A comment puts its viewer on each of its questions' cards, and on no other. A
-   repeat changes neither the count nor their first words. On a topic's card, words that they
-   haven't used there are kept after those. A reply and a redrawn screen give that count. Each
-   question on no topic that's found gets a card, and two share one only if all their letters and
-   numbers outside keywords match, however long they are. Folding their case and width, taking out
-   the keywords, keeping the marks in a number, and that matching questions do share a card, are
-   only tested.
+2. **Counting once.** A comment puts its viewer on each of its questions' cards, or those that they
+   were merged into, and on no other. A repeat changes neither the count nor their first words. On a
+   topic's card, words that they haven't used there are kept after those. A reply and a redrawn
+   screen give that count. Each question on no topic that's found gets a card. Unless they've been
+   merged, two share one only if all their letters and numbers outside keywords match, however long
+   they are. Folding their case and width, taking out the keywords, keeping the marks in a number,
+   and that matching questions do share a card, are only tested.
 3. **No stale stock.** A stock reply is only chosen while that product's latest answer has over a
    second left, counting from when it was asked for, and its text has that answer's count. The
    worker allows the write to wait only until that last second. That each answer comes back with its
    own product and time of asking, that the wait really ends, and the time in `expires_at`, are only
    tested.
-4. **Served once.** A card only closes by its reply, the host's answer, its expiry or the show's
-   end. Each of those closes just its own cards, and no number is used twice in a run. A reply
-   closes its card exactly when it has been written. A card that expires or is open at the end gets
-   one handoff, with each asker once and all their words that it kept, and the worker tries to write
-   each of those in turn. That they reach standard error if the output breaks, and that waiting
-   input is read at a stop, are only tested. All of this is about cards, and a question that the
-   keywords miss never gets one (see Limits).
-5. **No flood.** Sending a reply starts both gaps and leaves other subjects' gaps alone, and no
-   reply is chosen during a gap that applies to it. Only the code that keeps those gaps can write a
-   reply. That it gives the desk the right time is only tested.
+4. **Served once.** A card only closes by its reply, the host's answer, a merge (12), its expiry or
+   the show's end. Each of those closes just its own cards, and no number is used twice in a run. A
+   reply closes its card exactly when it has been written. A card that expires or is open at the end
+   gets one handoff, with each asker once and all their words that it kept, and the worker tries to
+   write each of those in turn. That they reach standard error if the output breaks, and that
+   waiting input is read at a stop, are only tested. All of this is about cards, and a question that
+   the keywords miss never gets one (see Limits).
+5. **No flood.** Sending a reply starts both gaps and leaves other questions' gaps alone, and no
+   reply is chosen during a gap that applies to it. No event changes a gap. Only the code that keeps
+   those gaps can write a reply. That it gives the desk the right time is only tested.
 6. **The host's screen.** It never has more than `screen_cards` cards, and after each redraw step it
    has none that has closed or expired. Whenever it changes, and at each such step from a second
    later, it has the cards that need the host, in order, and leaves one out only if it's full of
@@ -126,18 +161,38 @@ step, such as handling an event or choosing a reply. None covers a step that pan
 8. **Resent reports.** A report is ignored exactly when the same one has been accepted, and none
    since then starts at or before it. It then changes no picture, card or deadline.
 
+Rule 9 is only tested.
+
+10. **The newest answer.** A text that isn't refused is its question's answer as soon as it has been
+    handled, and a blank one leaves it with none. A reply that isn't about stock has the answer that
+    its question has when it's chosen, and no event is handled between that and writing it. That
+    every whole line that has been read is handled before the next reply is only tested.
+11. **The right answer.** A run starts with the show file's answers. A question's answer only
+    changes by a text for that product and question, or for a card that stands for it, or when the
+    question is merged away. A card's number keeps what it was opened on. No merge moves a question
+    to another product or off a topic, and nothing is ever saved about stock. Events are refused
+    exactly as listed above, and then change nothing but an answered card. Refusing a `fact` with no
+    `text`, that no number counts as given before its card opens, the log and the exit code are only
+    tested.
+12. **Merging.** Each of the card's askers ends up on `into`'s question, once. Those who are new to
+    it follow the others in order, with their first words, and no other card changes. Whatever
+    counted as the card's question counts as `into`'s from then on, and no card is ever open on a
+    merged wording. An ignored merge changes nothing.
+
 ## What's only tested
 - Finding keywords, against a plain search.
 - That a comment's parts get the cards that they'd get alone, on generated comments, and that no
   short question is lost after "多少钱？" (rule 9).
 - That a position is rounded down, on generated numbers.
-- The order of replies, against a plain model that plays generated shows with generated settings.
+- The order of replies, against a plain model that plays generated shows with generated settings,
+  changes to answers and merges.
 - When stock is checked and retried, a row's words, reading the show file and the feed, and the JSON
   that's written, by examples.
 - The loop as a whole: that it keeps running each step with the right time, that a broken service
   holds up nothing else, and that no question is lost or served twice. These run under simulated
   faults, with a reader that stalls, or against the built program.
-- Size: 500,000 comments from 20,000 viewers take one or two seconds of CPU time and about 200 MB.
+- Size: 500,000 comments from 20,000 viewers take one or two seconds of CPU time and about 225 MB.
+  An `answered` or a `merge` looks at every open card, so 20,000 of them on as many cards take 3 s.
 
 ## What's checked as it runs
 The offsets of keywords and parts, and that the stock service's queues never overflow. Only a bug
