@@ -1,10 +1,13 @@
 # Notes
 
 ## Open questions
-- Should a merge carry over the `repeat_gap` of the card that it closes? We take it that only
-  `into`'s gap counts, since the askers move as if they had just asked there, and carrying it over
-  would hold up `into`'s own askers. So a wording that has just had a reply can get `into`'s answer
-  sooner than `repeat_gap` after that.
+- Should an announcement skip `repeat_gap`? We take it that it doesn't, since that gap is part of
+  rule 5. So if its question has just had a reply, as a popular price often has, it waits for up to
+  `repeat_gap` (15 s by default) and one more turn. Later announcements wait behind it, to keep
+  their order, and replies on other questions go on meanwhile.
+- Should a waiting announcement survive a change to its answer that isn't announced? We take it that
+  it's dropped, since the old text is wrong by then (rule 10), and nobody announced the new one
+  (rule 13). So a correction needs its own `announce`.
 
 ## Rules that must always hold
 1. If I name no product, my question is about the one that was on my screen when I typed it.
@@ -24,6 +27,8 @@
 11. I only get an answer that was given for my product, and for my question or the one that it was
     merged into.
 12. A merge never loses my question, or counts me twice.
+13. The chat gets no reply that nobody asked for, unless the studio announced it.
+14. I never see one announcement twice, even if I was waiting for that answer.
 
 ## Other rules
 - When two reports from the studio cover the same part of the stream, the newer one wins. But one
@@ -70,7 +75,13 @@
   back. Zero-width spaces count as white space. A `text` of null is the same as none.
 - A card that gains or loses an answer leaves or joins the screen at its next change, within a
   second.
-- `repeat_gap` applies to each question. No change to an answer, and no merge, touches a gap.
+- `repeat_gap` applies to each question. No change to an answer, and no merge, touches a gap. After
+  a merge, only `into`'s gap counts.
+- An announcement waits for both gaps, and starts both, like any reply. While it waits, its
+  question's card gets no other reply, but can still expire or be answered by the host.
+- A waiting announcement is dropped when its answer is withdrawn or gets a different text. If that
+  text is announced, it joins the end of the line. The same text again, announced or not, leaves it
+  in its place. Once it has been written, announcing that text again makes a new announcement.
 - A merged card's askers join `into`'s question as if they had just asked it. So an open card keeps
   its deadline, a new one gets its own, and someone on both cards keeps both comments only if `into`
   is on a topic.
@@ -80,8 +91,8 @@
   though no text can be saved for them.
 - A refused event changes nothing, except that an answered card still closes. A line with a field of
   the wrong type is skipped whole, so an `answered` whose `text` is a number closes no card.
-- Replies are taken in the screen's order, so under heavy load a card with few askers can expire
-  first, and go to support.
+- After announcements, replies are taken in the screen's order, so under heavy load a card with few
+  askers can expire first, and go to support.
 - A stock answer ages from when it was asked for, and isn't sent in its last second.
 - The stock service gets at most four calls at once. After one fails, that product's stock card is
   on the host's list until a check succeeds, and it's tried again 5 s later.
