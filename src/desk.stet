@@ -19,6 +19,7 @@ pub type Desk {
   timeline: Timeline,
   cards: Cards,
   answers: Answers,
+  announcements: Set<Subject>,  // the questions whose answers are still to be announced, in order
   merges: Merges,
   screen: Screen,
   pace: Pace,
@@ -90,6 +91,7 @@ pub fn Desk.new(take show: Show, has_stock_service: Bool = true) -> Desk {
     timeline: Timeline.new(),
     cards: Cards.new(),
     answers: Answers.new(),
+    announcements: Set(),
     merges: Merges.new(),
     screen: Screen.new(),
   }
@@ -137,6 +139,7 @@ pub fn Desk.handle(edit self, event: Event, now: MonotonicTime) {
     timeline: @timeline,
     cards: @cards,
     answers: @answers,
+    announcements: @announcements,
     merges: @merges,
   })
 
@@ -237,11 +240,25 @@ pub fn Desk.handle(edit self, event: Event, now: MonotonicTime) {
     }
     :answered(answered) => {
       @cards.close(answered.card)
-      if answered.text is some(text) { @answers.set(@question_of(answered.card), text, @show) }
+      if answered.text is some(text) { @save(@question_of(answered.card), text) }
     }
-    :fact(fact) => @answers.set(fact.subject(), fact.text, @show)
+    :fact(fact) => {
+      @save(fact.subject(), fact.text)
+      if fact.announce == true and not fact.text.is_blank() { @announcements.add(fact.subject()) }
+    }
     :merge(merge) => @merge(merge, now)
   }
+}
+
+// An announcement is of one text, so it's dropped if that stops being the answer while it waits.
+fn Desk.save(edit self, question: Subject, text: Text) {
+  is_change = @saved_answer(question) != text
+  @answers.set(question, text, @show)
+  if is_change { @drop_announcement(question) }
+}
+
+fn Desk.drop_announcement(edit self, question: Subject) {
+  if @announcements.has(question) { @announcements.retain(other => other != question) }
 }
 
 fn Desk.merge(edit self, merge: Merge, now: MonotonicTime) {
@@ -321,8 +338,10 @@ fn Desk.answer(self, subject: Subject, now: MonotonicTime) -> Answer? {
 
 fn Desk.saved_answer(self, subject: Subject) -> Str? { @answers.get(subject, @show) }
 
+pub fn Desk.has_announcements(self) -> Bool { not @announcements.is_empty() }
+
 pub fn Desk.has_replies_waiting(self) -> Bool {
-  @cards.open.any((subject, _) => not @needs_host(subject))
+  @has_announcements() or @cards.open.any((subject, _) => not @needs_host(subject))
 }
 
 spec fn Desk.knows_answer(self, subject: Subject, now: MonotonicTime) -> Bool {
@@ -341,11 +360,12 @@ pub fn Desk.next_reply(self, now: MonotonicTime) -> Draft? {
     @pace.has_slot(now) and not @pace.is_resting(draft.subject, now)
   }
 
-  // It answers an open card, and counts each of its askers once.
+  // It answers its question's open card, and counts each asker once. Only an announcement may have
+  // no card.
   claim if result is some(draft) {
-    @cards.open.get(draft.subject) is some(card)
-      and draft.reply.card == card.id
-      and draft.reply.askers == card.askers.size
+    (@cards.open.has(draft.subject) or @announcements.has(draft.subject))
+      and draft.reply.card == @cards.open.get(draft.subject)?.id
+      and draft.reply.askers == @cards.count(draft.subject)
       and draft.subject.product == draft.reply.product
       and draft.subject.topic() == draft.reply.topic
   }
@@ -367,19 +387,25 @@ pub fn Desk.next_reply(self, now: MonotonicTime) -> Draft? {
   }
 
   // No turn is wasted while a card could be answered, so one that waits for stock holds up no
-  // other.
+  // other. A card on an announced question waits for that announcement.
   claim if result is none and @pace.has_slot(now) {
     every subject, _ in @cards.open {
-      @pace.is_resting(subject, now) or not @knows_answer(subject, now)
+      @pace.is_resting(subject, now)
+        or @announcements.has(subject)
+        or not @knows_answer(subject, now)
     }
   }
 
   if not @pace.has_slot(now) { return none }
+  if @has_announcements() and not @pace.is_resting(@announcements.key_at(0), now) {
+    return @draft(@announcements.key_at(0), now)
+  }
+
   waiting = @awaiting_reply(now)
   for at, card in waiting {
     invariant every passed in waiting[..at] { not @knows_answer(passed.subject, now) }
 
-    if @draft(card, now) is some(draft) { return draft }
+    if @draft(card.subject, now) is some(draft) { return draft }
   }
 
   none
@@ -398,26 +424,32 @@ fn Desk.awaiting_reply(self, now: MonotonicTime) -> List<read Card> {
   )
 }
 
-// Most cards are on no topic and have no answer, and it would be slow to rank them all.
+// Most cards are on no topic and have no answer, and it would be slow to rank them all. A card on
+// an announced question gets no reply of its own, or its askers would see that text twice.
 fn Desk.may_get_reply(self, subject: Subject) -> Bool {
-  subject.about is :topic(_) or @saved_answer(subject) is not none
+  if subject.about is :topic(_) {
+    not @announcements.has(subject)
+  } else {
+    @saved_answer(subject) is not none
+  }
 }
 
 // A reply names its product, since each viewer may be watching a different one.
-fn Desk.draft(self, card: Card, now: MonotonicTime) -> Draft? {
-  claim (result is not none) == @knows_answer(card.subject, now)
+fn Desk.draft(self, subject: Subject, now: MonotonicTime) -> Draft? {
+  claim (result is not none) == @knows_answer(subject, now)
 
-  product = try @show.product(try card.subject.product)
-  answer = try @answer(card.subject, now)
+  product = try @show.product(try subject.product)
+  answer = try @answer(subject, now)
+  card = @cards.open.get(subject)
   reply = Reply {
-    card: card.id,
+    card: card?.id,
     product: product.id,
-    topic: card.subject.topic(),
-    askers: card.askers.size,
+    topic: subject.topic(),
+    askers: card?.askers.size else 0,
     text: "{product.name}：{answer.words}",
   }
 
-  Draft { reply, expires_at: answer.expires_at, subject: card.subject }
+  Draft { reply, expires_at: answer.expires_at, subject }
 }
 
 pub fn Desk.mark_sent(edit self, draft: Draft, now: MonotonicTime) {
@@ -434,10 +466,16 @@ pub fn Desk.mark_sent(edit self, draft: Draft, now: MonotonicTime) {
   }
 
   claim @cards.has_closed(old @cards, card => card.id == draft.reply.card)
-  claim identical(self, Desk { ..old self, pace: @pace, cards: @cards })
+  claim identical(self, Desk {
+    ..old self,
+    pace: @pace,
+    cards: @cards,
+    announcements: @announcements,
+  })
 
   @pace.record(draft.subject, now)
-  @cards.close(draft.reply.card)
+  @drop_announcement(draft.subject)
+  if draft.reply.card is some(id) { @cards.close(id) }
 }
 
 // Returns the stock checks to make now, for the most pressing cards.

@@ -1,7 +1,9 @@
 import json
 import unicode
 import ./messages { Message }
-import ./samples { answered, answered_with, comment, fact, feature, merge, sample_show }
+import ./samples {
+  announcement, answered, answered_with, comment, fact, feature, merge, sample_show,
+}
 import ./stock { Level }
 
 fn desk_with_coat(start: MonotonicTime) -> Desk {
@@ -354,6 +356,91 @@ test "a text for a number that hasn't been given isn't kept for the card that ge
 
   desk.ask("ann", "起球吗", start)
   expect desk.rows(start) == some(["起球吗 1"])
+}
+
+// ## Announcements
+
+test "announcements go first and in order, at the usual pace, whichever product is on air" {
+  start = Clock.monotonic()
+  var desk = desk_with_coat(start)
+  desk.ask("ann bo", "包邮吗", start)
+  desk.ask("cy", "多少钱", start)
+  desk.handle(announcement("tea", "price", "99元"), start)
+  desk.handle(announcement("kettle", "shipping", "包邮"), start)
+  desk.handle(announcement("coat", "price", "359元"), start)
+  expect desk.send_reply(start) == "西湖龙井：99元 0"
+  expect desk.send_reply(start + 1999ms) is none
+  expect desk.send_reply(start + 2s)?.ends_with("：包邮 0") == true
+  expect desk.send_reply(start + 4s) == "羊毛大衣：359元 1"
+  expect desk.send_reply(start + 6s) == "羊毛大衣：48小时内发货，全国包邮 2"
+  expect desk.send_reply(start + 1h) is none and not desk.has_replies_waiting()
+}
+
+test "an announcement waits out its question's gap, and only later announcements wait with it" {
+  start = Clock.monotonic()
+  var desk = desk_with_coat(start)
+  desk.ask("ann", "多少钱", start)
+  expect desk.send_reply(start) is not none
+
+  desk.handle(announcement("coat", "price", "359元"), start)
+  desk.handle(announcement("tea", "price", "99元"), start)
+  desk.ask("bo cy", "龙井多少钱", start)
+  desk.ask("di", "包邮吗", start)
+  expect desk.send_reply(start + 2s) == "羊毛大衣：48小时内发货，全国包邮 1"
+  expect desk.send_reply(start + 14_999ms) is none
+  expect desk.send_reply(start + 15s) == "羊毛大衣：359元 0"
+  expect desk.send_reply(start + 17s) == "西湖龙井：99元 2"
+  expect desk.send_reply(start + 1h) is none
+}
+
+test "after an announcement, asking or announcing again waits for its question's gap" {
+  (again, askers) =
+    each((comment("ann", 5, "多少钱"), 1), (announcement("coat", "price", "359元"), 0))
+  start = Clock.monotonic()
+  var desk = desk_with_coat(start)
+  desk.handle(announcement("coat", "price", "359元"), start)
+  expect desk.send_reply(start) == "羊毛大衣：359元 0"
+
+  desk.handle(again, start + 1s)
+  expect desk.send_reply(start + 14_999ms) is none
+  expect desk.send_reply(start + 15s) == "羊毛大衣：359元 {askers}"
+}
+
+test "a waiting announcement lasts only while its text is the answer" {
+  (change, expected): (Event, List<Text>) = each(
+    (fact("coat", "price", "359元"), ["羊毛大衣：359元 0", "西湖龙井：99元 0"]),
+    (announcement("coat", "price", "359元"), ["羊毛大衣：359元 0", "西湖龙井：99元 0"]),
+    (announcement("coat", "price", "339元"), ["西湖龙井：99元 0", "羊毛大衣：339元 0"]),
+    (fact("coat", "price", "399元"), ["西湖龙井：99元 0"]),
+    (answered_with(1, "399元"), ["西湖龙井：99元 0"]),
+    (fact("coat", "price", ""), ["西湖龙井：99元 0"]),
+    (announcement("coat", "price", "\u{200b}"), ["西湖龙井：99元 0"]),
+  )
+  start = Clock.monotonic()
+  var desk = desk_with_coat(start)
+  desk.ask("ann", "多少钱", start)
+  desk.handle(answered(1), start)
+  desk.handle(announcement("coat", "price", "359元"), start)
+  desk.handle(announcement("tea", "price", "99元"), start)
+  desk.handle(change, start)
+  expect [0s, 2s, 1h].filter_map(later => desk.send_reply(start + later)) == expected
+  expect not desk.has_replies_waiting()
+}
+
+test "an announcement has whichever card is open when it's written" {
+  start = Clock.monotonic()
+  var desk = desk_with_coat(start)
+  desk.ask("ann", "龙井多少钱", start)
+  desk.handle(announcement("tea", "price", "99元"), start)
+  if each(false, true) { desk.handle(answered(1), start) } else { _ = desk.expire(start + 30s) }
+  later = start + 30s
+  expect desk.next_reply(later).map(draft => (draft.reply.card, draft.reply.askers)) == (none, 0)
+
+  desk.ask("bo cy", "龙井贵吗", later)
+  desk.handle(merge(2, 1), later)
+  expect desk.next_reply(later)?.reply.card == 3
+  expect desk.send_reply(later) == "西湖龙井：99元 2"
+  expect desk.close().is_empty()
 }
 
 // ## Merging

@@ -21,8 +21,9 @@ pub data Feature { product: Text?, position_ms: Position }
 // question.
 pub data Answered { card: CardId, text: Text? = none }
 
-// The answer on this product and topic from now on. A blank text withdraws it.
-pub data Fact { product: Text, topic: Text, text: Text }
+// The answer on this product and topic from now on. A blank text withdraws it. With `announce`,
+// the chat gets it even if nobody has asked.
+pub data Fact { product: Text, topic: Text, text: Text, announce: Bool? = none }
 
 pub fn Fact.subject(self) -> Subject { Subject { product: @product, about: :topic(@topic) } }
 
@@ -34,7 +35,7 @@ pub Message is Json { tag = :member("type") }
 
 // One message for the show's chat, which answers everyone on a card.
 pub data Reply {
-  card: CardId,
+  card: CardId?,  // none for an announcement that nobody is waiting for
   product: Text,
   topic: Text?,
   askers: Int,

@@ -24,6 +24,10 @@ pub fn fact(product: Text, topic: Text, text: Text) -> Event {
   :fact(Fact { product, topic, text })
 }
 
+pub fn announcement(product: Text, topic: Text, text: Text) -> Event {
+  :fact(Fact { product, topic, text, announce: true })
+}
+
 pub fn answered_with(card: Int, text: Text) -> Event { :answered(Answered { card, text }) }
 
 pub fn merge(card: Int, into: Int) -> Event { :merge(Merge { card, into }) }
