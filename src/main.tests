@@ -905,3 +905,133 @@ test "each refusal is logged with its line number, and an answered card still cl
     ],
   )
 }
+
+test "an announcement that nobody asked for has no card, and is sent from the last line" {
+  expect_run(
+    [
+      `{"type":"feature","position_ms":0,"product":"coat"}`,
+      `{"type":"fact","product":"coat","topic":"price","text":"359元","announce":true}`,
+    ],
+    [
+      empty_screen,
+      `{"type":"reply","product":"coat","topic":"price","askers":0,"text":"羊毛大衣：359元"}`,
+    ],
+  )
+}
+
+test "an announcement is the reply to its question's open card" {
+  expect_run(
+    [
+      `{"type":"feature","position_ms":0,"product":"coat"}`,
+      `{"type":"comment","viewer":"a","position_ms":1000,"text":"尺码偏大吗"}`,
+      `{"type":"comment","viewer":"b","position_ms":1000,"text":"有XL吗"}`,
+      `{"type":"comment","viewer":"a","position_ms":1000,"text":"尺码偏大吗"}`,
+      `{"type":"fact","product":"coat","topic":"size","text":"尺码标准，S到XL","announce":true}`,
+    ],
+    [
+      empty_screen,
+      `{"type":"reply","card":1,"product":"coat","topic":"size","askers":2,"text":"羊毛大衣：尺码标准，S到XL"}`,
+    ],
+  )
+}
+
+test "an announcement for a product that's off air goes ahead of a waiting reply" {
+  expect_run(
+    [
+      `{"type":"feature","position_ms":0,"product":"coat"}`,
+      `{"type":"comment","viewer":"a","position_ms":1000,"text":"多少钱"}`,
+      `{"type":"comment","viewer":"b","position_ms":1000,"text":"多少钱"}`,
+      `{"type":"fact","product":"tea","topic":"price","text":"99元","announce":true}`,
+    ],
+    [
+      empty_screen,
+      `{"type":"reply","product":"tea","topic":"price","askers":0,"text":"西湖龙井：99元"}`,
+      `{"type":"reply","card":1,"product":"coat","topic":"price","askers":2,"text":"羊毛大衣：399元"}`,
+    ],
+  )
+}
+
+test "an announcement uses up no card number" {
+  expect_run(
+    [
+      `{"type":"feature","position_ms":0,"product":"coat"}`,
+      `{"type":"fact","product":"coat","topic":"price","text":"359元","announce":true}`,
+      `{"type":"comment","viewer":"a","position_ms":1000,"text":"会起球吗"}`,
+    ],
+    [
+      empty_screen,
+      `{"type":"reply","product":"coat","topic":"price","askers":0,"text":"羊毛大衣：359元"}`,
+      `{"type":"screen","cards":[{"card":1,"product":"coat","question":"会起球吗","askers":1}]}`,
+      `{"type":"handoff","card":1,"product":"coat","reason":"show_ended","askers":[{"viewer":"a","question":"会起球吗"}]}`,
+      empty_screen,
+    ],
+  )
+}
+
+test "an announce of false or null announces nothing" {
+  expect_run(
+    [
+      `{"type":"feature","position_ms":0,"product":"coat"}`,
+      `{"type":"fact","product":"coat","topic":"price","text":"359元","announce":false}`,
+      `{"type":"fact","product":"tea","topic":"price","text":"99元","announce":null}`,
+      `{"type":"fact","product":"coat","topic":"size","text":"尺码标准","announce":false}`,
+      `{"type":"comment","viewer":"a","position_ms":1000,"text":"多少钱"}`,
+    ],
+    [
+      empty_screen,
+      `{"type":"reply","card":1,"product":"coat","topic":"price","askers":1,"text":"羊毛大衣：359元"}`,
+    ],
+  )
+}
+
+test "a blank text withdraws the answer, and announces nothing" {
+  expect_run(
+    [
+      `{"type":"feature","position_ms":0,"product":"coat"}`,
+      `{"type":"fact","product":"coat","topic":"price","text":" ","announce":true}`,
+      `{"type":"comment","viewer":"a","position_ms":1000,"text":"多少钱"}`,
+    ],
+    [
+      empty_screen,
+      `{"type":"screen","cards":[{"card":1,"product":"coat","topic":"price","question":"多少钱","askers":1}]}`,
+      `{"type":"handoff","card":1,"product":"coat","topic":"price","reason":"show_ended","askers":[{"viewer":"a","question":"多少钱"}]}`,
+      empty_screen,
+    ],
+  )
+}
+
+test "a fact that's refused announces nothing" {
+  expect_run(
+    [
+      `{"type":"feature","position_ms":0,"product":"coat"}`,
+      `{"type":"fact","product":"coat","topic":"stock","text":"还剩5件","announce":true}`,
+      `{"type":"fact","product":"hat","topic":"price","text":"59元","announce":true}`,
+    ],
+    [empty_screen],
+    [
+      "line 2: an answer about stock can't be saved, since it would go out of date",
+      "line 3: the show has no product hat",
+    ],
+  )
+}
+
+test "an announce of the wrong type skips its line, so the answer isn't saved" {
+  value = each(`"yes"`, `"true"`, `""`, "1", "0", "[]", `{}`)
+  input = [
+    `{"type":"feature","position_ms":0,"product":"coat"}`,
+    `{"type":"fact","product":"coat","topic":"price","text":"359元","announce":"yes"}`.replace(
+      `"yes"`,
+      value,
+    ),
+    `{"type":"comment","viewer":"a","position_ms":1000,"text":"多少钱"}`,
+  ]
+  without_stock_service(() => {
+    write_file("small.json", small_show.join("\n"))
+    run = run_command("small.json", input: "{input.join("\n")}\n")
+    expect run.exit_code == 1 and run.stderr.contains("question-cards: skipped line 2: ")
+    expect run.stdout.lines() == [
+      empty_screen,
+      `{"type":"reply","card":1,"product":"coat","topic":"price","askers":1,"text":"羊毛大衣：399元"}`,
+    ]
+  })
+}
