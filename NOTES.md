@@ -82,6 +82,8 @@
 - A waiting announcement is dropped when its answer is withdrawn or gets a different text. If that
   text is announced, it joins the end of the line. The same text again, announced or not, leaves it
   in its place. Once it has been written, announcing that text again makes a new announcement.
+- When the input ends, announcements go on until the last is written, even after the cards have gone
+  to support. At a signal, or if the output breaks, those that are waiting are dropped.
 - A merged card's askers join `into`'s question as if they had just asked it. So an open card keeps
   its deadline, a new one gets its own, and someone on both cards keeps both comments only if `into`
   is on a topic.

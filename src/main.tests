@@ -6,7 +6,7 @@ import server/scenarios {
 }
 import unix { SignalKind }
 import ./messages { Event, Handoff, Message, Reply }
-import ./samples { answered, comment, fact, feature, sample_show, show_file }
+import ./samples { announcement, answered, comment, fact, feature, sample_show, show_file }
 import ./show { Product, Timing }
 
 // Each answer's count is its number among the calls, so a reply shows which call it came from.
@@ -302,6 +302,32 @@ test "a reply that's waiting for its turn gives the price as it is by then" {
   })
 }
 
+test "announcements go on after the feed ends, even once the cards have gone to support" {
+  is_stopped = each(false, true)
+  with_studio(() => {
+    worker = start_with(Show { ..sample_show(), seconds: Timing { linger: 5s } })
+    type_events(worker, [feature("coat", 0), comment("ann", 5, "多少钱，尺码")])
+    wait(1s)
+    type_events(worker, [
+      announcement("coat", "price", "359元"),
+      announcement("tea", "price", "99元"),
+    ])
+    worker.close_input()
+    expect worker.wait_for_exit(6s) is none
+    expect handoffs(worker).map(handoff => handoff.topic) == ["size"]
+    expect worker.stdout().lines().last() == empty_screen
+
+    expect worker.wait_for_exit(7900ms) is none and replies(worker).size == 1
+    if is_stopped {
+      worker.signal(:term)
+      expect worker.wait_for_exit(50ms) == 143 and replies(worker).size == 1
+    } else {
+      expect worker.wait_for_exit(3s) == 0
+      expect replies(worker)[1..].map(reply => reply.text) == ["羊毛大衣：359元", "西湖龙井：99元"]
+    }
+  })
+}
+
 test "a fact that's refused is logged with its line number, and changes nothing" {
   (refused, message) = each(
     (`"product":"coat","topic":"price"`, "skipped line 3: "),
@@ -561,6 +587,32 @@ test "whatever the stock service and the network do, every question is served" {
     set_peer("stock", :flaky(40))
     (worker, _) = simulate(except: [:crash, :power_loss, :error], play_rush)
     expect askers_served(worker) == List.filled(9, 2)
+  })
+}
+
+// One viewer waits for stock, and another for an answer that the studio then announces.
+fn play_announcements() -> HostProcess {
+  worker = start_command("show.json")
+  type_events(worker, [
+    feature("coat", 0),
+    announcement("tea", "price", "99元"),
+    comment("ann", 5, "有货吗"),
+    comment("bo", 5, "尺码"),
+  ])
+  wait(1s)
+  type_events(worker, [announcement("coat", "size", "尺码标准")])
+  worker.close_input()
+  _ = watch_replies(worker)
+  worker
+}
+
+test "whatever the stock service and the network do, each announcement is written once" {
+  with_studio(() => {
+    set_peer("stock", :flaky(40))
+    worker = simulate(except: [:crash, :power_loss, :error], play_announcements)
+    announced = replies(worker).filter(reply => reply.topic != "stock")
+    expect announced.map(reply => (reply.text, reply.askers))
+      == [("西湖龙井：99元", 0), ("羊毛大衣：尺码标准", 1)]
   })
 }
 

@@ -66,6 +66,9 @@ fn serve(edit desk: Desk, edit feed: Feed, linger: Duration) {
 
   hand_over(desk.close())
   redraw(edit desk)
+
+  // Support can't take an announcement over, so those that are left are still sent.
+  while desk.has_announcements() and tasks.sleep(tick) is :woke { reply(edit desk) }
 }
 
 fn is_live(feed: Feed) -> Bool { not feed.has_ended and not tasks.is_canceled() }

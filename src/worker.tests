@@ -1,6 +1,6 @@
 // These tests write to a reader that stalls, which a simulated machine can't do.
 import ./output { Lost }
-import ./samples { comment, feature, sample_show }
+import ./samples { announcement, comment, feature, sample_show }
 import ./stock { Level }
 
 // It takes this long to make room for each line.
@@ -53,6 +53,22 @@ test "a handoff waits as long as it takes" {
     hand_over(desk.close())
     expect Stdout.write_unbuffered.calls.map(call => call.result == :done) == [true, true]
   }
+}
+
+test "an announcement waits until it has been written, and is written once" {
+  var desk = desk_asked("多少钱")
+  desk.handle(announcement("coat", "price", "359元"), Clock.monotonic())
+  with Stdout = SlowReader { stall: 1h } {
+    Stdout.write_unbuffered.answer_next(:timed_out)
+    for _ in 0..4 {
+      reply(edit desk)
+      _ = tasks.sleep(1m)
+    }
+
+    expect Stdout.write_unbuffered.calls.map(call => call.result == :done) == [false, true]
+  }
+
+  expect not desk.has_replies_waiting() and desk.close().is_empty()
 }
 
 test "a reply that's only partly written leaves its card open" {
