@@ -3,7 +3,9 @@
 import random
 import ./desk { Desk }
 import ./messages { Event, Handoff }
-import ./samples { answered, answered_with, comment, fact, feature, merge, sample_show }
+import ./samples {
+  announcement, answered, answered_with, comment, fact, feature, merge, sample_show,
+}
 import ./show { Show, Timing }
 import ./stock { Check, Checked, Level }
 
@@ -46,6 +48,8 @@ type Step =
   | host_saves(card: u8, is_blank: Bool)
   | host_merges(card: u8, into: u8)
   | set_fact(Item, Theme, is_blank: Bool)
+  | announce(Item, Theme, is_blank: Bool)
+  | repeat_fact(back: u8, is_announced: Bool)
   | stock_answers(is_up: Bool)
   | pass(Span)
 
@@ -94,8 +98,9 @@ data Model {
     (:coat, :shipping, "48小时内发货，全国包邮"),
     (:tea, :price, "128元一罐"),
   ],
+  announced: List<(Item?, Theme, Text)> = [],  // those that are still to be sent
   replies: List<(Note, Int)> = [],  // with when it was sent
-  stock: List<(Item, Int?)> = [],   // each answer, with when it was asked for, or none if it failed
+  stock: List<(Item, Int?)> = [],  // each answer, with when it was asked for, or none if it failed
 }
 
 fn Model.now(self) -> Int { @pictures.size - 1 }
@@ -142,10 +147,17 @@ fn Model.ask(edit self, person: Person, item: Item?, asked: Theme, words: Text) 
   @notes.push(Note { id: @made.size, item, theme, people: [person], comments, off_air_since })
 }
 
-// These three return false for a refusal.
+// These four return false for a refusal.
 fn Model.save(edit self, item: Item?, theme: Theme, text: Text) -> Bool {
   if not is_listed(item) or theme == :stock { return false }
   @texts.push((item, theme, text))
+  @announced.retain(each => each.0 != item or each.1 != theme or each.2 == text)
+  true
+}
+
+fn Model.fact(edit self, item: Item?, theme: Theme, text: Text, is_announced: Bool) -> Bool {
+  if not theme.is_topic() or not @save(item, theme, text) { return false }
+  if is_announced and text != " " { @announced.push_unique((item, theme, text)) }
   true
 }
 
@@ -183,17 +195,33 @@ fn Model.text_for(self, note: Note) -> Text? {
 
 fn Model.is_fresh(self, asked: Int) -> Bool { @now() - asked < @rules.stock_life - 1 }
 
+fn Model.is_repeat(self, item: Item?, theme: Theme) -> Bool {
+  @replies.any(((sent, time)) => {
+    sent.item == item and sent.theme == theme and @now() - time < @rules.repeat_gap
+  })
+}
+
+fn Model.announced_text(self, note: Note) -> Text? {
+  (try @announced.first_where(((item, theme, _)) => item == note.item and theme == note.theme)).2
+}
+
+// An announcement with no card is a note with the number 0.
 fn Model.next_reply(self) -> Note? {
   if @replies.any(((_, time)) => @now() - time < @rules.reply_gap) { return none }
-  for note in @ranked() {
-    is_repeat = @replies.any(((sent, time)) => {
-      sent.item == note.item and sent.theme == note.theme and @now() - time < @rules.repeat_gap
-    })
+  if @announced.first() is some((item, theme, _)) and not @is_repeat(item, theme) {
+    if @notes.first_where(note => note.item == item and note.theme == theme) is some(note) {
+      return note
+    }
 
+    return Note { id: 0, item, theme, people: [], comments: [], off_air_since: none }
+  }
+
+  for note in @ranked() {
+    if @is_repeat(note.item, note.theme) or @announced_text(note) is not none { continue }
     has_count = note.theme == :stock
       and @stock.last_where(((item, _)) => note.item == item) is some((_, some(asked)))
       and @is_fresh(asked)
-    if not is_repeat and (@text_for(note) is not none or has_count) { return note }
+    if @text_for(note) is not none or has_count { return note }
   }
 
   none
@@ -240,9 +268,19 @@ fn Studio.card(self, choice: u8) -> Int {
   }
 }
 
-// No two answers are alike, so a reply shows which one it came from.
+// No two new answers are alike, so a reply shows which one it came from.
 fn Studio.new_text(self, is_blank: Bool) -> Text {
   if is_blank { " " } else { "answer {@model.texts.size}" }
+}
+
+fn Studio.send_fact(edit self, item: Item, theme: Theme, text: Text, is_announced: Bool) {
+  event = if is_announced {
+    announcement(item.name, theme.name, text)
+  } else {
+    fact(item.name, theme.name, text)
+  }
+
+  expect @accepts(event) == @model.fact(item, theme, text, is_announced)
 }
 
 fn Studio.play(edit self, step: Step) {
@@ -272,10 +310,12 @@ fn Studio.play(edit self, step: Step) {
       (id, into_id) = (@card(card), @card(into))
       expect @accepts(merge(id, into_id)) == @model.merge(id, into_id)
     }
-    :set_fact(item, theme, is_blank) => {
-      text = @new_text(is_blank)
-      expect @accepts(fact(item.name, theme.name, text))
-        == (theme.is_topic() and @model.save(item, theme, text))
+    :set_fact(item, theme, is_blank) => @send_fact(item, theme, @new_text(is_blank), false)
+    :announce(item, theme, is_blank) => @send_fact(item, theme, @new_text(is_blank), true)
+    :repeat_fact(back, is_announced) => {
+      if @model.texts.last_items(back % 4 + 1).first() is some((some(item), theme, text)) {
+        @send_fact(item, theme, text, is_announced)
+      }
     }
     :stock_answers(is_up) => if @checks.pop() is some((check, asked)) {
       level = if is_up { some(Level { available: 7, valid_for_ms: none }) } else { none }
@@ -299,16 +339,19 @@ fn Studio.pass_a_second(edit self) {
 
   draft = @desk.next_reply(now)
   expected = @model.next_reply()
-  expect draft.map(each => (each.reply.card, each.reply.askers))
+  expect draft.map(each => (each.reply.card else 0, each.reply.askers))
     == expected.map(note => (note.id, note.people.size))
   if draft is some(sent) and expected is some(note) {
-    answer = @model.text_for(note) else "有货，还剩7件"
+    answer = @model.announced_text(note) else @model.text_for(note) else "有货，还剩7件"
     expect sent.reply.text == "{note.item?.title else ""}：{answer}"
     expect sent.reply.topic == note.topic()
     @desk.mark_sent(sent, now)
     @model.replies.push((note, second))
     @model.notes.retain(each => each != note)
+    @model.announced.retain(((item, theme, _)) => item != note.item or theme != note.theme)
   }
+
+  expect @desk.has_announcements() != @model.announced.is_empty()
 
   for check in @desk.start_checks(now) { @checks.push((check, second)) }
   if @desk.redraw(now) is some(view) { @rows = view.cards.map(row => (row.card, row.askers)) }
@@ -385,10 +428,15 @@ fn host_step(edit rng: random.Rng) -> Step {
   }
 }
 
+fn announcing_step(edit rng: random.Rng) -> Step {
+  if rng.below(3) == 0 { return :repeat_fact(u8(rng.below(4)), rng.below(2) == 0) }
+  :announce(pick(edit rng, Item.all), pick(edit rng, Theme.all), rng.below(6) == 0)
+}
+
 // Short shows seldom fill the screen, or have replies waiting for their turn.
 test "it does so in a long, busy show" {
   var rng = random.new(each(0..20))
-  has_changes = each(false, true)
+  (has_changes, has_announcements) = each((false, false), (true, false), (true, true))
   rules = Rules {
     screen_cards: 1 + rng.below(8),
     linger: 1 + rng.below(40),
@@ -401,6 +449,7 @@ test "it does so in a long, busy show" {
   for _ in 0..80 {
     steps.push(busy_step(edit rng))
     if has_changes { steps.push(host_step(edit rng)) }
+    if has_announcements { steps.push(announcing_step(edit rng)) }
   }
 
   compare(rules.show(), rules, steps)
