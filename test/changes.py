@@ -1,5 +1,5 @@
 #!/usr/bin/env python3
-"""Changes answers and merges cards in the built worker, while 20,000 viewers are asking."""
+"""Changes and announces answers, and merges cards, in the built worker with 20,000 viewers."""
 import json
 import re
 import subprocess
@@ -70,3 +70,28 @@ for printed in worker.stdout:
         assert int(message["text"].removeprefix("大衣：")) >= cuts_read, message
         served += message["askers"]
 assert (cuts_read, served, worker.wait(10)) == (CUTS, VIEWERS, 1)
+
+
+# Every viewer waits on a question with no answer, and then the studio announces each product's, and
+# corrects it 500 times. The input ends there, and the announcements outlast `linger`.
+PRODUCTS, ROUNDS = 40, 500
+show["products"] = [{"id": f"p{n}", "name": f"{n}号"} for n in range(PRODUCTS)]
+show["seconds"]["linger"] = 1
+with open("feed", "wb") as feed:
+    for viewer in range(VIEWERS):
+        feed.write(ask(viewer, f"{viewer % PRODUCTS}号多少钱"))
+    for cut in range(ROUNDS + 1):
+        for n in range(PRODUCTS):
+            feed.write(line("fact", product=f"p{n}", topic="price", text=str(cut), announce=True))
+
+worker = start_worker(show, url, stdin=open("feed"), stdout=subprocess.PIPE)
+messages = [json.loads(each) for each in worker.communicate(timeout=120)[0].splitlines()]
+assert worker.returncode == 0
+replies = [message for message in messages if message["type"] == "reply"]
+texts = [reply["text"] for reply in replies]
+assert len(texts) == len(set(texts))
+assert [text for text in texts if text.endswith(f"：{ROUNDS}")] == [
+    f"{n}号：{ROUNDS}" for n in range(PRODUCTS)
+]
+handed = sum(len(message["askers"]) for message in messages if message["type"] == "handoff")
+assert handed + sum(reply["askers"] for reply in replies) == VIEWERS
