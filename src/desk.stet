@@ -36,6 +36,14 @@ pub type Desk {
   // Nothing is ever saved about stock, or for a product or topic that the show file lacks.
   claim @answers.are_all_allowed(@show)
 
+  // Whatever is waiting to be announced has an answer to give, so it can't block the line.
+  claim every question in @announcements {
+    question.about is :topic(_)
+      and can_save(question, @show)
+      and @answers.get(question, @show) is some(text)
+      and not text.is_blank()
+  }
+
   // Nobody is left waiting on a wording that has been merged.
   claim every subject, _ in @cards.open { @merges.resolve(subject) == subject }
 
@@ -68,6 +76,7 @@ pub fn Desk.new(take show: Show, has_stock_service: Bool = true) -> Desk {
     identical(result.show, old show)
       and result.has_stock_service == has_stock_service
       and result.cards.open.is_empty()
+      and result.announcements.is_empty()
       and (every id: Text {
         every now: MonotonicTime { result.stock.fresh_count(id, now) is none }
       })
@@ -130,6 +139,19 @@ spec fn Desk.text_in(self, event: Event, question: Subject) -> Text? {
     :answered(answered) if @stands_for(answered.card) == question => answered.text
     else => none
   }
+}
+
+// The question whose answer this event announces.
+spec fn Desk.announced_by(self, event: Event) -> Subject? {
+  :fact(fact) = event else return none
+  if fact.announce != true or fact.text.is_blank() or @refuses(event) { return none }
+  Subject { product: fact.product, about: :topic(fact.topic) }
+}
+
+// The announcements from `before` whose answers are still the same.
+spec fn Desk.still_announced(self, before: Desk) -> [Subject] {
+  before.announcements.keys()
+    .filter(question => @saved_answer(question) == before.saved_answer(question))
 }
 
 // Fails with a Refusal if the event can't be carried out.
@@ -205,6 +227,31 @@ pub fn Desk.handle(edit self, event: Event, now: MonotonicTime) {
       }
   }
 
+  // An announcement keeps its place for just as long as its answer stays the same, and a new one
+  // goes last.
+  claim if event is :fact(_) | :answered(_) {
+    kept = @still_announced(old self)
+    @announcements.keys()
+      == if (old self).announced_by(event) is some(question) and not kept.has(question) {
+        kept + [question]
+      } else {
+        kept
+      }
+  } else {
+    identical(@announcements, old @announcements)
+  }
+
+  // Whatever happens, no text is waiting to be announced unless the studio asked for that very
+  // text.
+  claim every question in @announcements {
+    ((old @announcements).has(question)
+        and @saved_answer(question) == (old self).saved_answer(question))
+      or (event is :fact(fact)
+        and fact.announce == true
+        and fact.subject() == question
+        and @saved_answer(question) == fact.text)
+  }
+
   // A merge moves the card's askers, and whatever counted as its question. Nothing else does.
   claim if merged is some((from, into)) {
     @cards.has_merged(old @cards, from, into) and every subject: Subject {
@@ -252,13 +299,20 @@ pub fn Desk.handle(edit self, event: Event, now: MonotonicTime) {
 
 // An announcement is of one text, so it's dropped if that stops being the answer while it waits.
 fn Desk.save(edit self, question: Subject, text: Text) {
+  claim @announcements.keys() == @still_announced(old self)
+
   is_change = @saved_answer(question) != text
   @answers.set(question, text, @show)
-  if is_change { @drop_announcement(question) }
+  if is_change { remove_in_order(edit @announcements, question) }
 }
 
-fn Desk.drop_announcement(edit self, question: Subject) {
-  if @announcements.has(question) { @announcements.retain(other => other != question) }
+fn remove_in_order(edit questions: Set<Subject>, question: Subject) {
+  claim questions.keys() == (old questions).keys().filter(other => other != question)
+  claim every other: Subject {
+    questions.has(other) == ((old questions).has(other) and other != question)
+  }
+
+  if questions.has(question) { questions.retain(other => other != question) }
 }
 
 fn Desk.merge(edit self, merge: Merge, now: MonotonicTime) {
@@ -370,6 +424,17 @@ pub fn Desk.next_reply(self, now: MonotonicTime) -> Draft? {
       and draft.subject.topic() == draft.reply.topic
   }
 
+  // The oldest announcement goes at the first turn that its question's gap allows. No other reply
+  // is on a question that has one waiting.
+  spec oldest = @announcements.keys().first()
+  claim if oldest is some(question)
+      and @pace.has_slot(now)
+      and not @pace.is_resting(question, now) {
+    result is some(draft) and draft.subject == question
+  }
+
+  claim if result is some(draft) and @announcements.has(draft.subject) { draft.subject == oldest }
+
   // A reply about stock gives that product's count, which has over a second left. Any other gives
   // the answer that its own question has now.
   claim if result is some(draft) {
@@ -465,7 +530,9 @@ pub fn Desk.mark_sent(edit self, draft: Draft, now: MonotonicTime) {
     }
   }
 
+  // Neither its card nor its announcement is left to be sent again, and all the others are kept.
   claim @cards.has_closed(old @cards, card => card.id == draft.reply.card)
+  claim @announcements.keys() == (old @announcements).keys().filter(other => other != draft.subject)
   claim identical(self, Desk {
     ..old self,
     pace: @pace,
@@ -474,7 +541,7 @@ pub fn Desk.mark_sent(edit self, draft: Draft, now: MonotonicTime) {
   })
 
   @pace.record(draft.subject, now)
-  @drop_announcement(draft.subject)
+  remove_in_order(edit @announcements, draft.subject)
   if draft.reply.card is some(id) { @cards.close(id) }
 }
 
