@@ -54,6 +54,20 @@ wording.
 **A saved text should make sense without its question,** since a reply is just the product's name
 and the text: "这款不起球", and not "不会". **It never expires, so it shouldn't give a stock count.**
 
+**To announce a new price,** or any other fact, add `announce`. The answer is saved, and the chat
+gets a reply with it even if nobody has asked.
+
+    {"type":"fact","product":"coat","topic":"price","text":"359元","announce":true}
+
+- Announcements go ahead of the waiting replies, in the order that they came, whichever product is
+  on air. They still keep `reply_gap` and `repeat_gap` (see Limits).
+- If a card is open on that question, the announcement is its reply, and it closes. Otherwise the
+  reply has no `card`, and its `askers` is 0.
+- If the answer changes while its announcement is waiting, that's dropped. **So a correction needs
+  its own `announce`.**
+- A blank `text` or a refused `fact` announces nothing. An `announce` of false or null is the same
+  as none, and a line with any other value but true is skipped.
+
 These are refused, and logged with their line numbers. They change nothing, except that an answered
 card still closes.
 - A `fact` with no `text`, on stock, or with a product or topic that the show file lacks.
@@ -71,6 +85,7 @@ asker made other comments on a topic's card, `later` lists them in order, withou
 that asker's earlier words.
 
     {"type":"reply","card":2,"product":"tea","topic":"price","askers":1,"text":"西湖龙井：128元一罐"}
+    {"type":"reply","product":"coat","topic":"price","askers":0,"text":"羊毛大衣：359元"}
     {"type":"screen","cards":[{"card":1,"product":"coat","topic":"size","question":"尺码偏大吗","askers":1}]}
     {"type":"handoff","card":1,"product":"coat","topic":"size","reason":"expired","askers":[{"viewer":"小红","question":"尺码偏大吗","later":["XL的袖子多长"]}]}
 
@@ -79,9 +94,10 @@ that asker's earlier words.
 STOCK_URL isn't set, the worker says so once on standard error, and the host gets all such
 questions.
 
-**When the input ends,** replies go on for up to `linger`, and then the open cards go to support. At
-SIGTERM, SIGHUP or Ctrl-C, the worker reads its input for a last tenth of a second, and then they go
-at once. The exit code is 1 if a line was skipped or refused, the studio presented a product that
+**When the input ends,** replies go on for up to `linger`, and then the open cards go to support.
+Announcements go on until the last is written. At SIGTERM, SIGHUP or Ctrl-C, the worker reads its
+input for a last tenth of a second, and then the cards go at once, and waiting announcements are
+dropped. The exit code is 1 if a line was skipped or refused, the studio presented a product that
 isn't in the show file, or the input broke, and 2 for a bad setting. It's 3 if the output broke. The
 worker then stops in the same way, with the handoffs on standard error.
 
@@ -93,6 +109,11 @@ worker then stops in the same way, with the handoffs on standard error.
   answer that's saved for it.
 - **Answers and merges last for the run.** The show file is never written, so a restart goes back to
   its facts, with its old prices.
+- **An announcement can wait for `repeat_gap`,** and one more turn, if its question has just had a
+  reply. Later announcements wait behind it, while replies on other questions go on. A show with
+  flash prices may want a shorter `repeat_gap`.
+- **An announcement that's sent again after it was written is a new one,** since the worker can't
+  tell that from a reminder. A viewer whose question is read after it gets a reply as usual.
 - **A merge can't be undone.** After a wrong one, a text for either card answers both wordings.
   Withdrawing it sends them both to the host. One into stock gets the stock count from then on.
 - **A change counts once it has been read.** The worker reads nothing while it waits for a slow
@@ -156,8 +177,8 @@ step, such as handling an event or choosing a reply. None covers a step that pan
    `linger` after it left the air or was opened. The worker's loop takes no event until it has
    written an empty screen. That redraws happen often and reach the output is only tested.
 7. **Stock holds up nothing else.** When it's time for a reply, one is chosen if any card outside
-   its repeat gap has a known answer, however many others are waiting for stock. That the loop never
-   waits for the service is only tested.
+   its repeat gap has a known answer and no announcement to wait for, however many others are
+   waiting for stock. That the loop never waits for the service is only tested.
 8. **Resent reports.** A report is ignored exactly when the same one has been accepted, and none
    since then starts at or before it. It then changes no picture, card or deadline.
 
@@ -178,6 +199,14 @@ Rule 9 is only tested.
     it follow the others in order, with their first words, and no other card changes. Whatever
     counted as the card's question counts as `into`'s from then on, and no card is ever open on a
     merged wording. An ignored merge changes nothing.
+13. **No reply unasked.** A reply is for an open card or a waiting announcement. An announcement
+    only starts to wait by a `fact` with `announce` that's neither refused nor blank, and each of
+    those leaves one waiting, with its text. It keeps its place in line until it's written or its
+    answer changes. The oldest is chosen at any turn that its gaps allow, and no other is. Reading
+    `announce`, and that the last ones are sent after the input ends, are only tested.
+14. **Announced once.** An announcement has the number and the count of its question's open card, if
+    there is one. Writing it closes that card and ends its wait, and until then that card gets no
+    other reply.
 
 ## What's only tested
 - Finding keywords, against a plain search.
@@ -185,7 +214,7 @@ Rule 9 is only tested.
   short question is lost after "多少钱？" (rule 9).
 - That a position is rounded down, on generated numbers.
 - The order of replies, against a plain model that plays generated shows with generated settings,
-  changes to answers and merges.
+  changes to answers, announcements and merges.
 - When stock is checked and retried, a row's words, reading the show file and the feed, and the JSON
   that's written, by examples.
 - The loop as a whole: that it keeps running each step with the right time, that a broken service
@@ -193,6 +222,7 @@ Rule 9 is only tested.
   faults, with a reader that stalls, or against the built program.
 - Size: 500,000 comments from 20,000 viewers take one or two seconds of CPU time and about 225 MB.
   An `answered` or a `merge` looks at every open card, so 20,000 of them on as many cards take 3 s.
+  Correcting an announcement looks at all that are waiting, so 500,000 with 2,000 waiting take 4 s.
 
 ## What's checked as it runs
 The offsets of keywords and parts, and that the stock service's queues never overflow. Only a bug
