@@ -202,8 +202,8 @@ Rule 9 is only tested.
 13. **No reply unasked.** A reply is for an open card or a waiting announcement. An announcement
     only starts to wait by a `fact` with `announce` that's neither refused nor blank, and each of
     those leaves one waiting, with its text. It keeps its place in line until it's written or its
-    answer changes. The oldest is chosen at any turn that its gaps allow, and no other is. Reading
-    `announce`, and that the last ones are sent after the input ends, are only tested.
+    answer changes. The oldest is chosen at any turn that its gaps allow, and no later one passes
+    it. Reading `announce`, and that the last ones are sent after the input ends, are only tested.
 14. **Announced once.** An announcement has the number and the count of its question's open card, if
     there is one. Writing it closes that card and ends its wait, and until then that card gets no
     other reply.
