@@ -140,78 +140,83 @@ worker then stops in the same way, with the handoffs on standard error.
 
 ## What's proved
 The numbers are those of the rules in NOTES.md. Each proof holds for any settings, and is about one
-step, such as handling an event or choosing a reply. None covers a step that panics.
+step, such as handling an event or choosing a reply. None covers a step that panics. That the worker
+keeps taking those steps, and gives each the right time, is only tested. **No proof says that a
+question gets an answer or reaches the host,** or how soon. Its card may just go to support.
 
 1. **The right product.** A studio report that isn't ignored (8) holds from its own position onward,
-   and nothing else changes what was in the picture. If no product's keyword is found in a comment,
-   its questions belong to the product at that viewer's position. Otherwise they belong to products
-   that were found, and each topic to all of them. Finding the keywords, cutting a comment into
-   parts, which of those products a part is about, and telling a question from chatter, are only
-   tested.
-2. **Counting once.** A comment puts its viewer on each of its questions' cards, or those that they
-   were merged into, and on no other. A repeat changes neither the count nor their first words. On a
-   topic's card, words that they haven't used there are kept after those. A reply and a redrawn
-   screen give that count. Each question on no topic that's found gets a card. Unless they've been
-   merged, two share one only if all their letters and numbers outside keywords match, however long
-   they are. Folding their case and width, taking out the keywords, keeping the marks in a number,
-   and that matching questions do share a card, are only tested.
+   and nothing else changes what was in the picture. If no product's keyword is found anywhere in a
+   comment, its questions belong to the product at that viewer's position. Otherwise they all belong
+   to products that were found, and each topic is asked about each of those. Finding the keywords,
+   cutting a comment into parts, which product a part is about, and telling a question from chatter,
+   are only tested.
+2. **Counting once.** A comment puts its viewer on the card of each question that's found in it, or
+   the one that it was merged into, and on no other. A repeat changes neither the count nor their
+   first words, and a topic's card keeps their new words too. A reply and a redrawn screen give that
+   count. Unless they've been merged, two questions on no topic share a card only if all their
+   letters and numbers outside keywords match. Symbols and emoji needn't match. Ignoring case and
+   width, taking out the keywords, keeping the marks in a number, and that matching questions do
+   share a card, are only tested.
 3. **No stale stock.** A stock reply is only chosen while that product's latest answer has over a
-   second left, counting from when it was asked for, and its text has that answer's count. The
-   worker allows the write to wait only until that last second. That each answer comes back with its
-   own product and time of asking, that the wait really ends, and the time in `expires_at`, are only
+   second left, counting from when it was asked for, and it gives that answer's count. The worker
+   allows the write to wait only until that last second. That each answer comes back with its own
+   product and time of asking, that the wait really ends, and the time in `expires_at`, are only
    tested.
 4. **Served once.** A card only closes by its reply, the host's answer, a merge (12), its expiry or
    the show's end. Each of those closes just its own cards, and no number is used twice in a run. A
    reply closes its card exactly when it has been written. A card that expires or is open at the end
    gets one handoff, with each asker once and all their words that it kept, and the worker tries to
-   write each of those in turn. That they reach standard error if the output breaks, and that
-   waiting input is read at a stop, are only tested. All of this is about cards, and a question that
-   the keywords miss never gets one (see Limits).
-5. **No flood.** Sending a reply starts both gaps and leaves other questions' gaps alone, and no
-   reply is chosen during a gap that applies to it. No event changes a gap. Only the code that keeps
-   those gaps can write a reply. That it gives the desk the right time is only tested.
-6. **The host's screen.** It never has more than `screen_cards` cards, and after each redraw step it
-   has none that has closed or expired. Whenever it changes, and at each such step from a second
+   write it. That handoffs reach standard error if the output breaks, and that waiting input is read
+   at a stop, are only tested. A question that the keywords miss never gets a card (see Limits).
+5. **No flood.** No reply is chosen within `reply_gap` of the last one, or within `repeat_gap` of
+   the last on its question. No event changes a gap, and nothing writes a reply any other way.
+6. **The host's screen.** It never has more than `screen_cards` cards, and each check of the screen
+   removes any that has closed or expired. Whenever it changes, and at each check from a second
    later, it has the cards that need the host, in order, and leaves one out only if it's full of
-   cards that rank higher. A card has a deadline exactly while its product is off air, which is
-   `linger` after it left the air or was opened. The worker's loop takes no event until it has
-   written an empty screen. That redraws happen often and reach the output is only tested.
-7. **Stock holds up nothing else.** When it's time for a reply, one is chosen if any card outside
-   its repeat gap has a known answer and no announcement to wait for, however many others are
-   waiting for stock. That the loop never waits for the service is only tested.
+   cards that rank higher. A card needs the host if it has no answer. But one about stock only does
+   if there's no stock service, or it's marked as failing for that product. A card has a deadline
+   exactly while its product is off air, which is `linger` after it left the air or was opened. The
+   worker's loop takes no event until it has written an empty screen. Noticing that the service is
+   failing, and that the screen reaches the output, are only tested.
+7. **Stock holds up nothing else.** When it's time for a reply, one is chosen if any card is ready,
+   however many others are waiting for stock. A card is ready if it has an answer, is outside its
+   `repeat_gap`, and has no announcement to wait for. That the worker never waits for the service is
+   only tested.
 8. **Resent reports.** A report is ignored exactly when the same one has been accepted, and none
    since then starts at or before it. It then changes no picture, card or deadline.
 
 Rule 9 is only tested.
 
-10. **The newest answer.** A text that isn't refused is its question's answer as soon as it has been
-    handled, and a blank one leaves it with none. A reply that isn't about stock has the answer that
-    its question has when it's chosen, and no event is handled between that and writing it. That
-    every whole line that has been read is handled before the next reply is only tested.
-11. **The right answer.** A run starts with the show file's answers. A question's answer only
-    changes by a text for that product and question, or for a card that stands for it, or when the
-    question is merged away. A card's number keeps what it was opened on. No merge moves a question
-    to another product or off a topic, and nothing is ever saved about stock. Events are refused
-    exactly as listed above, and then change nothing but an answered card. Refusing a `fact` with no
-    `text`, that no number counts as given before its card opens, the log and the exit code are only
-    tested.
+10. **The newest answer.** A `text` that isn't refused is its question's answer as soon as its event
+    has been handled, and a blank one leaves it with none. A reply that isn't about stock has the
+    answer that its question has when it's chosen, and no event is handled between that and writing
+    it. That every whole line that has been read is handled before the next reply is only tested.
+11. **The right answer.** A run starts with the show file's answers, even a blank one. A question's
+    answer only changes by a `fact` on it, by the host's `text` for one of its cards, or by being
+    merged into another. A card's number keeps its question, or follows its merge. No merge moves a
+    question to another product or off a topic, and nothing is ever saved about stock. Events are
+    refused exactly as listed above, and then change nothing, except that an answered card closes.
+    Refusing a `fact` with no `text`, that no number counts as given before its card opens, the log
+    and the exit code are only tested.
 12. **Merging.** Each of the card's askers ends up on `into`'s question, once. Those who are new to
     it follow the others in order, with their first words, and no other card changes. Whatever
     counted as the card's question counts as `into`'s from then on, and no card is ever open on a
     merged wording. An ignored merge changes nothing.
-13. **No reply unasked.** A reply is for an open card or a waiting announcement. An announcement
-    only starts to wait by a `fact` with `announce` that's neither refused nor blank, and each of
-    those leaves one waiting, with its text. It keeps its place in line until it's written or its
-    answer changes. The oldest is chosen at any turn that its gaps allow, and no later one passes
-    it. Reading `announce`, and that the last ones are sent after the input ends, are only tested.
+13. **No reply unasked.** A reply is for an open card or a waiting announcement. Only a `fact` with
+    `announce` that's neither refused nor blank makes an announcement, and each of those leaves its
+    text waiting. It keeps its place in line until it's written or its answer changes. The oldest is
+    chosen whenever both gaps allow, and no later announcement passes it, though other replies can.
+    Reading `announce`, and that the last ones are sent after the input ends, are only tested.
 14. **Announced once.** An announcement has the number and the count of its question's open card, if
-    there is one. Writing it closes that card and ends its wait, and until then that card gets no
-    other reply.
+    there is one. That card gets no other reply while the announcement waits. Writing it closes the
+    card and takes it out of the line. The same text can still go out again, if the studio resends
+    it or a viewer asks afterward (see Limits).
 
 ## What's only tested
 - Finding keywords, against a plain search.
 - That a comment's parts get the cards that they'd get alone, on generated comments, and that no
-  short question is lost after "多少钱？" (rule 9).
+  short question is lost after "多少钱？" (rule 9). One whose only question word is a leading ？, as in
+  "？起球", is left out, and does get lost.
 - That a position is rounded down, on generated numbers.
 - The order of replies, against a plain model that plays generated shows with generated settings,
   changes to answers, announcements and merges.
