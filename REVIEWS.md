@@ -79,3 +79,68 @@ coat is on air.
 10. **A slow reader can cause an old answer, or silence.** An announcement was written after a
     stall of the output, though its correction had been waiting in the input. With standard error
     unread, 3,000 bad lines stopped all replies until it was read.
+
+## 2027-01-09, of 6c3f0c7
+I ran the built worker with demo/show.json, and looked where the review above didn't. I tried signs,
+numerals, dates and everyday spellings in comments; 108 generated shows with odd keywords, each with
+4,000 comments of odd characters; byte-order marks, CRLF, GBK, half an emoji and repeated keys; a
+STOCK_URL with a path or a query; stock answers that are compressed, dripped or endless; stops with
+up to 500,000 open cards, and with readers that are slow but working; a terminal, closed streams,
+nohup and a paused process; and replies that come back as comments. In six generated shows of
+merges, announcements and a flaky stock service, the askers in replies and handoffs added up to
+those who had asked. Nothing panicked. I found one more bug, a small one. The code hasn't changed
+since the review above, so its two bugs still stand.
+
+### Bug 3. A minus sign can be dropped, so a question about −5° gets the answer for 5°
+**Input.** The last line has U+2212, the minus sign.
+
+    {"type":"feature","product":"coat","position_ms":0}
+    {"type":"comment","viewer":"a","position_ms":1,"text":"5度能穿吗"}
+    {"type":"answered","card":1,"text":"可以穿，很暖和"}
+    {"type":"comment","viewer":"b","position_ms":1,"text":"−5度能穿吗"}
+
+**The right answer.** The second question gets a card of its own on the host's screen, as "-5度能穿吗"
+and "－5度能穿吗" do. NOTES.md says "A minus sign counts", and its rule 11 says that a viewer only gets
+an answer that was given for their question.
+
+**What it did.** It wrote this, and closed the card. Neither the host nor support saw the question.
+
+    {"type":"reply","card":2,"product":"coat","askers":1,"text":"羊毛大衣：可以穿，很暖和"}
+
+The plain "-" is dropped too in "- 5度能穿吗", and in "-十度能穿吗", which gets the answer to "十度能穿吗".
+So are "–", "—" and "➖" before the 5.
+
+### For the owner to decide
+These go on from the ten above. Each follows the written rules or a limit that README.md names, but
+could hurt someone. I saw them all. The coat is on air.
+
+11. **A chat that echoes the worker's replies makes them repeat without end.** I fed each reply back
+    as a comment, as a platform's comment stream might. One announcement of "今晚下单包邮" went out at
+    0, 15, 30, 45 and 60 s, when I stopped it, and one stock reply repeated likewise. Each has its
+    own topic's keyword. No setting ignores a viewer, and README.md doesn't tell an adapter to.
+12. **One viewer can take every reply from 500 delayed ones.** With eight answers on the coat (two
+    facts and six saved texts), one viewer asked all eight each second. 500 viewers who still saw
+    the tea asked "多少钱". They got no reply, and went to support 30 s later, while 15 replies went
+    to that one viewer. NOTES.md only warns that a card with few askers can expire first.
+13. **A product's full name is missed when numerals meet at its edge.** With products named "文山三七"
+    and "三只松鼠" added, "文山三七一斤多少钱" and "双十一三只松鼠多少钱" get the coat's price, and nobody
+    sees them. "文山三七多少钱一斤" gets the right one. "2️⃣号多少钱" gets the coat's too.
+14. **Everyday questions are dropped as chatter,** with no card, handoff or log: "会起球嘛", "起不起球",
+    "可不可以机洗", "如何清洗", "咋洗", "會起球嗎" and "会起球❓". The second question is lost in
+    "多少钱 160能穿吗", "多少钱～能机洗吗" and "多少钱...能机洗吗".
+15. **A stream that restarts at position 0 keeps its old products.** After coat at 0 and tea at
+    60000, a new report of coat at 0 is ignored as resent. The tea stays on air, and a viewer at
+    61000 gets its price, with nothing logged. A studio can't undo a wrong report that way either.
+16. **A stop gives support's reader only 5 s.** With 2,000 open cards and a reader that takes 20 ms
+    a line, SIGTERM sent it 761 handoffs. The other 1,239 went to standard error, with "can't write
+    to standard output" and exit code 3. With 3,000 cards and standard error read as slowly, the
+    10 s ran out and 1,459 were lost. README.md names only the 10 s.
+17. **A topic has one answer, however narrow the question that the host saw.** "袖长62厘米", saved for
+    the row "XL的袖子多长", is sent for "160斤穿多大". "黑色M码还有货吗" gets the whole product's
+    "有货，还剩12件". And if the host's tap carries `"text":""`, it withdraws a price that the studio
+    has just announced, with nothing logged.
+18. **Comparisons are split or mixed up.** "1号和2号哪个好" takes two of the host's three rows, and if
+    the host answers one, the other still goes to support. The text saved for "这个比2号贵吗" about the
+    coat is sent for the same words about the kettle, once that's on screen.
+19. **A stock service that hangs can hide the top question for 20 s.** Four off-air products' calls
+    were hanging when 500 viewers asked "有货吗" at 0.5 s. Their card reached the screen at 20.2 s.
