@@ -1,13 +1,7 @@
 # Notes
 
 ## Open questions
-- Should an announcement skip `repeat_gap`? We take it that it doesn't, since that gap is part of
-  rule 5. So if its question has just had a reply, as a popular price often has, it waits for up to
-  `repeat_gap` (15 s by default) and one more turn. Later announcements wait behind it, to keep
-  their order, and replies on other questions go on meanwhile.
-- Should a waiting announcement survive a change to its answer that isn't announced? We take it that
-  it's dropped, since the old text is wrong by then (rule 10), and nobody announced the new one
-  (rule 13). So a correction needs its own `announce`.
+None.
 
 ## Rules that must always hold
 1. If I name no product, my question is about the one that was on my screen when I typed it.
