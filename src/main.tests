@@ -485,6 +485,36 @@ fn shows(message: Message, topic: Str) -> Bool {
   message is :screen(view) and view.cards.any(row => row.topic == topic)
 }
 
+// Each count is only fresh between two turns, and the other replies take every turn.
+test "in a busy show, the host sees a stock question whose counts all miss their turn" {
+  var show = sample_show()
+  for number in 100..120 {
+    facts: Map<Text, Text> = Map.of_pairs([("price", "{number}元")])
+    show.products.push(Product { id: "p{number}", name: "商品{number}号", facts })
+  }
+
+  with_studio(() => {
+    Peers.body = `{"available": 7, "valid_for_ms": 5000}`
+    worker = start_with(show)
+    type_events(worker, [
+      feature("coat", 0),
+      comment("ann", 5, "商品100号商品101号商品102号多少钱"),
+    ])
+    for second in 1..=12 {
+      wait(500ms)
+      if second == 2 {
+        type_events(worker, List.filled_by(500, viewer => comment("v{viewer}", 5, "有货吗")))
+      }
+
+      wait(500ms)
+      type_events(worker, [comment("bo", 5, "商品{102 + second}号多少钱")])
+    }
+
+    expect replies(worker).map(reply => reply.topic) == List.filled(6, some("price"))
+    expect printed(worker).any(message => shows(message, "stock"))
+  })
+}
+
 test "a signal passes every open card to support, even in the middle of a stock check" {
   has_feed_ended = each(false, true)
   (signal, exit_code) = each((SignalKind.term, 143), (SignalKind.int, 130), (SignalKind.hup, 129))
