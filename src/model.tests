@@ -83,6 +83,7 @@ data Note {
   theme: Theme,
   people: List<Person>,
   comments: List<(Person, Text)>,
+  opened: Int,
   off_air_since: Int?,
 }
 
@@ -144,7 +145,16 @@ fn Model.ask(edit self, person: Person, item: Item?, asked: Theme, words: Text) 
   @made.push((item, theme))
   off_air_since = if item == @on_air() { none } else { some(@now()) }
   comments: List<(Person, Text)> = [(person, words)]
-  @notes.push(Note { id: @made.size, item, theme, people: [person], comments, off_air_since })
+  opened = @now()
+  @notes.push(Note {
+    id: @made.size,
+    item,
+    theme,
+    people: [person],
+    comments,
+    opened,
+    off_air_since,
+  })
 }
 
 // These four return false for a refusal.
@@ -213,7 +223,7 @@ fn Model.next_reply(self) -> Note? {
       return note
     }
 
-    return Note { id: 0, item, theme, people: [], comments: [], off_air_since: none }
+    return Note { id: 0, item, theme, people: [], comments: [], opened: 0, off_air_since: none }
   }
 
   for note in @ranked() {
@@ -227,11 +237,24 @@ fn Model.next_reply(self) -> Note? {
   none
 }
 
+// It counts from when the note opened or its question's gap ended, whichever is later.
+fn Model.has_waited(self, note: Note) -> Int {
+  var since = note.opened
+  for (sent, time) in @replies {
+    if sent.item == note.item and sent.theme == note.theme {
+      since = max(since, time + @rules.repeat_gap)
+    }
+  }
+
+  @now() - since
+}
+
 fn Model.screen(self) -> List<Note> {
   copy @ranked()
     .filter(note => {
       if note.theme == :stock and is_listed(note.item) {
         @stock.last_where(((item, _)) => note.item == item) is some((_, none))
+          or @has_waited(note) >= @rules.stock_life
       } else {
         @text_for(note) is none
       }
