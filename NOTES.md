@@ -23,6 +23,8 @@ None.
 12. A merge never loses my question, or counts me twice.
 13. The chat gets no reply that nobody asked for, unless the studio announced it.
 14. I never see one announcement twice, even if I was waiting for that answer.
+15. My stock question never waits longer than `stock_life`, beyond its `repeat_gap`, without being
+    on the host's list.
 
 ## Other rules
 - When two reports from the studio cover the same part of the stream, the newer one wins. But one
@@ -92,3 +94,6 @@ None.
 - A stock answer ages from when it was asked for, and isn't sent in its last second.
 - The stock service gets at most four calls at once. After one fails, that product's stock card is
   on the host's list until a check succeeds, and it's tried again 5 s later.
+- A stock card that has waited `stock_life` is on the host's list until it closes, whatever the
+  service does. That counts from when it opened or its `repeat_gap` ended, whichever is later. It can
+  still get a reply, even after the input ends, and no other reply waits for it.

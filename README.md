@@ -23,7 +23,7 @@ are optional:
 | `seconds.linger` | 30 | How long a card stays open while its product is off air |
 | `seconds.reply_gap` | 2 | The least time between two replies |
 | `seconds.repeat_gap` | 15 | The same, for two replies to one question |
-| `seconds.stock_life` | 10 | How long a stock answer is good for |
+| `seconds.stock_life` | 10 | How long a stock answer is good for, and a stock card waits before the host gets it |
 
 **Standard input** has one JSON event on each line. `position_ms` is a position in the stream: where
 the studio changed product, or where the viewer's player was as they typed. A fraction is rounded
@@ -90,9 +90,10 @@ that asker's earlier words.
     {"type":"handoff","card":1,"product":"coat","topic":"size","reason":"expired","askers":[{"viewer":"小红","question":"尺码偏大吗","later":["XL的袖子多长"]}]}
 
 **The stock service** answers `GET $STOCK_URL/stock/ID` with `{"available": 12}`, and may add
-`valid_for_ms` to shorten that answer's life. While it's failing, the host sees the question. If
-STOCK_URL isn't set, the worker says so once on standard error, and the host gets all such
-questions.
+`valid_for_ms` to shorten that answer's life. While it's failing, the host gets the question. Whatever
+it does, the host also gets a stock card that has waited `stock_life` beyond its `repeat_gap`, which
+can still get a reply. If STOCK_URL isn't set, the worker says so once on standard error, and the
+host gets all such questions.
 
 **When the input ends,** replies go on for up to `linger`, and then the open cards go to support.
 Announcements go on until the last is written. At SIGTERM, SIGHUP or Ctrl-C, the worker reads its
@@ -142,7 +143,7 @@ worker then stops in the same way, with the handoffs on standard error.
 The numbers are those of the rules in NOTES.md. Each proof holds for any settings, and is about one
 step, such as handling an event or choosing a reply. None covers a step that panics. That the worker
 keeps taking those steps, and gives each the right time, is only tested. **No proof says that a
-question gets an answer or reaches the host,** or how soon. Its card may just go to support.
+question gets an answer or a place on the screen,** or how soon. Its card may just go to support.
 
 1. **The right product.** A studio report that isn't ignored (8) holds from its own position onward,
    and nothing else changes what was in the picture. If no product's keyword is found anywhere in a
@@ -174,10 +175,11 @@ question gets an answer or reaches the host,** or how soon. Its card may just go
    removes any that has closed or expired. Whenever it changes, and at each check from a second
    later, it has the cards that need the host, in order, and leaves one out only if it's full of
    cards that rank higher. A card needs the host if it has no answer. But one about stock only does
-   if there's no stock service, or it's marked as failing for that product. A card has a deadline
-   exactly while its product is off air, which is `linger` after it left the air or was opened. The
-   worker's loop takes no event until it has written an empty screen. Noticing that the service is
-   failing, and that the screen reaches the output, are only tested.
+   if there's no stock service, or it's marked as failing for that product, or the card has waited
+   too long (15). A card has a deadline exactly while its product is off air, which is `linger`
+   after it left the air or was opened. The worker's loop takes no event until it has written an
+   empty screen. Noticing that the service is failing, and that the screen reaches the output, are
+   only tested.
 7. **Stock holds up nothing else.** When it's time for a reply, one is chosen if any card is ready,
    however many others are waiting for stock. A card is ready if it has an answer, is outside its
    `repeat_gap`, and has no announcement to wait for. That the worker never waits for the service is
@@ -211,6 +213,9 @@ Rule 9 is only tested.
     there is one. That card gets no other reply while the announcement waits. Writing it closes the
     card and takes it out of the line. The same text can still go out again, if the studio resends
     it or a viewer asks afterward (see Limits).
+15. **No stock question left unseen.** A stock card needs the host (6) once `stock_life` has passed
+    since both its opening and the end of its `repeat_gap`, whatever the service has said. No event
+    restarts that wait. Like any card, it's left off a screen that's full of cards that rank higher.
 
 ## What's only tested
 - Finding keywords, against a plain search.

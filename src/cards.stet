@@ -10,6 +10,7 @@ pub data Words { first: Text, later: Set<Text> = Set() }
 pub type Card {
   pub readonly id: CardId,
   pub readonly subject: Subject,
+  pub readonly opened_at: MonotonicTime,
 
   // Each viewer's words on the subject, in the order that they first asked.
   pub readonly askers: Map<Text, Words>,
@@ -23,6 +24,10 @@ pub fn Card.is_expired(self, now: MonotonicTime) -> Bool {
   claim result == (@expires_at is some(deadline) and deadline <= now)
 
   @expires_at is some(deadline) and now >= deadline
+}
+
+spec fn Card.has_times(self, opened_at: MonotonicTime, expires_at: MonotonicTime?) -> Bool {
+  @opened_at == opened_at and @expires_at == expires_at
 }
 
 // What decides a card's place in the queue.
@@ -122,17 +127,19 @@ pub spec fn Cards.has_gained(
       and if before.open.get(subject) is some(card) {
         @open.get(subject) is some(kept)
           and kept.id == card.id
-          and kept.expires_at == card.expires_at
+          and kept.has_times(card.opened_at, card.expires_at)
       }
   }
 }
 
-// `expires_at` is only for a new card, so asking again never keeps a card open longer.
+// `now` and `expires_at` are only for a new card, so asking again never restarts a card's wait or
+// keeps it open longer.
 pub fn Cards.ask(
   edit self,
   subject: Subject,
   viewer: Text,
   words: Text,
+  now: MonotonicTime,
   expires_at: MonotonicTime?,
 ) {
   // The viewer is now on the card, and nobody else has joined or left any card.
@@ -154,16 +161,22 @@ pub fn Cards.ask(
       (old self).viewers(subject) + [viewer]
     }
 
-  // Everyone keeps their words, and an open card keeps its number and its deadline.
+  // Everyone keeps their words, and an open card keeps its number and its times.
   claim @has_gained(old self, [subject], viewer, words)
-  claim (old @open).has(subject) or @open[subject].expires_at == expires_at
+  claim (old @open).has(subject) or @open[subject].has_times(now, expires_at)
   claim every other: Subject {
     other == subject or identical(@open.get(other), (old @open).get(other))
   }
 
   if not @open.has(subject) {
     @opened_on.push(subject)
-    @open[subject] = Card { id: @opened_on.size, subject, askers: Map(), expires_at }
+    @open[subject] = Card {
+      id: @opened_on.size,
+      subject,
+      opened_at: now,
+      askers: Map(),
+      expires_at,
+    }
   }
 
   edit said = @open[subject].askers.get_or_insert_by(viewer, () => Words { first: words })
@@ -186,7 +199,9 @@ spec fn Cards.has_moved(self, before: Cards, from: Subject, into: Subject, moved
       }
     })
     and (if before.open.get(into) is some(card) {
-      @open.get(into) is some(kept) and kept.id == card.id and kept.expires_at == card.expires_at
+      @open.get(into) is some(kept)
+        and kept.id == card.id
+        and kept.has_times(card.opened_at, card.expires_at)
     })
     and every other: Subject {
       other == from or other == into or identical(@open.get(other), before.open.get(other))
@@ -210,10 +225,16 @@ spec fn Cards.viewers_with(self, subject: Subject, others: [Text]) -> [Text] {
 }
 
 // Closes the card on `from`, and has each of its askers ask `into` in the same words.
-pub fn Cards.merge(edit self, from: Subject, into: Subject, expires_at: MonotonicTime?) {
+pub fn Cards.merge(
+  edit self,
+  from: Subject,
+  into: Subject,
+  now: MonotonicTime,
+  expires_at: MonotonicTime?,
+) {
   proved require @open.has(from) and from != into
   claim @has_merged(old self, from, into) and @reuses_no_id(old self)
-  claim @open.has(into) and ((old @open).has(into) or @open[into].expires_at == expires_at)
+  claim @open.has(into) and ((old @open).has(into) or @open[into].has_times(now, expires_at))
 
   card = @open[from]
   @close(card.id)
@@ -222,10 +243,10 @@ pub fn Cards.merge(edit self, from: Subject, into: Subject, expires_at: Monotoni
     invariant @has_moved(old self, from, into, viewers[..at]) and @reuses_no_id(old self)
     invariant @viewers(into) == (old self).viewers_with(into, viewers[..at])
     invariant if @open.get(into) is some(open) {
-      (old @open).has(into) or open.expires_at == expires_at
+      (old @open).has(into) or open.has_times(now, expires_at)
     }
 
-    @ask(into, viewer, card.askers[viewer].first, expires_at)
+    @ask(into, viewer, card.askers[viewer].first, now, expires_at)
   }
 }
 
@@ -239,6 +260,7 @@ pub spec fn Cards.has_followed(
   @open.keys() == before.open.keys() and every subject, card in before.open {
     @open.get(subject) is some(kept)
       and kept.id == card.id
+      and kept.opened_at == card.opened_at
       and identical(kept.askers, card.askers)
       and if subject.product == on_air {
         kept.expires_at is none

@@ -195,12 +195,12 @@ pub fn Desk.handle(edit self, event: Event, now: MonotonicTime) {
     @cards.has_gained(old @cards, (old self).questions_in(comment), comment.viewer, comment.text)
   }
 
-  // A card that's opened while its product is off air has `linger` left.
+  // A new card waits from now, and has `linger` left if its product is off air.
   claim if event is :comment(_) | :merge(_) {
     every subject, card in @cards.open {
       (old @cards).open.has(subject)
-        or card.expires_at is none
-        or card.expires_at == now + @show.seconds.linger
+        or (card.opened_at == now
+          and (card.expires_at is none or card.expires_at == now + @show.seconds.linger))
     }
   }
 
@@ -282,7 +282,7 @@ pub fn Desk.handle(edit self, event: Event, now: MonotonicTime) {
       for at, subject in subjects {
         invariant @cards.has_gained(old @cards, subjects[..at], comment.viewer, comment.text)
 
-        @cards.ask(subject, comment.viewer, comment.text, @new_deadline(subject, now))
+        @cards.ask(subject, comment.viewer, comment.text, now, @new_deadline(subject, now))
       }
     }
     :answered(answered) => {
@@ -322,7 +322,7 @@ fn Desk.merge(edit self, merge: Merge, now: MonotonicTime) {
   if from.product != into.product { fail Refusal.different_products }
   if @cards.open.get(from)?.id != merge.card or from == into { return }
 
-  @cards.merge(from, into, @new_deadline(into, now))
+  @cards.merge(from, into, now, @new_deadline(into, now))
   @merges.add(from, into)
   @answers.withdraw(from)
 }
@@ -379,6 +379,19 @@ fn Desk.needs_host(self, subject: Subject) -> Bool {
 
   id = @stock_product(subject) else return @saved_answer(subject) is none
   not @has_stock_service or @stock.is_failing(id)
+}
+
+// Even a working service may never give a count that's fresh at the card's turn. So the host also
+// gets a stock card that has waited `stock_life`, though it can still get a reply.
+fn Desk.is_overdue(self, card: Card, now: MonotonicTime) -> Bool {
+  // Neither the service nor the other replies can put that off.
+  claim result
+    == (card.subject.about == :topic("stock")
+      and now >= card.opened_at + @show.seconds.stock_life
+      and now >= @pace.rest_end(card.subject) + @show.seconds.stock_life)
+
+  card.subject.is_on_stock()
+    and now >= max(card.opened_at, @pace.rest_end(card.subject)) + @show.seconds.stock_life
 }
 
 fn Desk.answer(self, subject: Subject, now: MonotonicTime) -> Answer? {
@@ -570,7 +583,7 @@ pub fn Desk.record_check(edit self, checked: Checked, now: MonotonicTime) {
 }
 
 spec fn Desk.is_for_host(self, card: Card, now: MonotonicTime) -> Bool {
-  not card.is_expired(now) and @needs_host(card.subject)
+  not card.is_expired(now) and (@needs_host(card.subject) or @is_overdue(card, now))
 }
 
 // Whether the rows are the host's cards, in order, and leave one out only for want of room.
@@ -607,7 +620,7 @@ pub fn Desk.redraw(edit self, now: MonotonicTime) -> View? {
   if not @screen.is_due(@cards, now) { return none }
   ranked = @cards.ranked(
     @timeline.on_air(),
-    card => not card.is_expired(now) and @needs_host(card.subject),
+    card => not card.is_expired(now) and (@needs_host(card.subject) or @is_overdue(card, now)),
   )
   View { cards: try @screen.draw(ranked.first_items(@show.screen_cards), now) }
 }

@@ -555,7 +555,7 @@ test "a stock answer that expires while it waits for its turn is checked again" 
   expect desk.send_reply(start + 11s) == "羊毛大衣：暂时没货了 1"
 }
 
-test "the host sees a stock question only while the service is failing" {
+test "the host sees a new stock question only while the service is failing" {
   start = Clock.monotonic()
   var desk = desk_with_coat(start)
   desk.ask("ann", "有货吗", start)
@@ -567,6 +567,40 @@ test "the host sees a stock question only while the service is failing" {
   desk.check_stock(start + 6s, 1s, 7)
   expect desk.send_reply(start + 7s) == "羊毛大衣：有货，还剩7件 1"
   expect desk.rows(start + 7s) == some([])
+}
+
+test "a stock card that has waited stock_life stays before the host, and can still get a count" {
+  start = Clock.monotonic()
+  var desk = desk_with_coat(start)
+  desk.ask("ann", "有货吗", start)
+  desk.ask("ann bo", "有货吗", start + 5s)
+  expect desk.rows(start + 9999ms) is none
+  expect desk.rows(start + 10s) == some(["有货吗 2"])
+  expect desk.has_replies_waiting()
+
+  desk.check_stock(start + 10s, 1s, 7)
+  expect desk.rows(start + 11s) is none
+  expect desk.send_reply(start + 11s) == "羊毛大衣：有货，还剩7件 2"
+  expect desk.rows(start + 11s) == some([])
+}
+
+test "its wait counts from when it opened or its gap ended, whichever is later" {
+  (asked, shown) = each((1s, 25s), (20s, 30s))
+  start = Clock.monotonic()
+  var desk = desk_with_coat(start)
+  desk.ask("ann", "有货吗", start)
+  desk.check_stock(start, 0s, 7)
+  expect desk.send_reply(start) is not none
+
+  if each(false, true) {
+    desk.ask("bo", "还剩几件呢", start)
+    desk.handle(merge(2, 1), start + asked)
+  } else {
+    desk.ask("bo", "有货吗", start + asked)
+  }
+
+  expect desk.rows(start + shown - 1ms) is none
+  expect desk.redraw(start + shown)?.cards.map(row => row.topic) == some(["stock"])
 }
 
 test "stock isn't checked until it could be sent, or for no product" {

@@ -515,6 +515,19 @@ test "in a busy show, the host sees a stock question whose counts all miss their
   })
 }
 
+test "a stock card that the host has been shown still gets its count after the feed ends" {
+  with_studio(() => {
+    worker = start_with(Show { ..sample_show(), seconds: Timing { reply_gap: 15s } })
+    type_events(worker, [feature("coat", 0), comment("ann", 5, "多少钱，有货吗")])
+    worker.close_input()
+    wait(11s)
+    expect shows(printed(worker).last() else panic("it drew the card"), "stock")
+    expect worker.wait_for_exit(5s) == 0
+    expect replies(worker).map(reply => reply.topic) == ["price", "stock"]
+    expect handoffs(worker).is_empty()
+  })
+}
+
 test "a signal passes every open card to support, even in the middle of a stock check" {
   has_feed_ended = each(false, true)
   (signal, exit_code) = each((SignalKind.term, 143), (SignalKind.int, 130), (SignalKind.hup, 129))

@@ -17,6 +17,13 @@ pub fn Pace.is_resting(self, subject: Subject, now: MonotonicTime) -> Bool {
   @next_repeat.get(subject) is some(time) and now < time
 }
 
+// Returns when the subject's latest rest ends, or ended.
+pub fn Pace.rest_end(self, subject: Subject) -> MonotonicTime {
+  claim every now: MonotonicTime { @is_resting(subject, now) == (now < result) }
+
+  @next_repeat.get(subject) else MonotonicTime.distant_past()
+}
+
 pub fn Pace.record(edit self, subject: Subject, now: MonotonicTime) {
   claim every later: MonotonicTime { @has_slot(later) == (later >= now + @timing.reply_gap) }
   claim every later: MonotonicTime {

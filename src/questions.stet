@@ -39,9 +39,11 @@ pub fn Subject.topic(self) -> Text? {
   if @about is :topic(name) { name } else { none }
 }
 
+pub fn Subject.is_on_stock(self) -> Bool { @about is :topic(name) and name == stock_topic }
+
 // Returns the product whose stock this asks about, if it does.
 pub fn Subject.stock_product(self) -> Text? {
-  if @about is :topic(name) and name == stock_topic { @product } else { none }
+  if @is_on_stock() { @product } else { none }
 }
 
 const usual_question_words: List<Text> = [
