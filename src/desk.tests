@@ -218,6 +218,22 @@ test "known facts are answered in turn, the most asked first, and never reach th
   expect desk.close().is_empty()
 }
 
+test "one viewer's questions on the product on air don't keep 500 delayed viewers waiting" {
+  start = Clock.monotonic()
+  var desk = desk_with_coat(start)
+  for card in 1..=8 {
+    desk.ask("ann", "{card}岁能穿吗", start)
+    desk.handle(answered_with(card, "能穿"), start)
+  }
+
+  for card in 1..=8 { desk.ask("ann", "{card}岁能穿吗", start) }
+  desk.handle(feature("tea", 1000), start)
+  desk.handle(feature("coat", 60_000), start)
+  for viewer in 0..500 { desk.handle(comment("v{viewer}", 50_000, "多少钱"), start) }
+  expect desk.send_reply(start) == "西湖龙井：128元一罐 500"
+  expect desk.send_reply(start + 2s) == "羊毛大衣：能穿 1"
+}
+
 test "viewers who ask just after a reply share the next one" {
   start = Clock.monotonic()
   var desk = desk_with_coat(start)
@@ -601,6 +617,16 @@ test "its wait counts from when it opened or its gap ended, whichever is later" 
 
   expect desk.rows(start + shown - 1ms) is none
   expect desk.redraw(start + shown)?.cards.map(row => row.topic) == some(["stock"])
+}
+
+test "stock is checked for the most askers first, then the product on air, then the oldest card" {
+  start = Clock.monotonic()
+  var desk = desk_with_coat(start)
+  desk.ask("ann", "水壶龙井大衣有货吗", start)
+  (more, expected): (Str, List<Text>) =
+    each(("", ["coat", "kettle", "tea"]), ("bo", ["tea", "coat", "kettle"]))
+  desk.ask(more, "龙井有货吗", start)
+  expect desk.start_checks(start).map(check => check.product) == expected
 }
 
 test "stock isn't checked until it could be sent, or for no product" {
