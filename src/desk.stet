@@ -421,6 +421,11 @@ spec fn Desk.knows_answer(self, subject: Subject, now: MonotonicTime) -> Bool {
     }
 }
 
+// A card on an announced question waits for that announcement.
+spec fn Desk.is_ready(self, subject: Subject, now: MonotonicTime) -> Bool {
+  @knows_answer(subject, now) and not @pace.is_resting(subject, now) and not @announcements.has(subject)
+}
+
 // Returns the most pressing reply that may be sent now.
 pub fn Desk.next_reply(self, now: MonotonicTime) -> Draft? {
   claim if result is some(draft) {
@@ -465,12 +470,15 @@ pub fn Desk.next_reply(self, now: MonotonicTime) -> Draft? {
   }
 
   // No turn is wasted while a card could be answered, so one that waits for stock holds up no
-  // other. A card on an announced question waits for that announcement.
+  // other.
   claim if result is none and @pace.has_slot(now) {
-    every subject, _ in @cards.open {
-      @pace.is_resting(subject, now)
-        or @announcements.has(subject)
-        or not @knows_answer(subject, now)
+    every subject, _ in @cards.open { not @is_ready(subject, now) }
+  }
+
+  // Announcements aside, no reply goes ahead of a card that's ready and has more askers.
+  claim if result is some(draft) and not @announcements.has(draft.subject) {
+    every subject, card in @cards.open {
+      if @is_ready(subject, now) { card.askers.size <= draft.reply.askers }
     }
   }
 

@@ -191,7 +191,13 @@ fn Model.merge(edit self, id: Int, into_id: Int) -> Bool {
   true
 }
 
-fn Model.ranked(self) -> List<Note> {
+fn Model.reply_order(self) -> List<Note> {
+  on_air_first =
+    @notes.filter(note => note.item == @on_air()) + @notes.filter(note => note.item != @on_air())
+  on_air_first.sorted_by(note => -note.people.size)
+}
+
+fn Model.screen_order(self) -> List<Note> {
   most_asked = @notes.sorted_by(note => -note.people.size)
   most_asked.filter(note => note.item == @on_air())
     + most_asked.filter(note => note.item != @on_air())
@@ -226,7 +232,7 @@ fn Model.next_reply(self) -> Note? {
     return Note { id: 0, item, theme, people: [], comments: [], opened: 0, off_air_since: none }
   }
 
-  for note in @ranked() {
+  for note in @reply_order() {
     if @is_repeat(note.item, note.theme) or @announced_text(note) is not none { continue }
     has_count = note.theme == :stock
       and @stock.last_where(((item, _)) => note.item == item) is some((_, some(asked)))
@@ -250,7 +256,7 @@ fn Model.has_waited(self, note: Note) -> Int {
 }
 
 fn Model.screen(self) -> List<Note> {
-  copy @ranked()
+  copy @screen_order()
     .filter(note => {
       if note.theme == :stock and is_listed(note.item) {
         @stock.last_where(((item, _)) => note.item == item) is some((_, none))
@@ -376,7 +382,13 @@ fn Studio.pass_a_second(edit self) {
 
   expect @desk.has_announcements() != @model.announced.is_empty()
 
-  for check in @desk.start_checks(now) { @checks.push((check, second)) }
+  checks = @desk.start_checks(now)
+  checked = checks.map(check => Item.from_name(check.product))
+  expect checked
+    == @model.reply_order()
+      .filter(note => note.theme == :stock and checked.has(note.item))
+      .map(note => note.item)
+  for check in checks { @checks.push((check, second)) }
   if @desk.redraw(now) is some(view) { @rows = view.cards.map(row => (row.card, row.askers)) }
   expect @rows == @model.screen().map(note => (note.id, note.people.size))
 }
