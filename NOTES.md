@@ -25,6 +25,7 @@ None.
 14. I never see one announcement twice, even if I was waiting for that answer.
 15. My stock question never waits longer than `stock_life`, beyond its `repeat_gap`, without being
     on the host's list.
+16. Announcements aside, no reply goes ahead of mine if mine is ready and has more askers.
 
 ## Other rules
 - When two reports from the studio cover the same part of the stream, the newer one wins. But one
@@ -89,8 +90,9 @@ None.
   though no text can be saved for them.
 - A refused event changes nothing, except that an answered card still closes. A line with a field of
   the wrong type is skipped whole, so an `answered` whose `text` is a number closes no card.
-- After announcements, replies are taken in the screen's order, so under heavy load a card with few
-  askers can expire first, and go to support.
+- After announcements, replies go to the card with the most askers, then the product on air, then
+  the oldest, and stock is checked in that order too. So under heavy load a card with few askers can
+  expire first, and go to support.
 - A stock answer ages from when it was asked for, and isn't sent in its last second.
 - The stock service gets at most four calls at once. After one fails, that product's stock card is
   on the host's list until a check succeeds, and it's tried again 5 s later.

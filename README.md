@@ -77,7 +77,8 @@ card still closes.
   differ.
 
 **Standard output** has one JSON message on each line. A `reply` is for the chat, and has no `topic`
-if its card has none. One about stock has an `expires_at`, and whatever posts it must not do so
+if its card has none. After announcements, replies go to the most askers first, then the product on
+air, then the oldest card. One about stock has an `expires_at`, and whatever posts it must not do so
 after that time. A `screen` replaces the host's whole screen: the product on air first, then the
 most askers, then the oldest. Every run begins with an empty one, which clears any cards that a
 killed run left. A `handoff` is for support, and its `reason` is `expired` or `show_ended`. If an
@@ -216,6 +217,9 @@ Rule 9 is only tested.
 15. **No stock question left unseen.** A stock card needs the host (6) once `stock_life` has passed
     since both its opening and the end of its `repeat_gap`, whatever the service has said. No event
     restarts that wait. Like any card, it's left off a screen that's full of cards that rank higher.
+16. **The most askers first.** Unless it's an announcement, the reply that's chosen has at least as
+    many askers as any card that's ready (7). Which of two cards with as many askers gets it, and the
+    order of stock checks, are only tested.
 
 ## What's only tested
 - Finding keywords, against a plain search.

@@ -37,14 +37,19 @@ pub spec fn Card.standing(self) -> Standing {
   Standing { product: @subject.product, askers: @askers.size, id: @id }
 }
 
-pub spec fn Standing.is_ahead_of(self, other: Standing, on_air: Text?) -> Bool {
+// Each breaks its ties by the other, and then puts the oldest card first.
+pub type Order = on_air_first | most_askers_first
+
+pub spec fn Standing.is_ahead_of(self, other: Standing, order: Order, on_air: Text?) -> Bool {
+  if order == :most_askers_first and @askers != other.askers { return @askers > other.askers }
   if (@product == on_air) != (other.product == on_air) { return @product == on_air }
   if @askers != other.askers { @askers > other.askers } else { @id < other.id }
 }
 
-// Lower ranks come first: the product on air, then the most askers, and then the oldest card.
-fn Card.rank(self, on_air: Text?) -> (Bool, Int, Int) {
-  (@subject.product != on_air, -@askers.size, @id)
+// Lower ranks come first.
+fn Card.rank(self, order: Order, on_air: Text?) -> (Bool, Int, Bool, Int) {
+  is_off_air = @subject.product != on_air
+  (order == :on_air_first and is_off_air, -@askers.size, is_off_air, @id)
 }
 
 pub type Cards {
@@ -306,7 +311,12 @@ pub fn Cards.expire(edit self, now: MonotonicTime) -> List<Card> {
 }
 
 // Returns the cards that are wanted, the most pressing first.
-pub fn Cards.ranked(self, on_air: Text?, is_wanted: fn(Card) -> Bool) -> List<read Card> {
+pub fn Cards.ranked(
+  self,
+  order: Order,
+  on_air: Text?,
+  is_wanted: fn(Card) -> Bool,
+) -> List<read Card> {
   claim every card in result {
     is_wanted(card) and @open.get(card.subject) is some(open) and identical(open, card)
   }
@@ -319,7 +329,7 @@ pub fn Cards.ranked(self, on_air: Text?, is_wanted: fn(Card) -> Bool) -> List<re
 
   claim every later, card in result {
     every earlier in 0..later {
-      result[earlier].standing().is_ahead_of(card.standing(), on_air)
+      result[earlier].standing().is_ahead_of(card.standing(), order, on_air)
     }
   }
 
@@ -333,7 +343,7 @@ pub fn Cards.ranked(self, on_air: Text?, is_wanted: fn(Card) -> Bool) -> List<re
     if is_wanted(card) { wanted.push(card) }
   }
 
-  wanted.sort_by(card => card.rank(on_air))
+  wanted.sort_by(card => card.rank(order, on_air))
   wanted
 }
 

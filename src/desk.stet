@@ -423,7 +423,9 @@ spec fn Desk.knows_answer(self, subject: Subject, now: MonotonicTime) -> Bool {
 
 // A card on an announced question waits for that announcement.
 spec fn Desk.is_ready(self, subject: Subject, now: MonotonicTime) -> Bool {
-  @knows_answer(subject, now) and not @pace.is_resting(subject, now) and not @announcements.has(subject)
+  @knows_answer(subject, now)
+    and not @pace.is_resting(subject, now)
+    and not @announcements.has(subject)
 }
 
 // Returns the most pressing reply that may be sent now.
@@ -504,7 +506,13 @@ fn Desk.awaiting_reply(self, now: MonotonicTime) -> List<read Card> {
     }
   }
 
+  claim every later, card in result {
+    card.askers.size == @cards.count(card.subject)
+      and every earlier in 0..later { result[earlier].askers.size >= card.askers.size }
+  }
+
   @cards.ranked(
+    :most_askers_first,
     @timeline.on_air(),
     card => @may_get_reply(card.subject) and not @pace.is_resting(card.subject, now),
   )
@@ -602,12 +610,15 @@ spec fn Desk.shows_most_wanted(self, now: MonotonicTime) -> Bool {
     any _, card in @cards.open { row.shows(card) and @is_for_host(card, now) }
   })
     and (every later, row in rows {
-      every earlier in 0..later { rows[earlier].standing().is_ahead_of(row.standing(), on_air) }
+      every earlier in 0..later {
+        rows[earlier].standing().is_ahead_of(row.standing(), :on_air_first, on_air)
+      }
     })
     and every _, card in @cards.open {
       if @is_for_host(card, now) and every row in rows { row.card != card.id } {
-        rows.size == @show.screen_cards
-          and every row in rows { row.standing().is_ahead_of(card.standing(), on_air) }
+        rows.size == @show.screen_cards and every row in rows {
+          row.standing().is_ahead_of(card.standing(), :on_air_first, on_air)
+        }
       }
     }
 }
@@ -627,6 +638,7 @@ pub fn Desk.redraw(edit self, now: MonotonicTime) -> View? {
 
   if not @screen.is_due(@cards, now) { return none }
   ranked = @cards.ranked(
+    :on_air_first,
     @timeline.on_air(),
     card => not card.is_expired(now) and (@needs_host(card.subject) or @is_overdue(card, now)),
   )
