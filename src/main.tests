@@ -1130,3 +1130,46 @@ test "an announce of the wrong type skips its line, so the answer isn't saved" {
     ]
   })
 }
+
+test "after an announcement, two delayed viewers get their reply before one who's up to date" {
+  expect_run(
+    [
+      `{"type":"feature","position_ms":0,"product":"tea"}`,
+      `{"type":"feature","position_ms":60000,"product":"coat"}`,
+      `{"type":"comment","viewer":"a","position_ms":61000,"text":"多少钱"}`,
+      `{"type":"comment","viewer":"b","position_ms":50000,"text":"多少钱"}`,
+      `{"type":"comment","viewer":"c","position_ms":52000,"text":"多少钱"}`,
+      `{"type":"fact","product":"coat","topic":"size","text":"S到XL","announce":true}`,
+    ],
+    [
+      empty_screen,
+      `{"type":"reply","product":"coat","topic":"size","askers":0,"text":"羊毛大衣：S到XL"}`,
+      `{"type":"reply","card":2,"product":"tea","topic":"price","askers":2,"text":"西湖龙井：128元"}`,
+      `{"type":"reply","card":1,"product":"coat","topic":"price","askers":1,"text":"羊毛大衣：399元"}`,
+    ],
+  )
+}
+
+test "with as many askers, the product on air gets its reply first, and the screen keeps its order" {
+  expect_run(
+    [
+      `{"type":"feature","position_ms":0,"product":"tea"}`,
+      `{"type":"feature","position_ms":60000,"product":"coat"}`,
+      `{"type":"comment","viewer":"a","position_ms":50000,"text":"多少钱"}`,
+      `{"type":"comment","viewer":"a","position_ms":51000,"text":"多少钱"}`,
+      `{"type":"comment","viewer":"b","position_ms":61000,"text":"多少钱"}`,
+      `{"type":"comment","viewer":"c","position_ms":50000,"text":"是明前的吗"}`,
+      `{"type":"comment","viewer":"d","position_ms":50000,"text":"是明前的吗"}`,
+      `{"type":"comment","viewer":"e","position_ms":61000,"text":"会起球吗"}`,
+    ],
+    [
+      empty_screen,
+      `{"type":"reply","card":2,"product":"coat","topic":"price","askers":1,"text":"羊毛大衣：399元"}`,
+      `{"type":"screen","cards":[{"card":4,"product":"coat","question":"会起球吗","askers":1},{"card":3,"product":"tea","question":"是明前的吗","askers":2}]}`,
+      `{"type":"reply","card":1,"product":"tea","topic":"price","askers":1,"text":"西湖龙井：128元"}`,
+      `{"type":"handoff","card":3,"product":"tea","reason":"show_ended","askers":[{"viewer":"c","question":"是明前的吗"},{"viewer":"d","question":"是明前的吗"}]}`,
+      `{"type":"handoff","card":4,"product":"coat","reason":"show_ended","askers":[{"viewer":"e","question":"会起球吗"}]}`,
+      empty_screen,
+    ],
+  )
+}
