@@ -695,7 +695,7 @@ test "a second question gets a card, which those who ask it alone share" {
     [
       empty_screen,
       `{"type":"reply","card":1,"product":"coat","topic":"price","askers":3,"text":"羊毛大衣：399元"}`,
-      `{"type":"screen","cards":[{"card":2,"product":"coat","question":"多少钱？会起球吗？","askers":3}]}`,
+      `{"type":"screen","cards":[{"card":2,"product":"coat","question":"会起球吗？","askers":3}]}`,
       `{"type":"handoff","card":2,"product":"coat","reason":"show_ended","askers":[{"viewer":"a","question":"多少钱？会起球吗？"},{"viewer":"b","question":"会起球吗"},{"viewer":"d","question":"多少钱 会起球吗"}]}`,
       empty_screen,
     ],
@@ -711,7 +711,7 @@ test "a second question is about the product that the first one names" {
     [
       empty_screen,
       `{"type":"reply","card":1,"product":"tea","topic":"price","askers":1,"text":"西湖龙井：128元"}`,
-      `{"type":"screen","cards":[{"card":2,"product":"tea","question":"2号多少钱，是明前的吗","askers":1}]}`,
+      `{"type":"screen","cards":[{"card":2,"product":"tea","question":"是明前的吗","askers":1}]}`,
       `{"type":"handoff","card":2,"product":"tea","reason":"show_ended","askers":[{"viewer":"a","question":"2号多少钱，是明前的吗"}]}`,
       empty_screen,
     ],
@@ -1169,6 +1169,63 @@ test "with as many askers, the product on air gets its reply first, and the scre
       `{"type":"reply","card":1,"product":"tea","topic":"price","askers":1,"text":"西湖龙井：128元"}`,
       `{"type":"handoff","card":3,"product":"tea","reason":"show_ended","askers":[{"viewer":"c","question":"是明前的吗"},{"viewer":"d","question":"是明前的吗"}]}`,
       `{"type":"handoff","card":4,"product":"coat","reason":"show_ended","askers":[{"viewer":"e","question":"会起球吗"}]}`,
+      empty_screen,
+    ],
+  )
+}
+
+test "two questions in one comment each get a row with their own words" {
+  expect_run(
+    [
+      `{"type":"feature","position_ms":0,"product":"coat"}`,
+      `{"type":"comment","viewer":"a","position_ms":1000,"text":"多少钱？会起球吗？ 能机洗吗"}`,
+    ],
+    [
+      empty_screen,
+      `{"type":"reply","card":1,"product":"coat","topic":"price","askers":1,"text":"羊毛大衣：399元"}`,
+      `{"type":"screen","cards":[{"card":2,"product":"coat","question":"会起球吗？","askers":1},{"card":3,"product":"coat","question":"能机洗吗","askers":1}]}`,
+      `{"type":"handoff","card":2,"product":"coat","reason":"show_ended","askers":[{"viewer":"a","question":"多少钱？会起球吗？ 能机洗吗"}]}`,
+      `{"type":"handoff","card":3,"product":"coat","reason":"show_ended","askers":[{"viewer":"a","question":"多少钱？会起球吗？ 能机洗吗"}]}`,
+      empty_screen,
+    ],
+  )
+}
+
+test "a row on no topic has its part as it was typed, and a topic's row has the whole comment" {
+  expect_run(
+    [
+      `{"type":"feature","position_ms":0,"product":"coat"}`,
+      `{"type":"comment","viewer":"a","position_ms":1000,"text":"主播你好请问一下这件大衣现在直播间多少钱？是Ｖ领的吗"}`,
+      `{"type":"comment","viewer":"b","position_ms":1000,"text":"尺码偏大吗，会掉色吗"}`,
+    ],
+    [
+      empty_screen,
+      `{"type":"reply","card":1,"product":"coat","topic":"price","askers":1,"text":"羊毛大衣：399元"}`,
+      `{"type":"screen","cards":[{"card":2,"product":"coat","question":"是Ｖ领的吗","askers":1},{"card":3,"product":"coat","topic":"size","question":"尺码偏大吗，会掉色吗","askers":1},{"card":4,"product":"coat","question":"会掉色吗","askers":1}]}`,
+      `{"type":"handoff","card":2,"product":"coat","reason":"show_ended","askers":[{"viewer":"a","question":"主播你好请问一下这件大衣现在直播间多少钱？是Ｖ领的吗"}]}`,
+      `{"type":"handoff","card":3,"product":"coat","topic":"size","reason":"show_ended","askers":[{"viewer":"b","question":"尺码偏大吗，会掉色吗"}]}`,
+      `{"type":"handoff","card":4,"product":"coat","reason":"show_ended","askers":[{"viewer":"b","question":"尺码偏大吗，会掉色吗"}]}`,
+      empty_screen,
+    ],
+  )
+}
+
+test "a row keeps its part after a merge, and a comment with no topic is shown whole" {
+  expect_run(
+    [
+      `{"type":"feature","position_ms":0,"product":"coat"}`,
+      `{"type":"comment","viewer":"a","position_ms":1000,"text":"孕妇能穿吗"}`,
+      `{"type":"answered","card":1}`,
+      `{"type":"comment","viewer":"b","position_ms":1000,"text":"多少钱 孕妇可以穿吗"}`,
+      `{"type":"merge","card":3,"into":1}`,
+      `{"type":"comment","viewer":"c","position_ms":1000,"text":"我160斤，能穿吗"}`,
+    ],
+    [
+      empty_screen,
+      `{"type":"reply","card":2,"product":"coat","topic":"price","askers":1,"text":"羊毛大衣：399元"}`,
+      `{"type":"screen","cards":[{"card":4,"product":"coat","question":"孕妇可以穿吗","askers":1},{"card":5,"product":"coat","question":"我160斤，能穿吗","askers":1}]}`,
+      `{"type":"handoff","card":4,"product":"coat","reason":"show_ended","askers":[{"viewer":"b","question":"多少钱 孕妇可以穿吗"}]}`,
+      `{"type":"handoff","card":5,"product":"coat","reason":"show_ended","askers":[{"viewer":"c","question":"我160斤，能穿吗"}]}`,
       empty_screen,
     ],
   )
