@@ -128,6 +128,19 @@ test "the screen keeps the first asker's words" {
   expect desk.rows(start) == some(["尺码准吗 2"])
 }
 
+test "a part may end at a space, or have the stops that make it a question, and is cut to fit" {
+  (text, row): (Text, Text) = each(
+    ("会起球吗\u{3000} 多少钱", "会起球吗"),
+    ("多少钱？？ 起球！？", "起球！？"),
+    ("多少钱？请问，\n谢谢", "请问， 谢谢"),
+    ("多少钱？{"长".repeat(100)}吗", "{"长".repeat(19)}…"),
+  )
+  start = Clock.monotonic()
+  var desk = desk_with_coat(start)
+  desk.ask("ann", text, start)
+  expect desk.rows(start) == some(["{row} 1"])
+}
+
 test "a long question is cut to fit the screen" {
   start = Clock.monotonic()
   var desk = desk_with_coat(start)
@@ -155,6 +168,47 @@ test "whatever a viewer types, the host sees one short line, and support gets it
   expect not question.is_blank() and unicode.display_width(question) <= 40
   expect not question.chars.any(char => char.is_unsafe_to_print())
   expect desk.close()[0].askers[0].question == text
+}
+
+// Most of these change their length when case and width are dropped.
+table Part  | text: Str            | has_row: Bool {
+  pills     | "会起球吗"           | true
+  wide      | "是Ｖ领的吗"         | true
+  longer    | "㍿ Straße好吗"      | true
+  composed  | "cafe\u{301}色吗"    | true
+  number    | "穿１，２００次行吗" | true
+  accent    | "¨是啥"              | true
+  named     | "大衣 ＡＢ重吗"      | true
+  price     | "１号多少钱"         | false
+  only_asks | "…请问😭"            | false
+}
+
+table Stop | text: Str {
+  narrow   | "?"
+  wide     | "，"
+  small    | "﹗"
+  period   | "｡"
+  double   | "⁉\u{fe0f}"
+}
+
+test "each row on no topic has just its own part, as typed, wherever that is in the comment" (
+  before: List<(Part, Stop)>,
+  after: List<(Part, Stop)>,
+) {
+  parts = before + [(Part.price, Stop.wide)] + after
+  space = each("", " ", "\u{3000}\n")
+  text = parts.map(((part, stop)) => "{space}{part.text}{stop.text}{space}").join("")
+  var expected = Map<Part, Text>()
+  for (part, stop) in parts {
+    if part.has_row and not expected.has(part) { expected[part] = "{part.text}{stop.text} 1" }
+  }
+
+  start = Clock.monotonic()
+  var desk = Desk.new(Show { ..sample_show(), screen_cards: 20 })
+  desk.handle(feature("coat", 0), start)
+  desk.ask("ann", text, start)
+  expect (desk.rows(start) else []) == expected.values()
+  expect desk.close().all(handoff => handoff.askers[0].question == text)
 }
 
 // ## Handoffs

@@ -44,6 +44,7 @@ type Step =
   | present(Item?)
   | resend(back: u8)
   | ask(Person, lag: Span, named: Item?, Theme)
+  | ask_after_price(Person, named: Item?, Theme)
   | host_answers
   | host_saves(card: u8, is_blank: Bool)
   | host_merges(card: u8, into: u8)
@@ -83,6 +84,7 @@ data Note {
   theme: Theme,
   people: List<Person>,
   comments: List<(Person, Text)>,
+  row: Text,  // the words that the host sees
   opened: Int,
   off_air_since: Int?,
 }
@@ -131,7 +133,7 @@ fn Model.counts_as(self, item: Item?, asked: Theme) -> Theme {
   theme
 }
 
-fn Model.ask(edit self, person: Person, item: Item?, asked: Theme, words: Text) {
+fn Model.ask(edit self, person: Person, item: Item?, asked: Theme, words: Text, part: Text) {
   theme = @counts_as(item, asked)
   if edit @notes.first_where(note => note.item == item and note.theme == theme) is some(note) {
     if theme.is_topic() or not note.people.has(person) {
@@ -145,6 +147,7 @@ fn Model.ask(edit self, person: Person, item: Item?, asked: Theme, words: Text) 
   @made.push((item, theme))
   off_air_since = if item == @on_air() { none } else { some(@now()) }
   comments: List<(Person, Text)> = [(person, words)]
+  row = if theme.is_topic() { words } else { part }
   opened = @now()
   @notes.push(Note {
     id: @made.size,
@@ -152,6 +155,7 @@ fn Model.ask(edit self, person: Person, item: Item?, asked: Theme, words: Text) 
     theme,
     people: [person],
     comments,
+    row,
     opened,
     off_air_since,
   })
@@ -185,7 +189,8 @@ fn Model.merge(edit self, id: Int, into_id: Int) -> Bool {
   into = @counts_as(item, into_theme)
   if theme != into and @notes.find_where(note => note.id == id) is some(at) {
     @merges.push((item, theme, into))
-    for (person, words) in @notes.remove(at).comments { @ask(person, item, into, words) }
+    merged = @notes.remove(at)
+    for (person, words) in merged.comments { @ask(person, item, into, words, merged.row) }
   }
 
   true
@@ -229,7 +234,16 @@ fn Model.next_reply(self) -> Note? {
       return note
     }
 
-    return Note { id: 0, item, theme, people: [], comments: [], opened: 0, off_air_since: none }
+    return Note {
+      id: 0,
+      item,
+      theme,
+      people: [],
+      comments: [],
+      row: "",
+      opened: 0,
+      off_air_since: none,
+    }
   }
 
   for note in @reply_order() {
@@ -273,7 +287,7 @@ type Studio {
   desk: Desk,
   model: Model,
   checks: List<(Check, Int)>,
-  rows: List<(Int, Int)>,
+  rows: List<(Int, Int, Text)>,
 }
 
 fn Studio.now(self) -> MonotonicTime { @start + 1s * @model.now() }
@@ -324,9 +338,16 @@ fn Studio.play(edit self, step: Step) {
       words = "{named?.keyword else ""}{theme.words}"
       @desk.handle(comment(person.name, watched * 1000, words), now)
       item = if is_listed(named) { named } else { @model.pictures[watched] }
-      @model.ask(person, item, theme, words)
+      @model.ask(person, item, theme, words, words)
     }
-    :host_answers => if @rows.first() is some((id, _)) {
+    :ask_after_price(person, named, theme) => {
+      words = "{named?.keyword else ""}多少钱？{theme.words}！"
+      @desk.handle(comment(person.name, @model.now() * 1000, words), now)
+      item = if is_listed(named) { named } else { @model.on_air() }
+      @model.ask(person, item, :price, words, words)
+      @model.ask(person, item, theme, words, "{theme.words}！")
+    }
+    :host_answers => if @rows.first() is some((id, _, _)) {
       @desk.handle(answered(id), now)
       @model.notes.retain(note => note.id != id)
     }
@@ -389,8 +410,11 @@ fn Studio.pass_a_second(edit self) {
       .filter(note => note.theme == :stock and checked.has(note.item))
       .map(note => note.item)
   for check in checks { @checks.push((check, second)) }
-  if @desk.redraw(now) is some(view) { @rows = view.cards.map(row => (row.card, row.askers)) }
-  expect @rows == @model.screen().map(note => (note.id, note.people.size))
+  if @desk.redraw(now) is some(view) {
+    @rows = view.cards.map(row => (row.card, row.askers, row.question))
+  }
+
+  expect @rows == @model.screen().map(note => (note.id, note.people.size, note.row))
 }
 
 fn Note.topic(self) -> Text? {
@@ -442,12 +466,13 @@ fn pick<T: Copy>(edit rng: random.Rng, choices: [T]) -> T { choices[rng.below(ch
 
 fn busy_step(edit rng: random.Rng) -> Step {
   item: Item? = Item.all.get(rng.below(Item.all.size + 1))
-  match rng.below(11) {
+  match rng.below(13) {
     0 => :present(item)
     1 => :host_answers
     2 => :stock_answers(rng.below(3) > 0)
     3 | 4 => :pass(pick(edit rng, Span.all))
     5 => :resend(u8(rng.below(8)))
+    6 | 7 => :ask_after_price(pick(edit rng, Person.all), item, pick(edit rng, Theme.all))
     else => {
       :ask(pick(edit rng, Person.all), pick(edit rng, Span.all), item, pick(edit rng, Theme.all))
     }
