@@ -50,8 +50,8 @@ None.
   so "多少钱？起球！？" gets a second card, and so does "多少钱？请问，谢谢". Stops that come straight
   after the topic's part belong to it, so "多少钱？？谢谢" gets none.
 - Such a question is about the products that it names, or else those of the comment's topic cards,
-  which open first. It shares a card with the same question asked alone, and its asker's words are
-  the whole comment.
+  which open first. It shares a card with the same question asked alone, and support gets the whole
+  comment.
 - Questions on no topic share a card only if their letters and numbers are the same, leaving out the
   product's name. A minus sign counts, and so does whatever is between two digits. Those that name
   several products have to name the same ones, in the same order.
@@ -63,6 +63,9 @@ None.
   counts as on air during a break.
 - The screen changes at most once a second, but a card that has closed or expired leaves it at once.
   It shows the first asker's words on one line, with no control characters, cut to 40 columns.
+- A row on no topic shows just the part in which its first asker asked it, even after a merge. That's
+  as typed, with the stop that ends it and no spaces around it. Parts that were tried together are
+  shown together. A topic's row, or one whose comment isn't read in parts, has the whole comment.
 - The host's answer to a card that has already closed closes no other, but its text is still saved.
   A viewer who asks after a card has closed opens a new one, even if their picture hasn't reached
   the answer yet.

@@ -33,8 +33,8 @@ down, and a negative position is refused. A break has no `product`.
     {"type":"comment","viewer":"小红","position_ms":52000,"text":"尺码偏大吗"}
     {"type":"answered","card":1}
 
-A comment can ask several questions. "多少钱？会起球吗？" gets the price, and a card for the host too.
-NOTES.md has the rules for finding them.
+A comment can ask several questions. "多少钱？会起球吗？" gets the price, and a card for the host too,
+whose row shows "会起球吗？". NOTES.md has the rules for finding them.
 
 **Answers can change during the show.** A card's *question* is its product with its topic or
 wording.
@@ -109,6 +109,8 @@ worker then stops in the same way, with the handoffs on standard error.
   "2 号" have to be listed in the show file, and the date in "2号能到吗" names product "2号". A part
   is matched by its own words, so "多少钱？我160斤，能穿吗" shares the card of "能穿吗", and gets any
   answer that's saved for it.
+- **A row on no topic leaves out its comment's other parts,** such as "我160斤" in
+  "多少钱？我160斤，能穿吗". The host sees only "能穿吗", and support gets the whole comment.
 - **Answers and merges last for the run.** The show file is never written, so a restart goes back to
   its facts, with its old prices.
 - **An announcement can wait for `repeat_gap`,** and one more turn, if its question has just had a
@@ -229,8 +231,9 @@ Rule 9 is only tested.
 - That a position is rounded down, on generated numbers.
 - The order of replies, against a plain model that plays generated shows with generated settings,
   changes to answers, announcements and merges.
-- When stock is checked and retried, a row's words, reading the show file and the feed, and the JSON
-  that's written, by examples.
+- That a row shows its own part as typed, on generated comments, and after merges, against that model.
+- When stock is checked and retried, cutting a row to fit, reading the show file and the feed, and
+  the JSON that's written, by examples.
 - The loop as a whole: that it keeps running each step with the right time, that a broken service
   holds up nothing else, and that no question is lost or served twice. These run under simulated
   faults, with a reader that stalls, or against the built program.

@@ -1,5 +1,5 @@
 // The open question cards, and who asked each one.
-import ./questions { Subject }
+import ./questions { Asked, Subject, asks }
 
 pub type CardId = Int where it >= 1
 
@@ -15,6 +15,9 @@ pub type Card {
   // Each viewer's words on the subject, in the order that they first asked.
   pub readonly askers: Map<Text, Words>,
 
+  // The part of the first asker's comment that asked this, if it was one part among others.
+  part: Text?,
+
   // This is none while the card's product is on air.
   pub readonly expires_at: MonotonicTime?,
 }
@@ -24,6 +27,15 @@ pub fn Card.is_expired(self, now: MonotonicTime) -> Bool {
   claim result == (@expires_at is some(deadline) and deadline <= now)
 
   @expires_at is some(deadline) and now >= deadline
+}
+
+// The words that the host is shown.
+pub fn Card.question(self) -> Str {
+  if @part is some(part) and @subject.about is not :topic(_) {
+    part
+  } else {
+    @askers.value_at(0).first
+  }
 }
 
 spec fn Card.has_times(self, opened_at: MonotonicTime, expires_at: MonotonicTime?) -> Bool {
@@ -111,20 +123,20 @@ pub spec fn Cards.words_of(self, subject: Subject, viewer: Text) -> [Text] {
   }
 }
 
-// Whether these are the cards from `before`, once the viewer has asked about each subject.
+// Whether these are the cards from `before`, once the viewer has asked each question.
 pub spec fn Cards.has_gained(
   self,
   before: Cards,
-  subjects: [Subject],
+  questions: [Asked],
   viewer: Text,
   words: Text,
 ) -> Bool {
   every subject: Subject {
-    joins = subjects.has(subject) and not before.has_asker(subject, viewer)
+    joins = asks(questions, subject) and not before.has_asker(subject, viewer)
     @count(subject) == before.count(subject) + if joins { 1 } else { 0 }
       and every anyone: Text {
         said = before.words_of(subject, anyone)
-        is_kept = subjects.has(subject)
+        is_kept = asks(questions, subject)
           and anyone == viewer
           and (joins or (subject.about is :topic(_) and not said.has(words)))
         @words_of(subject, anyone) == if is_kept { said + [words] } else { said }
@@ -137,13 +149,14 @@ pub spec fn Cards.has_gained(
   }
 }
 
-// `now` and `expires_at` are only for a new card, so asking again never restarts a card's wait or
-// keeps it open longer.
+// `part`, `now` and `expires_at` are only for a new card, so asking again never restarts a card's
+// wait or keeps it open longer.
 pub fn Cards.ask(
   edit self,
   subject: Subject,
   viewer: Text,
   words: Text,
+  part: Str?,
   now: MonotonicTime,
   expires_at: MonotonicTime?,
 ) {
@@ -167,7 +180,7 @@ pub fn Cards.ask(
     }
 
   // Everyone keeps their words, and an open card keeps its number and its times.
-  claim @has_gained(old self, [subject], viewer, words)
+  claim @has_gained(old self, [Asked { subject }], viewer, words)
   claim (old @open).has(subject) or @open[subject].has_times(now, expires_at)
   claim every other: Subject {
     other == subject or identical(@open.get(other), (old @open).get(other))
@@ -180,6 +193,7 @@ pub fn Cards.ask(
       subject,
       opened_at: now,
       askers: Map(),
+      part,
       expires_at,
     }
   }
@@ -229,7 +243,8 @@ spec fn Cards.viewers_with(self, subject: Subject, others: [Text]) -> [Text] {
   @viewers(subject) + others.filter(viewer => not @has_asker(subject, viewer))
 }
 
-// Closes the card on `from`, and has each of its askers ask `into` in the same words.
+// Closes the card on `from`, and has each of its askers ask `into` in the same words. If that
+// opens a card, it has the same first asker, and so the same part.
 pub fn Cards.merge(
   edit self,
   from: Subject,
@@ -251,7 +266,7 @@ pub fn Cards.merge(
       (old @open).has(into) or open.has_times(now, expires_at)
     }
 
-    @ask(into, viewer, card.askers[viewer].first, now, expires_at)
+    @ask(into, viewer, card.askers[viewer].first, card.part, now, expires_at)
   }
 }
 

@@ -5,7 +5,7 @@ import ./merges { Merges }
 import ./messages { Event, Feature, Handoff, Merge, Reply, View, are_handoffs_for }
 import ./pace { Pace }
 import ./position { Position }
-import ./questions { Classifier, Comment, Subject }
+import ./questions { Asked, Classifier, Comment, Subject }
 import ./refusal { Refusal }
 import ./screen { Screen }
 import ./show { Show }
@@ -278,11 +278,12 @@ pub fn Desk.handle(edit self, event: Event, now: MonotonicTime) {
       @cards.follow(feature.product, now + @show.seconds.linger)
     }
     :comment(comment) => {
-      subjects = @questions_in(comment)
-      for at, subject in subjects {
-        invariant @cards.has_gained(old @cards, subjects[..at], comment.viewer, comment.text)
+      questions = @questions_in(comment)
+      for at, asked in questions {
+        invariant @cards.has_gained(old @cards, questions[..at], comment.viewer, comment.text)
 
-        @cards.ask(subject, comment.viewer, comment.text, now, @new_deadline(subject, now))
+        deadline = @new_deadline(asked.subject, now)
+        @cards.ask(asked.subject, comment.viewer, comment.text, asked.part, now, deadline)
       }
     }
     :answered(answered) => {
@@ -327,12 +328,14 @@ fn Desk.merge(edit self, merge: Merge, now: MonotonicTime) {
   @answers.withdraw(from)
 }
 
-fn Desk.questions_in(self, comment: Comment) -> List<Subject> {
-  spec found = @classifier.subjects(comment, @timeline)
+fn Desk.questions_in(self, comment: Comment) -> List<Asked> {
+  from comment
+  spec found = @classifier.questions(comment, @timeline)
   claim result.size == found.size
-    and every at, subject in found { result[at] == @merges.resolve(subject) }
+    and every at, asked in found { result[at].subject == @merges.resolve(asked.subject) }
 
-  @classifier.subjects(comment, @timeline).map(subject => @merges.resolve(subject))
+  @classifier.questions(comment, @timeline)
+    .map(asked => Asked { ..asked, subject: @merges.resolve(asked.subject) })
 }
 
 // The question that a card's number stands for, whether or not the card is still open.

@@ -12,7 +12,12 @@ pub data Mentions { products: List<Text> = [], topics: List<Text> = [], rest: Te
 pub data Hit { start: Size, end: Size, meaning: Meaning }
 
 // A comment's folded text, or a stretch of it, with its keywords in order.
-pub type Passage { pub readonly text: Str, hits: List<Hit>, pub readonly mentions: Mentions }
+pub type Passage {
+  pub readonly text: Str,
+  pub readonly start: Size,  // its offset in the whole comment's folded text
+  hits: List<Hit>,
+  pub readonly mentions: Mentions,
+}
   claim every id: Text {
     @mentions.products.has(id) == any hit in @hits { hit.meaning == :product(id) }
   }
@@ -90,10 +95,10 @@ pub fn Keywords.find(self, text: Str) -> Passage {
     hits.push(Hit { start: each.start, end: each.end, meaning: @meanings[each.index] })
   }
 
-  Passage.of(text, hits)
+  Passage.of(text, 0, hits)
 }
 
-fn Passage.of(text: Str, take hits: List<Hit>) -> Passage {
+fn Passage.of(text: Str, start: Size, take hits: List<Hit>) -> Passage {
   var mentions = Mentions {}, covered = 0
   for hit in hits {
     mentions.rest.add("{text[covered..hit.start]} ")
@@ -105,7 +110,7 @@ fn Passage.of(text: Str, take hits: List<Hit>) -> Passage {
   }
 
   mentions.rest.add(text[covered..])
-  Passage { text, hits, mentions }
+  Passage { text, start, hits, mentions }
 }
 
 // Returns the keyword that the byte at this offset belongs to.
@@ -122,5 +127,5 @@ pub fn Passage.between(self, start: Size, end: Size) -> Passage {
   past = @hits.partition_point(hit => hit.start < end)
   hits =
     @hits[first..past].map(hit => Hit { ..hit, start: hit.start - start, end: hit.end - start })
-  Passage.of(@text[start..end], hits)
+  Passage.of(@text[start..end], @start + start, hits)
 }

@@ -47,3 +47,37 @@ pub fn tail_of(parts: [Passage]) -> [Passage] {
 fn is_only_stops(part: Passage) -> Bool {
   part.text.chars.all(char => is_stop(char) or char.is_space())
 }
+
+// Spaces aside, every cut comes just after one of these. Folding a character gives the same ones
+// wherever it stands, so they show where a cut falls in the comment as it was typed.
+fn is_landmark(char: Char) -> Bool { is_stop(char) or is_chinese(char) }
+
+// A comment as it was typed, with where each landmark ends in it and in its folded text.
+pub type Original { text: Str, typed_ends: List<Size>, folded_ends: List<Size>, folded_size: Size }
+
+pub fn Original.new(text: Str, folded: Str) -> Original {
+  from text
+
+  var typed_ends = List<Size>(), end: Size = 0
+  for grapheme in unicode.graphemes(text) {
+    end += grapheme.size
+    typed_ends.grow_by(unicode.nfkc(grapheme).chars.filter(is_landmark).size, end)
+  }
+
+  folded_ends: List<Size> = unicode.char_indices(folded)
+    .filter_map(((at, char)) => if is_landmark(char) { at + char.utf8_size() } else { none })
+  Original { text, typed_ends, folded_ends, folded_size: folded.size }
+}
+
+// Returns a part as it was typed, or a run of them. It may have spaces around it.
+pub fn Original.part(self, part: Passage) -> Str {
+  from self
+
+  @text[@offset_of(part.start)..@offset_of(part.start + part.text.size)]
+}
+
+fn Original.offset_of(self, cut: Size) -> Size {
+  if cut == @folded_size { return @text.size }
+  passed = @folded_ends.partition_point(end => end <= cut)
+  if passed == 0 { 0 } else { @typed_ends[passed - 1] }
+}

@@ -2,7 +2,7 @@
 import json { Json }
 import unicode
 import ./keywords { Keywords, Mentions, Passage, last_char, word_starts }
-import ./parts { parts_of, tail_of }
+import ./parts { Original, parts_of, tail_of }
 import ./position { Position }
 import ./show { Show, fold, stock_topic }
 import ./timeline { Timeline }
@@ -46,6 +46,14 @@ pub fn Subject.stock_product(self) -> Text? {
   if @is_on_stock() { @product } else { none }
 }
 
+// One of a comment's questions. `part` has the words that ask it, as they were typed, if it's on no
+// topic and the comment is read in parts.
+pub data Asked { subject: Subject, part: Str? = none }
+
+pub spec fn asks(questions: [Asked], subject: Subject) -> Bool {
+  any asked in questions { asked.subject == subject }
+}
+
 const usual_question_words: List<Text> = [
   "?", "吗", "呢", "什么", "怎么", "啥", "哪", "多少", "多久", "几天", "有没有", "能不能", "是不是",
   "会不会", "请问",
@@ -64,26 +72,28 @@ pub fn Classifier.new(show: Show) -> Classifier {
   }
 }
 
-// Returns a subject for each topic of each product that the comment asks about, and then those of
-// its questions on no topic. Chatter has none.
-pub fn Classifier.subjects(self, comment: Comment, timeline: Timeline) -> List<Subject> {
+// Returns a question for each topic of each product that the comment asks about, and then its
+// questions on no topic. Chatter has none.
+pub fn Classifier.questions(self, comment: Comment, timeline: Timeline) -> List<Asked> {
+  from comment
+
   // Its products are those that it names, or else the one that its viewer was watching.
   spec found = @keywords.find(fold(comment.text)).mentions
   spec watched = timeline.product_at(comment.position_ms)
-  claim every subject in result {
+  claim every asked in result {
     if found.products.is_empty() {
-      subject.product == watched
+      asked.subject.product == watched
     } else {
-      subject.product is some(id) and found.products.has(id)
+      asked.subject.product is some(id) and found.products.has(id)
     }
   }
 
   // Each topic that's found is asked about each of them.
   claim every name in found.topics {
     if found.products.is_empty() {
-      result.has(Subject { product: watched, about: :topic(name) })
+      asks(result, Subject { product: watched, about: :topic(name) })
     } else {
-      every id in found.products { result.has(Subject { product: id, about: :topic(name) }) }
+      every id in found.products { asks(result, Subject { product: id, about: :topic(name) }) }
     }
   }
 
@@ -91,36 +101,39 @@ pub fn Classifier.subjects(self, comment: Comment, timeline: Timeline) -> List<S
   // and numbers. So questions share a card only if those match.
   spec questions = @questions_on_no_topic(@keywords.find(fold(comment.text)))
   claim every question in questions {
-    any subject in result { subject.about.spells(question.mentions) }
+    any asked in result { asked.subject.about.spells(question.mentions) }
   }
 
-  claim every subject in result {
-    subject.about is :topic(_)
-      or any question in questions { subject.about.spells(question.mentions) }
+  claim every asked in result {
+    asked.subject.about is :topic(_)
+      or any question in questions { asked.subject.about.spells(question.mentions) }
   }
 
   text = fold(comment.text)
   whole = @keywords.find(text)
   named = whole.mentions.products
   topics = whole.mentions.topics.map(name => About.topic(name))
-  var subjects = subjects_for(named, topics, timeline, comment.position_ms)
-  for at, question in @questions_on_no_topic(whole) {
+  var all = ask_each(named, topics, none, timeline, comment.position_ms)
+  others = @questions_on_no_topic(whole)
+  has_parts = not topics.is_empty() and not others.is_empty()
+  original = if has_parts { some(Original.new(comment.text, text)) } else { none }
+  for at, question in others {
     invariant every done in questions[..at] {
-      any subject in subjects { subject.about.spells(done.mentions) }
+      any asked in all { asked.subject.about.spells(done.mentions) }
     }
 
-    invariant every subject in subjects {
-      subject.about is :topic(_) or any done in questions { subject.about.spells(done.mentions) }
+    invariant every asked in all {
+      asked.subject.about is :topic(_)
+        or any done in questions { asked.subject.about.spells(done.mentions) }
     }
 
     own = question.mentions.products
     products = if own.is_empty() { named } else { own }
-    subjects.append(
-      subjects_for(products, [about(question.mentions)], timeline, comment.position_ms)
-    )
+    part = original?.part(question)
+    all.append(ask_each(products, [about(question.mentions)], part, timeline, comment.position_ms))
   }
 
-  subjects
+  all
 }
 
 // A comment with a topic is read in parts, and any other is one question or none.
@@ -243,41 +256,50 @@ fn wording_of(text: Str) -> Text {
   wording
 }
 
-fn subjects_for(
+fn ask_each(
   named: [Text],
   abouts: [About],
+  part: Str?,
   timeline: Timeline,
   position: Position,
-) -> List<Subject> {
+) -> List<Asked> {
+  from part
+
   // A question that names no product belongs to the one that the viewer was watching.
   claim if named.is_empty() {
     result.size == abouts.size
-      and every subject in result { subject.product == timeline.product_at(position) }
+      and every asked in result { asked.subject.product == timeline.product_at(position) }
   }
 
   // One that names products is never put down to another.
   claim if not named.is_empty() {
-    every subject in result { subject.product is some(id) and named.has(id) }
+    every asked in result { asked.subject.product is some(id) and named.has(id) }
   }
 
   // No question is made up, or dropped.
-  claim every subject in result { abouts.has(subject.about) }
+  claim every asked in result { abouts.has(asked.subject.about) }
+  claim every about in abouts {
+    any asked in result { asked.subject.about == about }
+  }
+
   claim every about in abouts {
     if named.is_empty() {
-      result.has(Subject { product: timeline.product_at(position), about })
+      asks(result, Subject { product: timeline.product_at(position), about })
     } else {
-      every id in named { result.has(Subject { product: id, about }) }
+      every id in named { asks(result, Subject { product: id, about }) }
     }
   }
 
-  var subjects = List<Subject>()
+  var all = List<Asked>()
   for about in abouts {
     if named.is_empty() {
-      subjects.push(Subject { product: timeline.product_at(position), about })
+      all.push(Asked { subject: Subject { product: timeline.product_at(position), about }, part })
     }
 
-    for id in named { subjects.push(Subject { product: id, about }) }
+    for id in named {
+      all.push(Asked { subject: Subject { product: id, about }, part })
+    }
   }
 
-  subjects
+  all
 }

@@ -1,6 +1,10 @@
 import ./samples { sample_show }
 import ./show { Product }
 
+fn Classifier.subjects(self, comment: Comment, timeline: Timeline) -> List<Subject> {
+  @questions(comment, timeline).map(asked => asked.subject)
+}
+
 // The coat is in the picture from 1 s, and the tea from 60 s.
 fn subjects_at(position: Position, text: Str) -> List<Subject> {
   var timeline = Timeline.new()
