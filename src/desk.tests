@@ -337,6 +337,16 @@ test "an open card goes to the host when its answer is withdrawn, and back when 
   expect desk.send_reply(start + 1s) == "羊毛大衣：359元 1"
 }
 
+test "a blank in the show file is no answer either" {
+  var show = sample_show()
+  show.products[0].facts["price"] = each("", " \t\r\n", "\u{3000}\u{a0}", "\u{200b}")
+  start = Clock.monotonic()
+  var desk = Desk.new(show)
+  desk.ask("ann", "1号多少钱", start)
+  expect desk.send_reply(start) is none and not desk.has_replies_waiting()
+  expect desk.rows(start) == some(["1号多少钱 1"])
+}
+
 test "no change to an answer shortens or restarts a gap" {
   start = Clock.monotonic()
   var desk = desk_with_coat(start)

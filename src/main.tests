@@ -672,9 +672,9 @@ const small_show: List<Text> = [
   `]}`,
 ]
 
-fn expect_run(input: [Str], output: [Str], refusals: [Str] = []) {
+fn expect_run(input: [Str], output: [Str], refusals: [Str] = [], show: [Text] = small_show) {
   without_stock_service(() => {
-    write_file("small.json", small_show.join("\n"))
+    write_file("small.json", show.join("\n"))
     expect run_command("small.json", input: "{input.join("\n")}\n") == CommandResult {
       exit_code: if refusals.is_empty() { 0 } else { 1 },
       stdout: "{output.join("\n")}\n",
@@ -1228,5 +1228,28 @@ test "a row keeps its part after a merge, and a comment with no topic is shown w
       `{"type":"handoff","card":5,"product":"coat","reason":"show_ended","askers":[{"viewer":"c","question":"我160斤，能穿吗"}]}`,
       empty_screen,
     ],
+  )
+}
+
+test "a blank in the show file leaves the question to the host, until an answer is saved" {
+  show =
+    small_show.map(line => line.replace(`"399元"`, `"", "size": " \u3000"`).replace("128元", ""))
+  expect_run(
+    [
+      `{"type":"feature","position_ms":0,"product":"coat"}`,
+      `{"type":"comment","viewer":"a","position_ms":1000,"text":"多少钱"}`,
+      `{"type":"comment","viewer":"b","position_ms":1000,"text":"尺码偏大吗"}`,
+      `{"type":"comment","viewer":"c","position_ms":1000,"text":"2号多少钱"}`,
+      `{"type":"fact","product":"tea","topic":"price","text":"99元"}`,
+    ],
+    [
+      empty_screen,
+      `{"type":"reply","card":3,"product":"tea","topic":"price","askers":1,"text":"西湖龙井：99元"}`,
+      `{"type":"screen","cards":[{"card":1,"product":"coat","topic":"price","question":"多少钱","askers":1},{"card":2,"product":"coat","topic":"size","question":"尺码偏大吗","askers":1}]}`,
+      `{"type":"handoff","card":1,"product":"coat","topic":"price","reason":"show_ended","askers":[{"viewer":"a","question":"多少钱"}]}`,
+      `{"type":"handoff","card":2,"product":"coat","topic":"size","reason":"show_ended","askers":[{"viewer":"b","question":"尺码偏大吗"}]}`,
+      empty_screen,
+    ],
+    show: show,
   )
 }

@@ -39,6 +39,14 @@ test "a fact is about a listed topic, and never about stock" {
     .check() fails :stock_as_fact("hat")
 }
 
+test "a blank fact is no mistake, and doesn't excuse one" {
+  expect with_product(Product { ..hat(), facts: Map.of_pairs([("price", "")]) }).check() succeeds
+  expect with_product(Product { ..hat(), facts: Map.of_pairs([("color", "")]) })
+    .check() fails :unknown_topic("color")
+  expect with_product(Product { ..hat(), facts: Map.of_pairs([("stock", "")]) })
+    .check() fails :stock_as_fact("hat")
+}
+
 test "question words can be left out, but can't be null" {
   expect sample_show().question_words is none
   expect json.decode_strict<Show>(`{"products": [], "topics": [], "question_words": null}`) fails _
