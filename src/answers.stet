@@ -9,6 +9,9 @@ pub type Answers { changes: Map<Subject, Text?> = Map() }
 pub fn Answers.new() -> Answers { Answers {} }
 
 pub fn Answers.get(self, subject: Subject, show: Show) -> Str? {
+  // Wherever it came from, a blank is no answer.
+  claim if result is some(text) { not text.is_blank() }
+
   if @changes.get(subject) is some(change) { return try change }
   :topic(name) = subject.about else return none
   product = try show.product(try subject.product)

@@ -459,7 +459,7 @@ pub fn Desk.next_reply(self, now: MonotonicTime) -> Draft? {
   claim if result is some(draft) and @announcements.has(draft.subject) { draft.subject == oldest }
 
   // A reply about stock gives that product's count, which has over a second left. Any other gives
-  // the answer that its own question has now.
+  // the answer that its own question has now, which is never blank.
   claim if result is some(draft) {
     @show.product(draft.reply.product) is some(product)
       and if draft.reply.topic == "stock" {
@@ -469,6 +469,7 @@ pub fn Desk.next_reply(self, now: MonotonicTime) -> Draft? {
           and now + 1s < count.expires_at
       } else {
         @saved_answer(draft.subject) is some(saved)
+          and not saved.is_blank()
           and draft.reply.text == "{product.name}：{saved}"
           and draft.expires_at is none
       }
