@@ -26,6 +26,7 @@ None.
 15. My stock question never waits longer than `stock_life`, beyond its `repeat_gap`, without being
     on the host's list.
 16. Announcements aside, no reply goes ahead of mine if mine is ready and has more askers.
+17. I'm never sent a blank answer.
 
 ## Other rules
 - When two reports from the studio cover the same part of the stream, the newer one wins. But one
@@ -73,6 +74,8 @@ None.
   a `text`, sets that question's answer, even for an open card, and outranks the show file.
 - A `text` that's empty or only white space withdraws the answer, and the show file's doesn't come
   back. Zero-width spaces count as white space. A `text` of null is the same as none.
+- A fact in the show file that's blank in that way is no answer, and no error. But one on stock, or on
+  a topic that the file lacks, is refused like any other.
 - A card that gains or loses an answer leaves or joins the screen at its next change, within a
   second.
 - `repeat_gap` applies to each question. No change to an answer, and no merge, touches a gap. After

@@ -13,8 +13,9 @@ Build it with `stet build`. Then this plays a short show, with a folder as the s
     kill $!
 
 **The show file,** such as demo/show.json, lists the `products` with their keywords and facts, and
-the `topics` with their keywords. The topic named `stock` is answered by the stock service. These
-are optional:
+the `topics` with their keywords. The topic named `stock` is answered by the stock service. A
+blank fact, such as a price that isn't revealed yet, is no answer, so the host gets that question
+until one is saved. These are optional:
 
 | Setting | Default | Meaning |
 |-|-|-|
@@ -196,7 +197,7 @@ Rule 9 is only tested.
     has been handled, and a blank one leaves it with none. A reply that isn't about stock has the
     answer that its question has when it's chosen, and no event is handled between that and writing
     it. That every whole line that has been read is handled before the next reply is only tested.
-11. **The right answer.** A run starts with the show file's answers, even a blank one. A question's
+11. **The right answer.** A run starts with the show file's answers, less any blanks. A question's
     answer only changes by a `fact` on it, by the host's `text` for one of its cards, or by being
     merged into another. A card's number keeps its question, or follows its merge. No merge moves a
     question to another product or off a topic, and nothing is ever saved about stock. Events are
@@ -222,6 +223,9 @@ Rule 9 is only tested.
 16. **The most askers first.** Unless it's an announcement, the reply that's chosen has at least as
     many askers as any card that's ready (7). Which of two cards with as many askers gets it, and the
     order of stock checks, are only tested.
+17. **No blank answer.** No reply that's chosen has an answer that's empty or only white space,
+    whether it's from the show file, the studio or the host. Other invisible characters, such as a
+    soft hyphen, don't count as blank.
 
 ## What's only tested
 - Finding keywords, against a plain search.

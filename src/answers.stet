@@ -3,7 +3,7 @@ import ./questions { Subject }
 import ./refusal { Refusal }
 import ./show { Show, stock_topic }
 
-// A withdrawn answer is kept as none, so that the show file's doesn't come back.
+// A withdrawn answer is kept as a blank or as none, so that the show file's doesn't come back.
 pub type Answers { changes: Map<Subject, Text?> = Map() }
 
 pub fn Answers.new() -> Answers { Answers {} }
@@ -12,6 +12,11 @@ pub fn Answers.get(self, subject: Subject, show: Show) -> Str? {
   // Wherever it came from, a blank is no answer.
   claim if result is some(text) { not text.is_blank() }
 
+  text = try @latest_text(subject, show)
+  if text.is_blank() { none } else { text }
+}
+
+fn Answers.latest_text(self, subject: Subject, show: Show) -> Str? {
   if @changes.get(subject) is some(change) { return try change }
   :topic(name) = subject.about else return none
   product = try show.product(try subject.product)
@@ -50,5 +55,5 @@ pub fn Answers.set(edit self, subject: Subject, text: Text, show: Show) {
     if not show.topics.any(topic => topic.name == name) { fail Refusal.unknown_topic(name) }
   }
 
-  @changes[subject] = if text.is_blank() { none } else { some(text) }
+  @changes[subject] = text
 }

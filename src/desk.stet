@@ -68,7 +68,8 @@ data Answer { words: Text, expires_at: MonotonicTime? }
 
 spec fn listed_fact(show: Show, subject: Subject) -> Str? {
   product = try show.product(try subject.product)
-  try product.facts.get(try subject.topic())
+  fact = try product.facts.get(try subject.topic())
+  if fact.is_blank() { none } else { fact }
 }
 
 pub fn Desk.new(take show: Show, has_stock_service: Bool = true) -> Desk {
@@ -83,7 +84,7 @@ pub fn Desk.new(take show: Show, has_stock_service: Bool = true) -> Desk {
       and every position: Position { result.timeline.product_at(position) is none }
   }
 
-  // The answers are the show file's, and no card has been opened or merged.
+  // The answers are the show file's, less any blanks, and no card has been opened or merged.
   claim if succeeds {
     (every id: CardId { result.cards.subject_of(id) is none }) and every subject: Subject {
       result.merges.resolve(subject) == subject
