@@ -1253,3 +1253,47 @@ test "a blank in the show file leaves the question to the host, until an answer 
     show: show,
   )
 }
+
+test "every minus sign makes one question, which doesn't get the answer for the plain number" {
+  expect_run(
+    [
+      `{"type":"feature","position_ms":0,"product":"coat"}`,
+      `{"type":"comment","viewer":"a","position_ms":1000,"text":"5度能穿吗"}`,
+      `{"type":"answered","card":1,"text":"5度可以穿"}`,
+      `{"type":"comment","viewer":"b","position_ms":1000,"text":"−5度能穿吗"}`,
+      `{"type":"comment","viewer":"c","position_ms":1000,"text":"-5度能穿吗"}`,
+      `{"type":"comment","viewer":"d","position_ms":1000,"text":"- 5度能穿吗"}`,
+      `{"type":"comment","viewer":"e","position_ms":1000,"text":"–5度能穿吗"}`,
+      `{"type":"comment","viewer":"f","position_ms":1000,"text":"—5度能穿吗"}`,
+      `{"type":"comment","viewer":"g","position_ms":1000,"text":"➖5度能穿吗"}`,
+      `{"type":"comment","viewer":"h","position_ms":1000,"text":"5度能穿吗"}`,
+    ],
+    [
+      empty_screen,
+      `{"type":"reply","card":3,"product":"coat","askers":1,"text":"羊毛大衣：5度可以穿"}`,
+      `{"type":"screen","cards":[{"card":2,"product":"coat","question":"−5度能穿吗","askers":6}]}`,
+      `{"type":"handoff","card":2,"product":"coat","reason":"show_ended","askers":[{"viewer":"b","question":"−5度能穿吗"},{"viewer":"c","question":"-5度能穿吗"},{"viewer":"d","question":"- 5度能穿吗"},{"viewer":"e","question":"–5度能穿吗"},{"viewer":"f","question":"—5度能穿吗"},{"viewer":"g","question":"➖5度能穿吗"}]}`,
+      empty_screen,
+    ],
+  )
+}
+
+test "a minus sign counts before a Chinese numeral, and a dash at the end doesn't" {
+  expect_run(
+    [
+      `{"type":"feature","position_ms":0,"product":"coat"}`,
+      `{"type":"comment","viewer":"a","position_ms":1000,"text":"十度能穿吗"}`,
+      `{"type":"answered","card":1,"text":"十度可以穿"}`,
+      `{"type":"comment","viewer":"b","position_ms":1000,"text":"-十度能穿吗"}`,
+      `{"type":"comment","viewer":"c","position_ms":1000,"text":"十度能穿吗——"}`,
+      `{"type":"comment","viewer":"d","position_ms":1000,"text":"－十度能穿吗"}`,
+    ],
+    [
+      empty_screen,
+      `{"type":"reply","card":3,"product":"coat","askers":1,"text":"羊毛大衣：十度可以穿"}`,
+      `{"type":"screen","cards":[{"card":2,"product":"coat","question":"-十度能穿吗","askers":2}]}`,
+      `{"type":"handoff","card":2,"product":"coat","reason":"show_ended","askers":[{"viewer":"b","question":"-十度能穿吗"},{"viewer":"d","question":"－十度能穿吗"}]}`,
+      empty_screen,
+    ],
+  )
+}
