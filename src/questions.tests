@@ -86,6 +86,50 @@ test "so is every choice and order of products to compare" {
   expect_separate_cards(pairs)
 }
 
+// The last three are the wide and small forms.
+const minus_signs: List<Text> = ["-", "−", "–", "—", "➖", "－", "﹣", "﹘"]
+
+table Filler | text: Str {
+  space      | " "
+  wide       | "\u{3000}"
+  emoji      | "🥶"
+  style      | "\u{fe0f}"
+  paren      | "（"
+  dot        | "."
+  dash       | "—"
+}
+
+test "a number with any minus sign is one question, and the plain number is another" (
+  fillers: List<Filler>,
+) {
+  between = fillers.map(filler => filler.text).join("")
+  opening = each("", "请问", "大衣", "多少钱？", "160斤", "三")
+  classifier = Classifier.new(sample_show())
+  for number in "5５٥〇零一二两三四五六七八九十百千万壹伍拾兩".chars {
+    abouts = (minus_signs + [""]).map(sign => {
+      gap = if sign == "" { "" } else { between }
+      text = "{opening}{sign}{gap}{number}度能穿吗"
+      comment = Comment { viewer: "ann", position_ms: 0, text }
+      (classifier.subjects(comment, Timeline.new()).last() else panic("it's a question")).about
+    })
+
+    expect abouts[..minus_signs.size].all(about => about == abouts[0])
+    expect abouts.last() != abouts[0]
+  }
+}
+
+test "a dash is no minus sign if a word, a product's name or nothing follows it" {
+  sign = each(minus_signs)
+  for text in ["_请问5度能穿吗", "5度_能穿吗", "5度能穿吗_", "_大衣5度能穿吗", "_1号 十度能穿吗"] {
+    expect subjects_at(1000, text.replace("_", sign)) == subjects_at(1000, text.replace("_", ""))
+  }
+}
+
+test "between two digits, each dash and space counts as itself" {
+  marks: [Str] = ["", "-", "−", "–", "—", "➖", "--", " -", "- "]
+  expect_separate_cards(marks.map(mark => "3{mark}5岁能穿吗"))
+}
+
 test "questions that differ only near their ends don't share a card" {
   expect_separate_cards(["这件衣服放进洗衣机里会掉色吗", "这件衣服放进洗衣机里会缩水吗"])
 }
