@@ -56,6 +56,10 @@ None.
 - Questions on no topic share a card only if their letters and numbers are the same, leaving out the
   product's name. A minus sign counts, and so does whatever is between two digits. Those that name
   several products have to name the same ones, in the same order.
+- Each of - − – — ➖, in either width, is the same minus sign when a number follows it in the same
+  part, with nothing or only spaces and marks between. A product's name isn't a mark. The number may
+  be in digits or Chinese numerals, even formal ones such as 伍. Between two digits, each mark counts
+  as itself, so "3-5" isn't "3–5".
 - A card on no topic keeps only each viewer's first words. A viewer's `later` words on a topic's
   card only go to support, so the host's answer or a reply closes those too.
 - A card that's opened while its product is off air expires `linger` after that. Asking again never

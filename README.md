@@ -110,6 +110,9 @@ worker then stops in the same way, with the handoffs on standard error.
   "2 号" have to be listed in the show file, and the date in "2号能到吗" names product "2号". A part
   is matched by its own words, so "多少钱？我160斤，能穿吗" shares the card of "能穿吗", and gets any
   answer that's saved for it.
+- **Symbols don't keep questions apart,** other than a minus sign before a number and whatever is
+  between two digits. "−5度能穿吗" and "5度能穿吗" are two questions, but "S23+能用吗" gets the answer
+  to "S23能用吗", and "🐱能用吗" the one to "🐶能用吗".
 - **A row on no topic leaves out its comment's other parts,** such as "我160斤" in
   "多少钱？我160斤，能穿吗". The host sees only "能穿吗", and support gets the whole comment.
 - **Answers and merges last for the run.** The show file is never written, so a restart goes back to
@@ -232,6 +235,7 @@ Rule 9 is only tested.
 - That a comment's parts get the cards that they'd get alone, on generated comments, and that no
   short question is lost after "多少钱？" (rule 9). One whose only question word is a leading ？, as in
   "？起球", is left out, and does get lost.
+- That every minus sign counts, and as the same one, on generated comments.
 - That a position is rounded down, on generated numbers.
 - The order of replies, against a plain model that plays generated shows with generated settings,
   changes to answers, announcements and merges.

@@ -119,6 +119,17 @@ pub fn Passage.keyword_at(self, offset: Int) -> read Hit? {
   if hit.start <= offset { hit } else { none }
 }
 
+// Returns the offsets in `mentions.rest` of the spaces that stand for keywords.
+pub fn Passage.keyword_spaces(self) -> Set<Int> {
+  var spaces = Set<Int>(), lost = 0
+  for hit in @hits {
+    spaces.add(hit.start - lost)
+    lost += hit.end - hit.start - 1
+  }
+
+  spaces
+}
+
 // Neither offset may be inside a keyword.
 pub fn Passage.between(self, start: Size, end: Size) -> Passage {
   claim every id in result.mentions.products { @mentions.products.has(id) }

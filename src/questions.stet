@@ -130,7 +130,7 @@ pub fn Classifier.questions(self, comment: Comment, timeline: Timeline) -> List<
     own = question.mentions.products
     products = if own.is_empty() { named } else { own }
     part = original?.part(question)
-    all.append(ask_each(products, [about(question.mentions)], part, timeline, comment.position_ms))
+    all.append(ask_each(products, [about(question)], part, timeline, comment.position_ms))
   }
 
   all
@@ -206,12 +206,12 @@ fn ends_with_word(passage: Passage, word: Str) -> Bool {
 
 fn without_last_marks(text: Str) -> Str { unicode.split_suffix_where(text, is_mark).0 }
 
-fn about(question: Mentions) -> About {
-  claim result.spells(question)
+fn about(question: Passage) -> About {
+  claim result.spells(question.mentions)
 
-  wording = wording_of(question.rest)
-  if question.products.size > 1 {
-    :comparison(question.products, wording)
+  wording = wording_of(question.mentions.rest, question.keyword_spaces())
+  if question.mentions.products.size > 1 {
+    :comparison(question.mentions.products, wording)
   } else {
     :wording(wording)
   }
@@ -224,17 +224,29 @@ fn is_number(char: Char) -> Bool {
   unicode.category(char) is :decimal_number | :letter_number | :other_number
 }
 
-// Keeps the letters and numbers, and the marks that belong to a number, as in "1-2岁" and "-5度".
-fn wording_of(text: Str) -> Text {
+// These count as letters, and include the formal and traditional ones.
+const chinese_numerals = "零一二两三四五六七八九十廿卅百千万亿壹贰叁肆伍陆柒捌玖拾佰仟兩貳參陸萬億"
+
+fn starts_number(char: Char) -> Bool { is_number(char) or chinese_numerals.chars.has(char) }
+
+// Folding has left one width of each.
+fn is_minus(char: Char) -> Bool { char is '-' | '−' | '–' | '—' | '➖' }
+
+// Keeps the letters and numbers, and the marks that belong to a number, as in "1-2岁" and "-5度". A
+// minus sign reaches its number across spaces and marks, but not across a keyword's space.
+fn wording_of(text: Str, keyword_spaces: Set<Int>) -> Text {
   claim letters_and_numbers(result) == letters_and_numbers(text)
 
-  var wording = "", marks = "", follows_digit = false
+  var wording = "", marks = "", follows_digit = false, follows_minus = false, at = 0
   for char in text.chars {
     invariant letters_and_numbers(wording) + letters_and_numbers(_rest) == letters_and_numbers(text)
     invariant letters_and_numbers(marks).is_empty()
 
+    if keyword_spaces.has(at) { follows_minus = false }
+    at += char.utf8_size()
     if is_mark(char) {
       marks.push_char(char)
+      if is_minus(char) { follows_minus = true }
       continue
     }
 
@@ -242,7 +254,7 @@ fn wording_of(text: Str) -> Text {
     is_digit = unicode.is_digit(char)
     if is_digit and follows_digit {
       wording.add(marks)
-    } else if is_digit and marks.ends_with("-") {
+    } else if follows_minus and starts_number(char) {
       wording.push('-')
     }
 
@@ -251,6 +263,7 @@ fn wording_of(text: Str) -> Text {
     prove letters_and_numbers(wording) == kept + [char]
     marks.clear()
     follows_digit = is_digit
+    follows_minus = false
   }
 
   wording

@@ -120,7 +120,13 @@ test "a number with any minus sign is one question, and the plain number is anot
 
 test "a dash is no minus sign if a word, a product's name or nothing follows it" {
   sign = each(minus_signs)
-  for text in ["_请问5度能穿吗", "5度_能穿吗", "5度能穿吗_", "_大衣5度能穿吗", "_1号 十度能穿吗"] {
+  for text in [
+    "_请问5度能穿吗",
+    "5度_能穿吗",
+    "5度能穿吗_",
+    "_大衣5度能穿吗",
+    "大衣好_1号 十度能穿吗",
+  ] {
     expect subjects_at(1000, text.replace("_", sign)) == subjects_at(1000, text.replace("_", ""))
   }
 }
