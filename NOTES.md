@@ -1,7 +1,9 @@
 # Notes
 
 ## Open questions
-None.
+- Should a minus sign reach its number across a cut between parts? We take it that it doesn't, since
+  a part is matched by its own words, and the dash in "多少钱——？5度能穿吗" is no minus sign. So
+  "多少钱？-，5度能穿吗" asks about 5°, though "-，5度能穿吗" alone asks about −5°.
 
 ## Rules that must always hold
 1. If I name no product, my question is about the one that was on my screen when I typed it.
@@ -68,9 +70,10 @@ None.
   counts as on air during a break.
 - The screen changes at most once a second, but a card that has closed or expired leaves it at once.
   It shows the first asker's words on one line, with no control characters, cut to 40 columns.
-- A row on no topic shows just the part in which its first asker asked it, even after a merge. That's
-  as typed, with the stop that ends it and no spaces around it. Parts that were tried together are
-  shown together. A topic's row, or one whose comment isn't read in parts, has the whole comment.
+- A row on no topic shows just the part in which its first asker asked it, even after a merge.
+  That's as typed, with the stop that ends it and no spaces around it. Parts that were tried
+  together are shown together. A topic's row, or one whose comment isn't read in parts, has the
+  whole comment.
 - The host's answer to a card that has already closed closes no other, but its text is still saved.
   A viewer who asks after a card has closed opens a new one, even if their picture hasn't reached
   the answer yet.
@@ -78,8 +81,8 @@ None.
   a `text`, sets that question's answer, even for an open card, and outranks the show file.
 - A `text` that's empty or only white space withdraws the answer, and the show file's doesn't come
   back. Zero-width spaces count as white space. A `text` of null is the same as none.
-- A fact in the show file that's blank in that way is no answer, and no error. But one on stock, or on
-  a topic that the file lacks, is refused like any other.
+- A fact in the show file that's blank in that way is no answer, and no error. But one on stock, or
+  on a topic that the file lacks, is refused like any other.
 - A card that gains or loses an answer leaves or joins the screen at its next change, within a
   second.
 - `repeat_gap` applies to each question. No change to an answer, and no merge, touches a gap. After
@@ -107,5 +110,5 @@ None.
 - The stock service gets at most four calls at once. After one fails, that product's stock card is
   on the host's list until a check succeeds, and it's tried again 5 s later.
 - A stock card that has waited `stock_life` is on the host's list until it closes, whatever the
-  service does. That counts from when it opened or its `repeat_gap` ended, whichever is later. It can
-  still get a reply, even after the input ends, and no other reply waits for it.
+  service does. That counts from when it opened or its `repeat_gap` ended, whichever is later. It
+  can still get a reply, even after the input ends, and no other reply waits for it.

@@ -92,10 +92,10 @@ that asker's earlier words.
     {"type":"handoff","card":1,"product":"coat","topic":"size","reason":"expired","askers":[{"viewer":"小红","question":"尺码偏大吗","later":["XL的袖子多长"]}]}
 
 **The stock service** answers `GET $STOCK_URL/stock/ID` with `{"available": 12}`, and may add
-`valid_for_ms` to shorten that answer's life. While it's failing, the host gets the question. Whatever
-it does, the host also gets a stock card that has waited `stock_life` beyond its `repeat_gap`, which
-can still get a reply. If STOCK_URL isn't set, the worker says so once on standard error, and the
-host gets all such questions.
+`valid_for_ms` to shorten that answer's life. While it's failing, the host gets the question.
+Whatever it does, the host also gets a stock card that has waited `stock_life` beyond its
+`repeat_gap`, which can still get a reply. If STOCK_URL isn't set, the worker says so once on
+standard error, and the host gets all such questions.
 
 **When the input ends,** replies go on for up to `linger`, and then the open cards go to support.
 Announcements go on until the last is written. At SIGTERM, SIGHUP or Ctrl-C, the worker reads its
@@ -131,6 +131,8 @@ worker then stops in the same way, with the handoffs on standard error.
   cards keeps all of its words, so one of 15 KB with 1,000 different questions makes 15 MB of
   handoffs, and one of 80 KB makes 400 MB.
 - **The formats are the ones above.** Any other chat platform or stock service needs an adapter.
+- **A slow stock service's counts can all miss their turn** in a busy show, since no other reply
+  waits for one. The host then gets the card, and sees it if it ranks high enough for the screen.
 - **Cards linger.** One stays open for `linger` after its product leaves the air, since delayed
   viewers are still asking.
 - **A product that the show file lacks gets no replies.** If the studio presents one, its questions
@@ -224,8 +226,8 @@ Rule 9 is only tested.
     since both its opening and the end of its `repeat_gap`, whatever the service has said. No event
     restarts that wait. Like any card, it's left off a screen that's full of cards that rank higher.
 16. **The most askers first.** Unless it's an announcement, the reply that's chosen has at least as
-    many askers as any card that's ready (7). Which of two cards with as many askers gets it, and the
-    order of stock checks, are only tested.
+    many askers as any card that's ready (7). Which of two cards with as many askers gets it, and
+    the order of stock checks, are only tested.
 17. **No blank answer.** No reply that's chosen has an answer that's empty or only white space,
     whether it's from the show file, the studio or the host. Other invisible characters, such as a
     soft hyphen, don't count as blank.
@@ -239,7 +241,7 @@ Rule 9 is only tested.
 - That a position is rounded down, on generated numbers.
 - The order of replies, against a plain model that plays generated shows with generated settings,
   changes to answers, announcements and merges.
-- That a row shows its own part as typed, on generated comments, and after merges, against that model.
+- That a row shows its own part as typed, on generated comments, and after merges in that model.
 - When stock is checked and retried, cutting a row to fit, reading the show file and the feed, and
   the JSON that's written, by examples.
 - The loop as a whole: that it keeps running each step with the right time, that a broken service
