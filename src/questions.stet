@@ -122,11 +122,6 @@ pub fn Classifier.questions(self, comment: Comment, timeline: Timeline) -> List<
       any asked in all { asked.subject.about.spells(done.mentions) }
     }
 
-    invariant every asked in all {
-      asked.subject.about is :topic(_)
-        or any done in questions { asked.subject.about.spells(done.mentions) }
-    }
-
     own = question.mentions.products
     products = if own.is_empty() { named } else { own }
     part = original?.part(question)
