@@ -73,11 +73,12 @@ pub fn Original.new(text: Str, folded: Str) -> Original {
 pub fn Original.part(self, part: Passage) -> Str {
   from self
 
-  @text[@offset_of(part.start)..@offset_of(part.start + part.text.size)]
+  end = part.start + part.text.size
+  head = if end == @folded_size { @text } else { @text[..@offset_of(end)] }
+  head[@offset_of(part.start)..]
 }
 
 fn Original.offset_of(self, cut: Size) -> Size {
-  if cut == @folded_size { return @text.size }
   passed = @folded_ends.partition_point(end => end <= cut)
   if passed == 0 { 0 } else { @typed_ends[passed - 1] }
 }

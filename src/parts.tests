@@ -8,6 +8,8 @@ fn typed_parts(keywords: Keywords, text: Str) -> List<Text> {
   parts_of(keywords.find(folded)).map(part => copy original.part(part))
 }
 
+expect typed_parts(Keywords.new(sample_show()), " ") == [" "]
+
 test "the parts of any comment, as typed, make up the whole of it" (pieces: List<Text>) {
   text = pieces.join(each("", "？", "好 吗", "‼"))
   expect typed_parts(Keywords.new(sample_show()), text).join("") == text
