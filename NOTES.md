@@ -1,10 +1,5 @@
 # Notes
 
-## Open questions
-- Should a minus sign reach its number across a cut between parts? We take it that it doesn't, since
-  a part is matched by its own words, and the dash in "多少钱——？5度能穿吗" is no minus sign. So
-  "多少钱？-，5度能穿吗" asks about 5°, though "-，5度能穿吗" alone asks about −5°.
-
 ## Rules that must always hold
 1. If I name no product, my question is about the one that was on my screen when I typed it.
 2. I count once on a card, however often I repeat myself, and however many of my comments support
@@ -58,10 +53,11 @@
 - Questions on no topic share a card only if their letters and numbers are the same, leaving out the
   product's name. A minus sign counts, and so does whatever is between two digits. Those that name
   several products have to name the same ones, in the same order.
-- Each of - − – — ➖, in either width, is the same minus sign when a number follows it in the same
-  part, with nothing or only spaces and marks between. A product's name isn't a mark. The number may
-  be in digits or Chinese numerals, even formal ones such as 伍. Between two digits, each mark counts
-  as itself, so "3-5" isn't "3–5".
+- Each of - − – — ➖, in either width, is the same minus sign when a number follows it, with nothing
+  or only spaces and marks between. It doesn't reach across a cut or a product's name, so
+  "多少钱？-，5度能穿吗" and "-大衣5度能穿吗" ask about 5°. The number may be in digits or Chinese
+  numerals, even formal ones such as 伍. Between two digits, each mark counts as itself, so "3-5"
+  isn't "3–5".
 - A card on no topic keeps only each viewer's first words. A viewer's `later` words on a topic's
   card only go to support, so the host's answer or a reply closes those too.
 - A card that's opened while its product is off air expires `linger` after that. Asking again never
