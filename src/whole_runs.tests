@@ -1,27 +1,33 @@
 // Whole runs of the real main, as the owner has given them, each with its exact output.
+import json
 import server/scenarios { CommandResult, run_command, write_file }
 import ./main { empty_screen, no_service_notice, without_stock_service }
+import ./show { Product, Show, Topic }
 
 with scenarios
 
-const small_show: List<Text> = [
-  `{"products": [`,
-  `  {"id": "coat", "name": "羊毛大衣", "keywords": ["1号"], "facts": {"price": "399元"}},`,
-  `  {"id": "tea", "name": "西湖龙井", "keywords": ["2号"], "facts": {"price": "128元"}}`,
-  `], "topics": [`,
-  `  {"name": "price", "keywords": ["多少钱"]},`,
-  `  {"name": "stock", "keywords": ["有货"]},`,
-  `  {"name": "size", "keywords": ["尺码", "XL"]}`,
-  `]}`,
-]
+fn facts(pairs: [(Text, Text)]) -> Map<Text, Text> { Map.of_pairs(pairs) }
 
-fn expect_run(input: [Str], output: [Str], refusals: [Str] = [], show: [Text] = small_show) {
+const small_show = Show {
+  products: [
+    Product { id: "coat", name: "羊毛大衣", keywords: ["1号"], facts: facts([("price", "399元")]) },
+    Product { id: "tea", name: "西湖龙井", keywords: ["2号"], facts: facts([("price", "128元")]) },
+  ],
+  topics: [
+    Topic { name: "price", keywords: ["多少钱"] },
+    Topic { name: "stock", keywords: ["有货"] },
+    Topic { name: "size", keywords: ["尺码", "XL"] },
+  ],
+}
+
+// `errors` are the lines that are logged, each of which makes the exit code 1.
+fn expect_run(input: [Str], output: [Str], errors: [Str] = [], show: Show = small_show) {
   without_stock_service(() => {
-    write_file("small.json", show.join("\n"))
+    write_file("small.json", json.encode(show))
     expect run_command("small.json", input: "{input.join("\n")}\n") == CommandResult {
-      exit_code: if refusals.is_empty() { 0 } else { 1 },
+      exit_code: if errors.is_empty() { 0 } else { 1 },
       stdout: "{output.join("\n")}\n",
-      stderr: no_service_notice + refusals.map(each => "question-cards: {each}\n").join(""),
+      stderr: no_service_notice + errors.map(each => "question-cards: {each}\n").join(""),
     }
   })
 }
@@ -328,8 +334,9 @@ test "with no stock service, a stock question goes to the host and then to suppo
 }
 
 test "a blank in the show file leaves the question to the host, until an answer is saved" {
-  show =
-    small_show.map(line => line.replace(`"399元"`, `"", "size": " \u3000"`).replace("128元", ""))
+  var show = small_show
+  show.products[0].facts = facts([("price", ""), ("size", " \u{3000}")])
+  show.products[1].facts = facts([("price", "")])
   expect_run(
     [
       `{"type":"feature","position_ms":0,"product":"coat"}`,
@@ -642,21 +649,17 @@ test "a fact that's refused announces nothing" {
 
 test "an announce of the wrong type skips its line, so the answer isn't saved" {
   value = each(`"yes"`, `"true"`, `""`, "1", "0", "[]", `{}`)
-  input = [
-    `{"type":"feature","position_ms":0,"product":"coat"}`,
-    `{"type":"fact","product":"coat","topic":"price","text":"359元","announce":"yes"}`.replace(
-      `"yes"`,
-      value,
-    ),
-    `{"type":"comment","viewer":"a","position_ms":1000,"text":"多少钱"}`,
-  ]
-  without_stock_service(() => {
-    write_file("small.json", small_show.join("\n"))
-    run = run_command("small.json", input: "{input.join("\n")}\n")
-    expect run.exit_code == 1 and run.stderr.contains("question-cards: skipped line 2: ")
-    expect run.stdout.lines() == [
+  fields = `"type":"fact","product":"coat","topic":"price","text":"359元","announce":`
+  expect_run(
+    [
+      `{"type":"feature","position_ms":0,"product":"coat"}`,
+      "\{{fields}{value}\}",
+      `{"type":"comment","viewer":"a","position_ms":1000,"text":"多少钱"}`,
+    ],
+    [
       empty_screen,
       `{"type":"reply","card":1,"product":"coat","topic":"price","askers":1,"text":"羊毛大衣：399元"}`,
-    ]
-  })
+    ],
+    [`skipped line 2: "announce": must be true or false`],
+  )
 }
