@@ -85,6 +85,43 @@ test "a second question is about the product that the first one names" {
   )
 }
 
+test "a question during a break has no product, and a delayed viewer's still has one" {
+  expect_run(
+    [
+      `{"type":"feature","position_ms":0,"product":"coat"}`,
+      `{"type":"feature","position_ms":60000}`,
+      `{"type":"comment","viewer":"a","position_ms":59000,"text":"尺码偏大吗"}`,
+      `{"type":"comment","viewer":"b","position_ms":61000,"text":"多少钱"}`,
+    ],
+    [
+      empty_screen,
+      `{"type":"screen","cards":[{"card":2,"topic":"price","question":"多少钱","askers":1},{"card":1,"product":"coat","topic":"size","question":"尺码偏大吗","askers":1}]}`,
+      `{"type":"handoff","card":1,"product":"coat","topic":"size","reason":"show_ended","askers":[{"viewer":"a","question":"尺码偏大吗"}]}`,
+      `{"type":"handoff","card":2,"topic":"price","reason":"show_ended","askers":[{"viewer":"b","question":"多少钱"}]}`,
+      empty_screen,
+    ],
+  )
+}
+
+test "a name may begin with a formal numeral, but none is found inside a number or a date" {
+  var show = small_show
+  show.products.push(Product { id: "luyu", name: "陆羽茶", facts: facts([("price", "88元")]) })
+  expect_run(
+    [
+      `{"type":"feature","position_ms":0,"product":"tea"}`,
+      `{"type":"comment","viewer":"a","position_ms":1000,"text":"双十一陆羽茶多少钱"}`,
+      `{"type":"comment","viewer":"b","position_ms":1000,"text":"21号多少钱"}`,
+      `{"type":"comment","viewer":"c","position_ms":1000,"text":"2月1号多少钱"}`,
+    ],
+    [
+      empty_screen,
+      `{"type":"reply","card":2,"product":"tea","topic":"price","askers":2,"text":"西湖龙井：128元"}`,
+      `{"type":"reply","card":1,"product":"luyu","topic":"price","askers":1,"text":"陆羽茶：88元"}`,
+    ],
+    show: show,
+  )
+}
+
 // ## Finding the questions in a comment
 
 test "a final 不 or 么 makes a question, and any other doesn't" {
@@ -125,6 +162,27 @@ test "a second question gets a card, which those who ask it alone share" {
       `{"type":"handoff","card":2,"product":"coat","reason":"show_ended","askers":[{"viewer":"a","question":"多少钱？会起球吗？"},{"viewer":"b","question":"会起球吗"},{"viewer":"d","question":"多少钱 会起球吗"}]}`,
       empty_screen,
     ],
+  )
+}
+
+test "the show's own question words replace the usual ones" {
+  show = Show { ..small_show, question_words: ["嘛"] }
+  expect_run(
+    [
+      `{"type":"feature","position_ms":0,"product":"coat"}`,
+      `{"type":"comment","viewer":"a","position_ms":1000,"text":"会起球嘛"}`,
+      `{"type":"comment","viewer":"b","position_ms":1000,"text":"会掉色吗"}`,
+      `{"type":"comment","viewer":"c","position_ms":1000,"text":"起球不"}`,
+      `{"type":"comment","viewer":"d","position_ms":1000,"text":"这件衣服\n放进洗衣机里用热水洗过以后会不会缩水变形嘛"}`,
+    ],
+    [
+      empty_screen,
+      `{"type":"screen","cards":[{"card":1,"product":"coat","question":"会起球嘛","askers":1},{"card":2,"product":"coat","question":"这件衣服 放进洗衣机里用热水洗过以后会不…","askers":1}]}`,
+      `{"type":"handoff","card":1,"product":"coat","reason":"show_ended","askers":[{"viewer":"a","question":"会起球嘛"}]}`,
+      `{"type":"handoff","card":2,"product":"coat","reason":"show_ended","askers":[{"viewer":"d","question":"这件衣服\n放进洗衣机里用热水洗过以后会不会缩水变形嘛"}]}`,
+      empty_screen,
+    ],
+    show: show,
   )
 }
 
@@ -212,6 +270,50 @@ test "a minus sign counts before a Chinese numeral, and a dash at the end doesn'
   )
 }
 
+test "a minus sign counts before a formal numeral, but not across a cut or a product's name" {
+  expect_run(
+    [
+      `{"type":"feature","position_ms":0,"product":"coat"}`,
+      `{"type":"comment","viewer":"a","position_ms":1000,"text":"伍度能穿吗"}`,
+      `{"type":"comment","viewer":"b","position_ms":1000,"text":"-伍度能穿吗"}`,
+      `{"type":"comment","viewer":"c","position_ms":1000,"text":"多少钱？-，伍度能穿吗"}`,
+      `{"type":"comment","viewer":"d","position_ms":1000,"text":"-羊毛大衣伍度能穿吗"}`,
+    ],
+    [
+      empty_screen,
+      `{"type":"reply","card":3,"product":"coat","topic":"price","askers":1,"text":"羊毛大衣：399元"}`,
+      `{"type":"screen","cards":[{"card":1,"product":"coat","question":"伍度能穿吗","askers":3},{"card":2,"product":"coat","question":"-伍度能穿吗","askers":1}]}`,
+      `{"type":"handoff","card":1,"product":"coat","reason":"show_ended","askers":[{"viewer":"a","question":"伍度能穿吗"},{"viewer":"c","question":"多少钱？-，伍度能穿吗"},{"viewer":"d","question":"-羊毛大衣伍度能穿吗"}]}`,
+      `{"type":"handoff","card":2,"product":"coat","reason":"show_ended","askers":[{"viewer":"b","question":"-伍度能穿吗"}]}`,
+      empty_screen,
+    ],
+  )
+}
+
+test "each product that's named gets a card, and a comparison's order counts" {
+  show = Show { ..small_show, screen_cards: 2 }
+  expect_run(
+    [
+      `{"type":"feature","position_ms":0,"product":"coat"}`,
+      `{"type":"comment","viewer":"a","position_ms":1000,"text":"1号2号尺码准吗"}`,
+      `{"type":"comment","viewer":"b","position_ms":1000,"text":"2号比1号好吗"}`,
+      `{"type":"comment","viewer":"c","position_ms":1000,"text":"1号比2号好吗"}`,
+    ],
+    [
+      empty_screen,
+      `{"type":"screen","cards":[{"card":1,"product":"coat","topic":"size","question":"1号2号尺码准吗","askers":1},{"card":4,"product":"coat","question":"2号比1号好吗","askers":1}]}`,
+      `{"type":"handoff","card":1,"product":"coat","topic":"size","reason":"show_ended","askers":[{"viewer":"a","question":"1号2号尺码准吗"}]}`,
+      `{"type":"handoff","card":2,"product":"tea","topic":"size","reason":"show_ended","askers":[{"viewer":"a","question":"1号2号尺码准吗"}]}`,
+      `{"type":"handoff","card":3,"product":"tea","reason":"show_ended","askers":[{"viewer":"b","question":"2号比1号好吗"}]}`,
+      `{"type":"handoff","card":4,"product":"coat","reason":"show_ended","askers":[{"viewer":"b","question":"2号比1号好吗"}]}`,
+      `{"type":"handoff","card":5,"product":"coat","reason":"show_ended","askers":[{"viewer":"c","question":"1号比2号好吗"}]}`,
+      `{"type":"handoff","card":6,"product":"tea","reason":"show_ended","askers":[{"viewer":"c","question":"1号比2号好吗"}]}`,
+      empty_screen,
+    ],
+    show: show,
+  )
+}
+
 // ## The host's rows
 
 test "two questions in one comment each get a row with their own words" {
@@ -266,6 +368,25 @@ test "a row keeps its part after a merge, and a comment with no topic is shown w
       `{"type":"screen","cards":[{"card":4,"product":"coat","question":"孕妇可以穿吗","askers":1},{"card":5,"product":"coat","question":"我160斤，能穿吗","askers":1}]}`,
       `{"type":"handoff","card":4,"product":"coat","reason":"show_ended","askers":[{"viewer":"b","question":"多少钱 孕妇可以穿吗"}]}`,
       `{"type":"handoff","card":5,"product":"coat","reason":"show_ended","askers":[{"viewer":"c","question":"我160斤，能穿吗"}]}`,
+      empty_screen,
+    ],
+  )
+}
+
+test "a part that's merged into a topic gets a row with the whole comment" {
+  expect_run(
+    [
+      `{"type":"feature","position_ms":0,"product":"coat"}`,
+      `{"type":"comment","viewer":"a","position_ms":1000,"text":"尺码偏大吗"}`,
+      `{"type":"answered","card":1}`,
+      `{"type":"comment","viewer":"b","position_ms":1000,"text":"多少钱？160斤能穿吗"}`,
+      `{"type":"merge","card":3,"into":1}`,
+    ],
+    [
+      empty_screen,
+      `{"type":"reply","card":2,"product":"coat","topic":"price","askers":1,"text":"羊毛大衣：399元"}`,
+      `{"type":"screen","cards":[{"card":4,"product":"coat","topic":"size","question":"多少钱？160斤能穿吗","askers":1}]}`,
+      `{"type":"handoff","card":4,"product":"coat","topic":"size","reason":"show_ended","askers":[{"viewer":"b","question":"多少钱？160斤能穿吗"}]}`,
       empty_screen,
     ],
   )
@@ -354,6 +475,24 @@ test "a blank in the show file leaves the question to the host, until an answer 
       empty_screen,
     ],
     show: show,
+  )
+}
+
+test "a product that the show file lacks goes to the host, and a listed one can still be named" {
+  expect_run(
+    [
+      `{"type":"feature","position_ms":0,"product":"hat"}`,
+      `{"type":"comment","viewer":"a","position_ms":1000,"text":"多少钱"}`,
+      `{"type":"comment","viewer":"b","position_ms":1000,"text":"1号多少钱"}`,
+    ],
+    [
+      empty_screen,
+      `{"type":"reply","card":2,"product":"coat","topic":"price","askers":1,"text":"羊毛大衣：399元"}`,
+      `{"type":"screen","cards":[{"card":1,"product":"hat","topic":"price","question":"多少钱","askers":1}]}`,
+      `{"type":"handoff","card":1,"product":"hat","topic":"price","reason":"show_ended","askers":[{"viewer":"a","question":"多少钱"}]}`,
+      empty_screen,
+    ],
+    ["line 1: the show has no product hat"],
   )
 }
 
@@ -592,6 +731,25 @@ test "a blank text withdraws the answer, and announces nothing" {
       `{"type":"screen","cards":[{"card":1,"product":"coat","topic":"price","question":"多少钱","askers":1}]}`,
       `{"type":"handoff","card":1,"product":"coat","topic":"price","reason":"show_ended","askers":[{"viewer":"a","question":"多少钱"}]}`,
       empty_screen,
+    ],
+  )
+}
+
+test "a correction goes last in line, a withdrawal drops out, and the same text stays" {
+  expect_run(
+    [
+      `{"type":"feature","position_ms":0,"product":"coat"}`,
+      `{"type":"fact","product":"coat","topic":"price","text":"359元","announce":true}`,
+      `{"type":"fact","product":"coat","topic":"size","text":"S到XL","announce":true}`,
+      `{"type":"fact","product":"tea","topic":"price","text":"99元","announce":true}`,
+      `{"type":"fact","product":"coat","topic":"price","text":"339元","announce":true}`,
+      `{"type":"fact","product":"coat","topic":"size","text":""}`,
+      `{"type":"fact","product":"tea","topic":"price","text":"99元"}`,
+    ],
+    [
+      empty_screen,
+      `{"type":"reply","product":"tea","topic":"price","askers":0,"text":"西湖龙井：99元"}`,
+      `{"type":"reply","product":"coat","topic":"price","askers":0,"text":"羊毛大衣：339元"}`,
     ],
   )
 }
