@@ -1,4 +1,5 @@
-// These tests run the real main on a simulated machine.
+// These tests run the real main on a simulated machine. The runs whose whole output is given
+// are in whole_runs.tests.
 import json
 import server/scenarios {
   CommandResult, FakeResponse, HostProcess, PeerRequest, PeerResponse, Peers, peer_address,
@@ -24,6 +25,13 @@ Warehouse is Peers {
 with scenarios
 with Peers = Warehouse {}
 
+pub const empty_screen = `{"type":"screen","cards":[]}`
+
+pub const no_service_notice =
+  "question-cards: STOCK_URL isn't set, so stock questions go to the host\n"
+
+// ## Driving the worker
+
 fn with_studio(scene: fn()) {
   variables: [Str] = ["STOCK_URL={peer_address("stock")}"]
   scenarios.run(
@@ -39,7 +47,64 @@ pub fn without_stock_service(scene: fn()) {
   scenarios.run(main, autostart: false, files: [("show.json", show_file)], scene)
 }
 
-pub const empty_screen = `{"type":"screen","cards":[]}`
+fn start_with(show: Show) -> HostProcess {
+  write_file("other.json", json.encode(show))
+  start_command("other.json")
+}
+
+fn lines_of(events: [Event]) -> Text { events.map(event => "{json.encode(event)}\n").join("") }
+
+fn type_events(worker: HostProcess, events: [Event]) { worker.type_text(lines_of(events)) }
+
+// ## Reading what it wrote
+
+fn printed(worker: HostProcess) -> List<Message> {
+  worker.stdout().lines().map(line => json.decode<Message>(line))
+}
+
+fn replies(worker: HostProcess) -> List<Reply> {
+  printed(worker).filter_map(message => if message is :reply(each) { each } else { none })
+}
+
+fn handoffs_in(messages: [Message]) -> List<Handoff> {
+  messages.filter_map(message => if message is :handoff(each) { each } else { none })
+}
+
+fn handoffs(worker: HostProcess) -> List<Handoff> { handoffs_in(printed(worker)) }
+
+fn rescued(worker: HostProcess) -> List<Handoff> {
+  handoffs_in(worker.stderr().lines().filter_map(line => json.try_decode<Message>(line)))
+}
+
+fn shows(message: Message, topic: Str) -> Bool {
+  message is :screen(view) and view.cards.any(row => row.topic == topic)
+}
+
+// Returns each reply that's printed before the worker ends, with when it was first seen.
+fn watch_replies(worker: HostProcess) -> List<(Reply, Moment)> {
+  var seen = List<(Reply, Moment)>()
+  loop {
+    has_ended = worker.wait_for_exit(250ms) is not none
+    for reply in replies(worker)[seen.size..] { seen.push((reply, Clock.now())) }
+    if has_ended { return seen }
+  }
+}
+
+// A reply may go out between two viewers' comments, so this adds up each subject's cards.
+fn askers_served(worker: HostProcess) -> List<Int> {
+  var served = Map<(Text?, Text?), Int>()
+  for reply in replies(worker) {
+    served.get_or_insert((reply.product, reply.topic), 0) += reply.askers
+  }
+
+  for handoff in handoffs(worker) + rescued(worker) {
+    served.get_or_insert((handoff.product, handoff.topic), 0) += handoff.askers.size
+  }
+
+  served.values()
+}
+
+// ## Starting
 
 test "a show file that's missing or wrong is refused" {
   with_studio(() => {
@@ -57,172 +122,12 @@ test "a show file that's missing or wrong is refused" {
   })
 }
 
-fn lines_of(events: [Event]) -> Text { events.map(event => "{json.encode(event)}\n").join("") }
-
-test "support gets each unanswered card with its askers" {
-  input = [
-    `{"type":"feature","product":"coat","position_ms":0}`,
-    `{"type":"feature","product":"tea","position_ms":60000}`,
-    `{"type":"comment","viewer":"ann","position_ms":55000,"text":"尺码准吗"}`,
-    `{"type":"comment","viewer":"bo","position_ms":61000,"text":"1号有XL吗"}`,
-    `{"type":"comment","viewer":"ann","position_ms":56000,"text":"尺码！"}`,
-    `{"type":"comment","viewer":"cy","position_ms":61000,"text":"苦不苦？"}`,
-  ]
-  with_studio(() => {
-    run = run_command("show.json", input: input.join("\n"))
-    expect run.exit_code == 0
-    expect run.stdout.lines().filter(line => line.contains("handoff")) == [
-      `{"type":"handoff","card":1,"product":"coat","topic":"size","reason":"show_ended","askers":[{"viewer":"ann","question":"尺码准吗","later":["尺码！"]},{"viewer":"bo","question":"1号有XL吗"}]}`,
-      `{"type":"handoff","card":2,"product":"tea","reason":"show_ended","askers":[{"viewer":"cy","question":"苦不苦？"}]}`,
-    ]
-  })
-}
-
-test "support gets a viewer's later words on a topic" {
-  input = lines_of([comment("ann", 1, "尺码偏大吗"), comment("ann", 2, "XL的袖子多长")])
-  with_studio(() => {
-    expect run_command("show.json", input: input).stdout
-      .contains(`"askers":[{"viewer":"ann","question":"尺码偏大吗","later":["XL的袖子多长"]}]`)
-  })
-}
-
-test "a bad line is reported, and the show goes on" {
-  bad_line = each(
-    "not json",
-    `{"type":"dance"}`,
-    `{"type":"comment","viewer":"bo","position_ms":-1,"text":"尺码"}`,
-    `{"type":"comment","viewer":"","position_ms":1,"text":"尺码"}`,
-  )
-  input = "{lines_of([feature("coat", 0)])}\n{bad_line}\n{lines_of([comment("ann", 5, "尺码")])}"
-  with_studio(() => {
-    run = run_command("show.json", input: input)
-    expect run.exit_code == 1 and run.stderr.starts_with("question-cards: skipped line 3: ")
-    expect run.stdout.contains(
-      `"product":"coat","topic":"size","reason":"show_ended","askers":[{"viewer":"ann","question":"尺码"}]`
-    )
-  })
-}
-
-test "a position with a fraction is rounded down" {
-  input = [
-    `{"type":"feature","position_ms":0,"product":"coat"}`,
-    `{"type":"feature","position_ms":60000.5,"product":"tea"}`,
-    `{"type":"comment","viewer":"ann","position_ms":60000.25,"text":"尺码"}`,
-    `{"type":"comment","viewer":"bo","position_ms":59999.9,"text":"尺码"}`,
-  ]
-  with_studio(() => {
-    worker = start_command("show.json")
-    worker.type_text(input.join("\n"))
-    worker.close_input()
-    expect worker.wait_for_exit(1s) == 0
-    expect handoffs(worker).map(handoff => (handoff.product, handoff.askers[0].viewer))
-      == [("tea", "ann"), ("coat", "bo")]
-  })
-}
-
-test "the line after a bad one is read, even if it comes with the end of the input" {
-  input = "{"not json\n".repeat(3)}{json.encode(comment("ann", 5, "尺码"))}"
-  with_studio(() => {
-    run = run_command("show.json", input: input)
-    expect run.stderr.lines().size == 3 and run.stdout.contains(`"viewer":"ann"`)
-  })
-}
-
-fn start_with(show: Show) -> HostProcess {
-  write_file("other.json", json.encode(show))
-  start_command("other.json")
-}
-
-fn type_events(worker: HostProcess, events: [Event]) { worker.type_text(lines_of(events)) }
-
-fn printed(worker: HostProcess) -> List<Message> {
-  worker.stdout().lines().map(line => json.decode<Message>(line))
-}
-
-fn handoffs(worker: HostProcess) -> List<Handoff> { handoffs_in(printed(worker)) }
-
-fn rescued(worker: HostProcess) -> List<Handoff> {
-  handoffs_in(worker.stderr().lines().filter_map(line => json.try_decode<Message>(line)))
-}
-
-fn handoffs_in(messages: [Message]) -> List<Handoff> {
-  messages.filter_map(message => if message is :handoff(each) { each } else { none })
-}
-
-test "a product that the show file lacks is reported, and keeps its viewers' questions" {
-  with_studio(() => {
-    worker = start_command("show.json")
-    type_events(worker, [
-      feature("coat", 0),
-      feature("hat", 1000),
-      feature("hat", 1000),
-      comment("ann", 999, "多少钱"),
-      comment("bo", 1000, "多少钱，有货吗"),
-    ])
-    wait(5s)
-    worker.close_input()
-    expect worker.wait_for_exit(1s) == 1
-    expect worker.stderr() == "question-cards: line 2: the show has no product hat\n"
-    expect replies(worker).map(reply => (reply.product, reply.askers)) == [("coat", 1)]
-    expect printed(worker).any(message => shows(message, "price") and shows(message, "stock"))
-    expect handoffs(worker).map(handoff => (handoff.product, handoff.topic))
-      == [("hat", "price"), ("hat", "stock")]
-    expect Peers.calls.is_empty()
-  })
-}
-
-test "a card expires on time while the feed is silent" {
-  with_studio(() => {
-    worker = start_command("show.json")
-    type_events(worker, [feature("coat", 0), comment("ann", 5, "尺码"), feature("tea", 9000)])
-    wait(29s)
-    expect handoffs(worker).is_empty()
-    wait(2s)
-    expect handoffs(worker).map(handoff => handoff.reason) == [:expired]
-  })
-}
-
-test "cards that expire together all reach support" {
-  with_studio(() => {
-    worker = start_command("show.json")
-    type_events(worker, [feature("coat", 0)])
-    for number in 0..30 {
-      type_events(worker, [comment("v{number}", 5, "{number}斤能穿吗")])
-    }
-
-    type_events(worker, [feature("tea", 9000)])
-    wait(31s)
-    expect handoffs(worker).map(handoff => handoff.askers.map(asker => asker.viewer))
-      == List.filled_by(30, number => List.filled(1, "v{number}"))
-  })
-}
-
-test "a line may arrive in pieces, with a pause inside a character" {
-  line = lines_of([comment("ann", 5, "尺码")])
-  with_studio(() => {
-    worker = start_command("show.json")
-    worker.type_bytes(line.bytes[..line.size - 5])
-    wait(1s)
-    worker.type_bytes(line.bytes[line.size - 5..])
-    worker.close_input()
-    expect worker.wait_for_exit(1s) == 0
-    expect handoffs(worker).map(handoff => handoff.topic) == ["size"]
-  })
-}
-
-test "the host sees a card, and answers it" {
-  with_studio(() => {
-    worker = start_command("show.json")
-    type_events(worker, [feature("coat", 0), comment("ann", 5, "尺码准吗")])
-    wait(1s)
-    worker.type_text(`{"type":"answered","card":1}`)
-    worker.close_input()
-    expect worker.wait_for_exit(1s) == 0
-    expect worker.stdout().lines() == [
-      empty_screen,
-      `{"type":"screen","cards":[{"card":1,"product":"coat","topic":"size","question":"尺码准吗","askers":1}]}`,
-      `{"type":"screen","cards":[]}`,
-    ]
+test "the worker doesn't start with a STOCK_URL that's wrong" {
+  variables: [Str] = ["STOCK_URL=warehouse"]
+  files = [("show.json", show_file)]
+  scenarios.run(main, autostart: false, settings: variables, files: files, () => {
+    run = run_command("show.json")
+    expect run.exit_code == 2 and run.stdout.is_empty() and run.stderr.contains("STOCK_URL")
   })
 }
 
@@ -252,9 +157,188 @@ test "whatever a run reads, it first clears the screen, and that delays no card"
   })
 }
 
-fn replies(worker: HostProcess) -> List<Reply> {
-  printed(worker).filter_map(message => if message is :reply(each) { each } else { none })
+// ## Reading the feed
+
+test "a line may arrive in pieces, with a pause inside a character" {
+  line = lines_of([comment("ann", 5, "尺码")])
+  with_studio(() => {
+    worker = start_command("show.json")
+    worker.type_bytes(line.bytes[..line.size - 5])
+    wait(1s)
+    worker.type_bytes(line.bytes[line.size - 5..])
+    worker.close_input()
+    expect worker.wait_for_exit(1s) == 0
+    expect handoffs(worker).map(handoff => handoff.topic) == ["size"]
+  })
 }
+
+test "a position with a fraction is rounded down" {
+  input = [
+    `{"type":"feature","position_ms":0,"product":"coat"}`,
+    `{"type":"feature","position_ms":60000.5,"product":"tea"}`,
+    `{"type":"comment","viewer":"ann","position_ms":60000.25,"text":"尺码"}`,
+    `{"type":"comment","viewer":"bo","position_ms":59999.9,"text":"尺码"}`,
+  ]
+  with_studio(() => {
+    worker = start_command("show.json")
+    worker.type_text(input.join("\n"))
+    worker.close_input()
+    expect worker.wait_for_exit(1s) == 0
+    expect handoffs(worker).map(handoff => (handoff.product, handoff.askers[0].viewer))
+      == [("tea", "ann"), ("coat", "bo")]
+  })
+}
+
+test "a bad line is reported, and the show goes on" {
+  bad_line = each(
+    "not json",
+    `{"type":"dance"}`,
+    `{"type":"comment","viewer":"bo","position_ms":-1,"text":"尺码"}`,
+    `{"type":"comment","viewer":"","position_ms":1,"text":"尺码"}`,
+  )
+  input = "{lines_of([feature("coat", 0)])}\n{bad_line}\n{lines_of([comment("ann", 5, "尺码")])}"
+  with_studio(() => {
+    run = run_command("show.json", input: input)
+    expect run.exit_code == 1 and run.stderr.starts_with("question-cards: skipped line 3: ")
+    expect run.stdout.contains(
+      `"product":"coat","topic":"size","reason":"show_ended","askers":[{"viewer":"ann","question":"尺码"}]`
+    )
+  })
+}
+
+test "the line after a bad one is read, even if it comes with the end of the input" {
+  input = "{"not json\n".repeat(3)}{json.encode(comment("ann", 5, "尺码"))}"
+  with_studio(() => {
+    run = run_command("show.json", input: input)
+    expect run.stderr.lines().size == 3 and run.stdout.contains(`"viewer":"ann"`)
+  })
+}
+
+test "a product that the show file lacks is reported, and keeps its viewers' questions" {
+  with_studio(() => {
+    worker = start_command("show.json")
+    type_events(worker, [
+      feature("coat", 0),
+      feature("hat", 1000),
+      feature("hat", 1000),
+      comment("ann", 999, "多少钱"),
+      comment("bo", 1000, "多少钱，有货吗"),
+    ])
+    wait(5s)
+    worker.close_input()
+    expect worker.wait_for_exit(1s) == 1
+    expect worker.stderr() == "question-cards: line 2: the show has no product hat\n"
+    expect replies(worker).map(reply => (reply.product, reply.askers)) == [("coat", 1)]
+    expect printed(worker).any(message => shows(message, "price") and shows(message, "stock"))
+    expect handoffs(worker).map(handoff => (handoff.product, handoff.topic))
+      == [("hat", "price"), ("hat", "stock")]
+    expect Peers.calls.is_empty()
+  })
+}
+
+test "a fact that's refused is logged with its line number, and changes nothing" {
+  (refused, message) = each(
+    (`"product":"coat","topic":"price"`, "skipped line 3: "),
+    (`"product":"coat","topic":"price","text":null`, "skipped line 3: "),
+    (`"product":"coat","topic":"stock","text":"5件"`, "line 3: an answer about stock "),
+    (`"product":"coat","topic":"stock","text":""`, "line 3: an answer about stock "),
+    (`"product":"hat","topic":"price","text":"59元"`, "line 3: the show has no product hat"),
+    (`"product":"coat","topic":"color","text":"红"`, "line 3: the show has no topic color"),
+  )
+  asked = lines_of([feature("coat", 0), comment("ann", 5, "多少钱，有货吗")])
+  without_stock_service(() => {
+    run = run_command("show.json", input: "{asked}\{\"type\":\"fact\",{refused}\}\n")
+    expect run.exit_code == 1 and run.stderr.contains("question-cards: {message}")
+    expect run.stdout == run_command("show.json", input: asked).stdout
+  })
+}
+
+test "an answer whose text is null changes no answer, and one that isn't text is a bad line" {
+  (text, exit_code, askers) = each(("null", 0, 1), ("5", 1, 2))
+  input = [
+    lines_of([feature("coat", 0), comment("ann", 5, "多少钱")]),
+    "\{\"type\":\"answered\",\"card\":1,\"text\":{text}\}\n",
+    lines_of([comment("bo", 5, "多少钱")]),
+  ]
+  with_studio(() => {
+    run = run_command("show.json", input: input.join(""))
+    expect run.exit_code == exit_code
+    expect run.stdout.contains("\"askers\":{askers},\"text\":\"羊毛大衣：直播价399元\"")
+  })
+}
+
+// ## The host and support
+
+test "the host sees a card, and answers it" {
+  with_studio(() => {
+    worker = start_command("show.json")
+    type_events(worker, [feature("coat", 0), comment("ann", 5, "尺码准吗")])
+    wait(1s)
+    worker.type_text(`{"type":"answered","card":1}`)
+    worker.close_input()
+    expect worker.wait_for_exit(1s) == 0
+    expect worker.stdout().lines() == [
+      empty_screen,
+      `{"type":"screen","cards":[{"card":1,"product":"coat","topic":"size","question":"尺码准吗","askers":1}]}`,
+      `{"type":"screen","cards":[]}`,
+    ]
+  })
+}
+
+test "support gets each unanswered card with its askers" {
+  input = [
+    `{"type":"feature","product":"coat","position_ms":0}`,
+    `{"type":"feature","product":"tea","position_ms":60000}`,
+    `{"type":"comment","viewer":"ann","position_ms":55000,"text":"尺码准吗"}`,
+    `{"type":"comment","viewer":"bo","position_ms":61000,"text":"1号有XL吗"}`,
+    `{"type":"comment","viewer":"ann","position_ms":56000,"text":"尺码！"}`,
+    `{"type":"comment","viewer":"cy","position_ms":61000,"text":"苦不苦？"}`,
+  ]
+  with_studio(() => {
+    run = run_command("show.json", input: input.join("\n"))
+    expect run.exit_code == 0
+    expect run.stdout.lines().filter(line => line.contains("handoff")) == [
+      `{"type":"handoff","card":1,"product":"coat","topic":"size","reason":"show_ended","askers":[{"viewer":"ann","question":"尺码准吗","later":["尺码！"]},{"viewer":"bo","question":"1号有XL吗"}]}`,
+      `{"type":"handoff","card":2,"product":"tea","reason":"show_ended","askers":[{"viewer":"cy","question":"苦不苦？"}]}`,
+    ]
+  })
+}
+
+test "support gets a viewer's later words on a topic" {
+  input = lines_of([comment("ann", 1, "尺码偏大吗"), comment("ann", 2, "XL的袖子多长")])
+  with_studio(() => {
+    expect run_command("show.json", input: input).stdout
+      .contains(`"askers":[{"viewer":"ann","question":"尺码偏大吗","later":["XL的袖子多长"]}]`)
+  })
+}
+
+test "a card expires on time while the feed is silent" {
+  with_studio(() => {
+    worker = start_command("show.json")
+    type_events(worker, [feature("coat", 0), comment("ann", 5, "尺码"), feature("tea", 9000)])
+    wait(29s)
+    expect handoffs(worker).is_empty()
+    wait(2s)
+    expect handoffs(worker).map(handoff => handoff.reason) == [:expired]
+  })
+}
+
+test "cards that expire together all reach support" {
+  with_studio(() => {
+    worker = start_command("show.json")
+    type_events(worker, [feature("coat", 0)])
+    for number in 0..30 {
+      type_events(worker, [comment("v{number}", 5, "{number}斤能穿吗")])
+    }
+
+    type_events(worker, [feature("tea", 9000)])
+    wait(31s)
+    expect handoffs(worker).map(handoff => handoff.askers.map(asker => asker.viewer))
+      == List.filled_by(30, number => List.filled(1, "v{number}"))
+  })
+}
+
+// ## The last replies
 
 test "the last replies keep their pace after the feed ends" {
   with_studio(() => {
@@ -328,39 +412,7 @@ test "announcements go on after the feed ends, even once the cards have gone to 
   })
 }
 
-test "a fact that's refused is logged with its line number, and changes nothing" {
-  (refused, message) = each(
-    (`"product":"coat","topic":"price"`, "skipped line 3: "),
-    (`"product":"coat","topic":"price","text":null`, "skipped line 3: "),
-    (`"product":"coat","topic":"stock","text":"5件"`, "line 3: an answer about stock "),
-    (`"product":"coat","topic":"stock","text":""`, "line 3: an answer about stock "),
-    (`"product":"hat","topic":"price","text":"59元"`, "line 3: the show has no product hat"),
-    (`"product":"coat","topic":"color","text":"红"`, "line 3: the show has no topic color"),
-  )
-  asked = lines_of([feature("coat", 0), comment("ann", 5, "多少钱，有货吗")])
-  without_stock_service(() => {
-    run = run_command("show.json", input: "{asked}\{\"type\":\"fact\",{refused}\}\n")
-    expect run.exit_code == 1 and run.stderr.contains("question-cards: {message}")
-    expect run.stdout == run_command("show.json", input: asked).stdout
-  })
-}
-
-test "an answer whose text is null changes no answer, and one that isn't text is a bad line" {
-  (text, exit_code, askers) = each(("null", 0, 1), ("5", 1, 2))
-  input = [
-    lines_of([feature("coat", 0), comment("ann", 5, "多少钱")]),
-    "\{\"type\":\"answered\",\"card\":1,\"text\":{text}\}\n",
-    lines_of([comment("bo", 5, "多少钱")]),
-  ]
-  with_studio(() => {
-    run = run_command("show.json", input: input.join(""))
-    expect run.exit_code == exit_code
-    expect run.stdout.contains("\"askers\":{askers},\"text\":\"羊毛大衣：直播价399元\"")
-  })
-}
-
-pub const no_service_notice =
-  "question-cards: STOCK_URL isn't set, so stock questions go to the host\n"
+// ## Stock
 
 test "with no stock service, the host gets the stock questions, and nothing waits for one" {
   without_stock_service(() => {
@@ -376,15 +428,6 @@ test "with no stock service, the host gets the stock questions, and nothing wait
     expect replies(worker).map(reply => reply.topic) == ["price"]
     expect handoffs(worker).map(handoff => handoff.topic) == ["stock", "stock"]
     expect worker.stderr() == no_service_notice
-  })
-}
-
-test "the worker doesn't start with a STOCK_URL that's wrong" {
-  variables: [Str] = ["STOCK_URL=warehouse"]
-  files = [("show.json", show_file)]
-  scenarios.run(main, autostart: false, settings: variables, files: files, () => {
-    run = run_command("show.json")
-    expect run.exit_code == 2 and run.stdout.is_empty() and run.stderr.contains("STOCK_URL")
   })
 }
 
@@ -482,10 +525,6 @@ test "a broken stock service holds up nothing else, and is used again when it re
   })
 }
 
-fn shows(message: Message, topic: Str) -> Bool {
-  message is :screen(view) and view.cards.any(row => row.topic == topic)
-}
-
 // Each count is only fresh between two turns, and the other replies take every turn.
 test "in a busy show, the host sees a stock question whose counts all miss their turn" {
   var show = sample_show()
@@ -528,6 +567,8 @@ test "a stock card that the host has been shown still gets its count after the f
     expect handoffs(worker).is_empty()
   })
 }
+
+// ## Signals and a broken output
 
 test "a signal passes every open card to support, even in the middle of a stock check" {
   has_feed_ended = each(false, true)
@@ -574,15 +615,7 @@ test "a handoff on standard error is still JSON, whatever its asker's name holds
   })
 }
 
-// Returns each reply that's printed before the worker ends, with when it was first seen.
-fn watch_replies(worker: HostProcess) -> List<(Reply, Moment)> {
-  var seen = List<(Reply, Moment)>()
-  loop {
-    has_ended = worker.wait_for_exit(250ms) is not none
-    for reply in replies(worker)[seen.size..] { seen.push((reply, Clock.now())) }
-    if has_ended { return seen }
-  }
-}
+// ## Simulated faults
 
 // Two viewers ask nine questions each, and the feed ends.
 fn play_rush() -> (HostProcess, List<(Reply, Moment)>) {
@@ -596,18 +629,20 @@ fn play_rush() -> (HostProcess, List<(Reply, Moment)>) {
   (worker, watch_replies(worker))
 }
 
-// A reply may go out between two viewers' comments, so this adds up each subject's cards.
-fn askers_served(worker: HostProcess) -> List<Int> {
-  var served = Map<(Text?, Text?), Int>()
-  for reply in replies(worker) {
-    served.get_or_insert((reply.product, reply.topic), 0) += reply.askers
-  }
-
-  for handoff in handoffs(worker) + rescued(worker) {
-    served.get_or_insert((handoff.product, handoff.topic), 0) += handoff.askers.size
-  }
-
-  served.values()
+// One viewer waits for stock, and another for an answer that the studio then announces.
+fn play_announcements() -> HostProcess {
+  worker = start_command("show.json")
+  type_events(worker, [
+    feature("coat", 0),
+    announcement("tea", "price", "99元"),
+    comment("ann", 5, "有货吗"),
+    comment("bo", 5, "尺码"),
+  ])
+  wait(1s)
+  type_events(worker, [announcement("coat", "size", "尺码标准")])
+  worker.close_input()
+  _ = watch_replies(worker)
+  worker
 }
 
 test "whatever fails, no stock answer is stale and nobody is served twice" {
@@ -632,22 +667,6 @@ test "whatever the stock service and the network do, every question is served" {
     (worker, _) = simulate(except: [:crash, :power_loss, :error], play_rush)
     expect askers_served(worker) == List.filled(9, 2)
   })
-}
-
-// One viewer waits for stock, and another for an answer that the studio then announces.
-fn play_announcements() -> HostProcess {
-  worker = start_command("show.json")
-  type_events(worker, [
-    feature("coat", 0),
-    announcement("tea", "price", "99元"),
-    comment("ann", 5, "有货吗"),
-    comment("bo", 5, "尺码"),
-  ])
-  wait(1s)
-  type_events(worker, [announcement("coat", "size", "尺码标准")])
-  worker.close_input()
-  _ = watch_replies(worker)
-  worker
 }
 
 test "whatever the stock service and the network do, each announcement is written once" {
