@@ -6,10 +6,36 @@ import ./samples {
 }
 import ./stock { Level }
 
-fn desk_with_coat(start: MonotonicTime) -> Desk {
+pub fn desk_with_coat(start: MonotonicTime) -> Desk {
   var desk = Desk.new(sample_show())
   desk.handle(feature("coat", 0), start)
   desk
+}
+
+fn Desk.ask(edit self, viewers: Str, text: Text, now: MonotonicTime) {
+  for viewer in viewers.words() { @handle(comment(viewer, 5, text), now) }
+}
+
+fn Desk.try_event(edit self, event: Event, now: MonotonicTime) -> Refusal? {
+  @handle(event, now) catch refusal { return refusal }
+  none
+}
+
+// Makes the one check that's due, which is answered after `delay`.
+fn Desk.check_stock(edit self, now: MonotonicTime, delay: Duration, available: Int?) {
+  [check] = @start_checks(now) else panic("one check is due")
+  level = available.map(units => Level { available: units, valid_for_ms: none })
+  @record_check(Checked { check, level }, now + delay)
+}
+
+fn Desk.send_reply(edit self, now: MonotonicTime) -> Text? {
+  draft = try @next_reply(now)
+  @mark_sent(draft, now)
+  "{draft.reply.text} {draft.reply.askers}"
+}
+
+fn Desk.rows(edit self, now: MonotonicTime) -> List<Text>? {
+  (try @redraw(now)).cards.map(row => "{row.question} {row.askers}")
 }
 
 fn Desk.expired_askers(edit self, now: MonotonicTime) -> List<List<Text>> {
@@ -62,14 +88,6 @@ test "a question about a product that's long gone still reaches support" {
 }
 
 // ## The host's screen
-
-fn Desk.ask(edit self, viewers: Str, text: Text, now: MonotonicTime) {
-  for viewer in viewers.words() { @handle(comment(viewer, 5, text), now) }
-}
-
-fn Desk.rows(edit self, now: MonotonicTime) -> List<Text>? {
-  (try @redraw(now)).cards.map(row => "{row.question} {row.askers}")
-}
 
 test "the screen has the product on air first, then the most askers, then the oldest card" {
   start = Clock.monotonic()
@@ -253,12 +271,6 @@ test "support gets each viewer once, with all that they said on a topic, once an
 
 // ## Replies
 
-fn Desk.send_reply(edit self, now: MonotonicTime) -> Text? {
-  draft = try @next_reply(now)
-  @mark_sent(draft, now)
-  "{draft.reply.text} {draft.reply.askers}"
-}
-
 test "known facts are answered in turn, the most asked first, and never reach the host" {
   start = Clock.monotonic()
   var desk = desk_with_coat(start)
@@ -421,11 +433,6 @@ test "a text that can't be saved is refused, and its card still closes" {
   desk.ask("bo", asked, start)
   expect desk.send_reply(start) is none
   expect desk.close().map(handoff => handoff.card) == [2]
-}
-
-fn Desk.try_event(edit self, event: Event, now: MonotonicTime) -> Refusal? {
-  @handle(event, now) catch refusal { return refusal }
-  none
 }
 
 test "a text for a number that hasn't been given isn't kept for the card that gets it" {
@@ -614,13 +621,6 @@ test "a merge is refused before it's ignored" {
 }
 
 // ## Stock
-
-// Makes the one check that's due, which is answered after `delay`.
-fn Desk.check_stock(edit self, now: MonotonicTime, delay: Duration, available: Int?) {
-  [check] = @start_checks(now) else panic("one check is due")
-  level = available.map(units => Level { available: units, valid_for_ms: none })
-  @record_check(Checked { check, level }, now + delay)
-}
 
 test "a stock answer that expires while it waits for its turn is checked again" {
   start = Clock.monotonic()

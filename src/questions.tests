@@ -1,20 +1,22 @@
 import ./samples { sample_show }
 import ./show { Product }
 
-fn Classifier.subjects(self, comment: Comment, timeline: Timeline) -> List<Subject> {
-  @questions(comment, timeline).map(asked => asked.subject)
-}
-
 // The coat is in the picture from 1 s, and the tea from 60 s.
-fn subjects_at(position: Position, text: Str) -> List<Subject> {
+fn Classifier.subjects(self, text: Str, position: Position = 0) -> List<Subject> {
   var timeline = Timeline.new()
   timeline.feature("coat", 1000)
   timeline.feature("tea", 60_000)
-  Classifier.new(sample_show())
-    .subjects(Comment { viewer: "ann", position_ms: position, text }, timeline)
+  comment = Comment { viewer: "ann", position_ms: position, text }
+  @questions(comment, timeline).map(asked => asked.subject)
+}
+
+fn subjects_at(position: Position, text: Str) -> List<Subject> {
+  Classifier.new(sample_show()).subjects(text, position)
 }
 
 fn topic(product: Text?, name: Str) -> Subject { Subject { product, about: :topic(name) } }
+
+fn worded(product: Text, wording: Str) -> Subject { Subject { product, about: :wording(wording) } }
 
 test "a question that names no product is about the one that its viewer saw" {
   expect subjects_at(59_999, "多少钱") == [topic("coat", "price")]
@@ -34,8 +36,6 @@ test "a comment can ask several questions" {
     topic("tea", "stock"),
   ]
 }
-
-fn worded(product: Text, wording: Str) -> Subject { Subject { product, about: :wording(wording) } }
 
 test "a question on no topic isn't lost behind one on a topic" {
   expect subjects_at(1000, "多少钱？会起球吗？")
@@ -109,8 +109,7 @@ test "a number with any minus sign is one question, and the plain number is anot
     abouts = (minus_signs + [""]).map(sign => {
       gap = if sign == "" { "" } else { between }
       text = "{opening}{sign}{gap}{number}度能穿吗"
-      comment = Comment { viewer: "ann", position_ms: 0, text }
-      (classifier.subjects(comment, Timeline.new()).last() else panic("it's a question")).about
+      (classifier.subjects(text).last() else panic("it's a question")).about
     })
 
     expect abouts[..minus_signs.size].all(about => about == abouts[0])
@@ -162,8 +161,7 @@ test "the same number or comparison, written another way, shares its card" {
 test "the show's own question words replace the usual ones, in any case or width" {
   classifier = Classifier.new(Show { ..sample_show(), question_words: ["ＨＯＷ"] })
   (text, questions) = each(("How warm", 1), ("暖和吗", 0))
-  comment = Comment { viewer: "ann", position_ms: 0, text }
-  expect classifier.subjects(comment, Timeline.new()).size == questions
+  expect classifier.subjects(text).size == questions
 }
 
 test "naming the product doesn't make it another question" {
@@ -181,8 +179,7 @@ test "chatter asks nothing" {
 }
 
 fn is_question(show: Show, text: Text) -> Bool {
-  comment = Comment { viewer: "ann", position_ms: 0, text }
-  not Classifier.new(show).subjects(comment, Timeline.new()).is_empty()
+  not Classifier.new(show).subjects(text).is_empty()
 }
 
 fn show_selling(name: Text) -> Show {
@@ -339,9 +336,7 @@ test "it's never cut inside a keyword, but may be just after one" {
       ("多少钱,这你好{cut}帽子暖吗", "这暖吗"),
       ("多少钱哇{cut}暖吗", "暖吗"),
     ] {
-      comment = Comment { viewer: "ann", position_ms: 0, text }
-      expect Classifier.new(show).subjects(comment, Timeline.new())
-        == [topic("hat", "price"), worded("hat", wording)]
+      expect Classifier.new(show).subjects(text) == [topic("hat", "price"), worded("hat", wording)]
     }
   }
 }
@@ -366,11 +361,9 @@ test "no question is lost because it follows 多少钱？, however it's punctuat
   for text in pairs.flat_map(a => pairs.map(b => "{a}{b}")) {
     // Any stops at the start would be part of the first question, as in "多少钱？？".
     question = unicode.split_prefix_where(text, char => char is '？' | '，' | ' ').1
-    alone = Comment { viewer: "ann", position_ms: 0, text: question }
     if (question.contains("起球") or question.contains("3"))
-        and not classifier.subjects(alone, Timeline.new()).is_empty() {
-      second = Comment { ..alone, text: "多少钱？{text}" }
-      expect classifier.subjects(second, Timeline.new()).any(subject => subject.topic() is none)
+        and not classifier.subjects(question).is_empty() {
+      expect classifier.subjects("多少钱？{text}").any(subject => subject.topic() is none)
     }
   }
 }

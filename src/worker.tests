@@ -1,6 +1,7 @@
 // These tests write to a reader that stalls, which a simulated machine can't do.
+import ./desk { desk_with_coat }
 import ./output { Lost }
-import ./samples { announcement, comment, feature, sample_show }
+import ./samples { announcement, comment }
 import ./stock { Level }
 
 // It takes this long to make room for each line.
@@ -14,13 +15,10 @@ SlowReader is Stdout {
   }
 }
 
-fn Desk.ask(edit self, text: Text) { @handle(comment("ann", 5, text), Clock.monotonic()) }
-
 // Any stock that's asked about has just been counted.
 fn desk_asked(text: Text) -> Desk {
-  var desk = Desk.new(sample_show())
-  desk.handle(feature("coat", 0), Clock.monotonic())
-  desk.ask(text)
+  var desk = desk_with_coat(Clock.monotonic())
+  desk.handle(comment("ann", 5, text), Clock.monotonic())
   for check in desk.start_checks(Clock.monotonic()) {
     level = Level { available: 7, valid_for_ms: none }
     desk.record_check(Checked { check, level }, Clock.monotonic())
