@@ -1,14 +1,12 @@
 #!/usr/bin/env python3
 """Plays a whole show at once: 500,000 comments from 20,000 delayed viewers, on 200 products."""
 import collections
-import json
 import random
-import subprocess
 import sys
 import time
 
 sys.dont_write_bytecode = True
-from harness import line, start_stock_service, start_worker
+from harness import line, run_worker, start_stock_service
 
 PRODUCTS, VIEWERS, COMMENTS_EACH, SLOT_MS = 200, 20_000, 2_500, 60_000
 TOPICS = {"price": "多少钱", "stock": "有货吗", "size": "尺码"}
@@ -41,10 +39,8 @@ with open("feed", "wb") as feed:
 
 url, _ = start_stock_service(delay=0.5)
 started = time.monotonic()
-worker = start_worker(show, url, stdin=open("feed"), stdout=subprocess.PIPE)
-messages = [json.loads(each) for each in worker.communicate(timeout=120)[0].splitlines()]
+messages = run_worker(show, url, stdin=open("feed"))
 seconds = time.monotonic() - started
-assert worker.returncode == 0
 
 handed, replied = collections.defaultdict(set), collections.Counter()
 for message in messages:

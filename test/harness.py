@@ -39,5 +39,13 @@ def start_worker(show, stock_url, **streams):
     return subprocess.Popen([os.environ["PROGRAM"], "show.json"], env=environment, **streams)
 
 
+def run_worker(show, stock_url, stdin=subprocess.PIPE, piped=None, timeout=120):
+    """Runs it on a file, or on the `piped` bytes. Expects exit code 0, and returns its messages."""
+    worker = start_worker(show, stock_url, stdin=stdin, stdout=subprocess.PIPE)
+    output, _ = worker.communicate(piped, timeout=timeout)
+    assert worker.returncode == 0
+    return [json.loads(each) for each in output.splitlines()]
+
+
 def line(kind, **fields):
     return json.dumps({"type": kind, **fields}, ensure_ascii=False).encode() + b"\n"

@@ -1,11 +1,9 @@
 #!/usr/bin/env python3
 """Asks one comment of 1 MB, whose last part of 40,000 has to be found again as it was typed."""
-import json
-import subprocess
 import sys
 
 sys.dont_write_bytecode = True
-from harness import line, start_stock_service, start_worker
+from harness import line, run_worker, start_stock_service
 
 show = {
     "products": [{"id": "coat", "name": "大衣", "facts": {"price": "399元"}}],
@@ -15,9 +13,7 @@ text = "多少钱？" + "－ ５度大衣能穿吗？" * 40_000 + " 是Ｖ领的
 feed = line("comment", viewer="ann", position_ms=0, text=text)
 
 url, _ = start_stock_service(delay=0)
-worker = start_worker(show, url, stdin=subprocess.PIPE, stdout=subprocess.PIPE)
-messages = [json.loads(each) for each in worker.communicate(feed, timeout=30)[0].splitlines()]
-assert worker.returncode == 0
+messages = run_worker(show, url, piped=feed, timeout=30)
 
 rows = [row["question"] for message in messages for row in message.get("cards", [])]
 assert rows == ["－ ５度大衣能穿吗？", "是Ｖ领的吗"], rows
