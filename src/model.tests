@@ -33,6 +33,10 @@ table Theme | words: Str {
 
 fn Theme.is_topic(self) -> Bool { self is :price | :shipping | :stock | :size }
 
+fn Theme.topic(self) -> Text? {
+  if @is_topic() { @name } else { none }
+}
+
 table Span | seconds: Int {
   instant  | 0
   second   | 1
@@ -89,6 +93,9 @@ data Note {
   off_air_since: Int?,
 }
 
+// A reply. An announcement that nobody is waiting for has no note.
+data Post { item: Item?, theme: Theme, note: Note? }
+
 data Model {
   rules: Rules,
   pictures: List<Item?> = [none],    // what was on air in each second so far
@@ -102,7 +109,7 @@ data Model {
     (:tea, :price, "128元一罐"),
   ],
   announced: List<(Item?, Theme, Text)> = [],  // those that are still to be sent
-  replies: List<(Note, Int)> = [],  // with when it was sent
+  replies: List<(Post, Int)> = [],  // with when it was sent
   stock: List<(Item, Int?)> = [],  // each answer, with when it was asked for, or none if it failed
 }
 
@@ -208,9 +215,8 @@ fn Model.screen_order(self) -> List<Note> {
     + most_asked.filter(note => note.item != @on_air())
 }
 
-fn Model.text_for(self, note: Note) -> Text? {
-  (_, _, text) =
-    try @texts.last_where(((item, theme, _)) => item == note.item and theme == note.theme)
+fn Model.text_for(self, item: Item?, theme: Theme) -> Text? {
+  (_, _, text) = try @texts.last_where(each => each.0 == item and each.1 == theme)
   if text == " " { none } else { text }
 }
 
@@ -222,43 +228,31 @@ fn Model.is_repeat(self, item: Item?, theme: Theme) -> Bool {
   })
 }
 
-fn Model.announced_text(self, note: Note) -> Text? {
-  (try @announced.first_where(((item, theme, _)) => item == note.item and theme == note.theme)).2
+fn Model.announced_text(self, item: Item?, theme: Theme) -> Text? {
+  (try @announced.first_where(each => each.0 == item and each.1 == theme)).2
 }
 
-// An announcement with no card is a note with the number 0.
-fn Model.next_reply(self) -> Note? {
+fn Model.next_reply(self) -> Post? {
   if @replies.any(((_, time)) => @now() - time < @rules.reply_gap) { return none }
   if @announced.first() is some((item, theme, _)) and not @is_repeat(item, theme) {
-    if @notes.first_where(note => note.item == item and note.theme == theme) is some(note) {
-      return note
-    }
-
-    return Note {
-      id: 0,
-      item,
-      theme,
-      people: [],
-      comments: [],
-      row: "",
-      opened: 0,
-      off_air_since: none,
-    }
+    open = @notes.filter(note => note.item == item and note.theme == theme)
+    return Post { item, theme, note: open.first() }
   }
 
   for note in @reply_order() {
-    if @is_repeat(note.item, note.theme) or @announced_text(note) is not none { continue }
-    has_count = note.theme == :stock
-      and @stock.last_where(((item, _)) => note.item == item) is some((_, some(asked)))
+    (item, theme) = (note.item, note.theme)
+    if @is_repeat(item, theme) or @announced_text(item, theme) is not none { continue }
+    has_count = theme == :stock
+      and @stock.last_where(each => item == each.0) is some((_, some(asked)))
       and @is_fresh(asked)
-    if @text_for(note) is not none or has_count { return note }
+    if @text_for(item, theme) is not none or has_count { return Post { item, theme, note } }
   }
 
   none
 }
 
 // It counts from when the note opened or its question's gap ended, whichever is later.
-fn Model.has_waited(self, note: Note) -> Int {
+fn Model.seconds_waited(self, note: Note) -> Int {
   var since = note.opened
   for (sent, time) in @replies {
     if sent.item == note.item and sent.theme == note.theme {
@@ -274,9 +268,9 @@ fn Model.screen(self) -> List<Note> {
     .filter(note => {
       if note.theme == :stock and is_listed(note.item) {
         @stock.last_where(((item, _)) => note.item == item) is some((_, none))
-          or @has_waited(note) >= @rules.stock_life
+          or @seconds_waited(note) >= @rules.stock_life
       } else {
-        @text_for(note) is none
+        @text_for(note.item, note.theme) is none
       }
     })
     .first_items(@rules.screen_cards)
@@ -389,16 +383,18 @@ fn Studio.pass_a_second(edit self) {
 
   draft = @desk.next_reply(now)
   expected = @model.next_reply()
-  expect draft.map(each => (each.reply.card else 0, each.reply.askers))
-    == expected.map(note => (note.id, note.people.size))
-  if draft is some(sent) and expected is some(note) {
-    answer = @model.announced_text(note) else @model.text_for(note) else "有货，还剩7件"
-    expect sent.reply.text == "{note.item?.title else ""}：{answer}"
-    expect sent.reply.topic == note.topic()
+  expect draft.map(each => (each.reply.card, each.reply.askers))
+    == expected.map(post => (post.note?.id, post.note?.people.size else 0))
+  if draft is some(sent) and expected is some(post) {
+    (item, theme) = (post.item, post.theme)
+    answer =
+      @model.announced_text(item, theme) else @model.text_for(item, theme) else "有货，还剩7件"
+    expect sent.reply.text == "{item?.title else ""}：{answer}"
+    expect sent.reply.topic == theme.topic()
     @desk.mark_sent(sent, now)
-    @model.replies.push((note, second))
-    @model.notes.retain(each => each != note)
-    @model.announced.retain(((item, theme, _)) => item != note.item or theme != note.theme)
+    @model.replies.push((post, second))
+    @model.notes.retain(note => note != post.note)
+    @model.announced.retain(each => each.0 != item or each.1 != theme)
   }
 
   expect @desk.has_announcements() != @model.announced.is_empty()
@@ -417,16 +413,12 @@ fn Studio.pass_a_second(edit self) {
   expect @rows == @model.screen().map(note => (note.id, note.people.size, note.row))
 }
 
-fn Note.topic(self) -> Text? {
-  if @theme.is_topic() { @theme.name } else { none }
-}
-
 fn Note.summary(self) -> (Int, Text) {
   askers = @people.map(person => {
     "{person.name} {@comments.filter(each => each.0 == person).map(each => each.1)}"
   })
 
-  (@id, "{@item?.name else "-"} {@topic() else "-"} {askers}")
+  (@id, "{@item?.name else "-"} {@theme.topic() else "-"} {askers}")
 }
 
 fn summary(handoff: Handoff) -> (Int, Text) {
