@@ -1,7 +1,7 @@
 // Each question's answer, as the show file gives it or as it has been changed since.
-import ./questions { Subject }
 import ./refusal { Refusal }
 import ./show { Show, stock_topic }
+import ./subject { Subject }
 
 // A withdrawn answer is kept as a blank or as none, so that the show file's doesn't come back.
 pub type Answers { changes: Map<Subject, Text?> = Map() }

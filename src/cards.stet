@@ -1,5 +1,6 @@
 // The open question cards, and who asked each one.
-import ./questions { Asked, Subject, asks }
+import ./questions { Asked, asks }
+import ./subject { Subject }
 
 pub type CardId = Int where it >= 1
 

@@ -5,11 +5,12 @@ import ./merges { Merges }
 import ./messages { Event, Feature, Handoff, Merge, Reply, View, are_handoffs_for }
 import ./pace { Pace }
 import ./position { Position }
-import ./questions { Asked, Classifier, Comment, Subject }
+import ./questions { Asked, Classifier, Comment }
 import ./refusal { Refusal }
 import ./screen { Screen }
 import ./show { Show }
 import ./stock { Check, Checked, Stock }
+import ./subject { Subject }
 import ./timeline { Timeline }
 
 pub type Desk {

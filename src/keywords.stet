@@ -1,5 +1,6 @@
 // Finds the show's keywords in a comment. Chinese has no spaces, so this searches for substrings.
 import extra/multi_search
+import ./chars { Run, first_char, last_char, run_of }
 import ./show { Meaning, Show }
 
 pub type Keywords { searcher: multi_search.Searcher, meanings: List<Meaning> }
@@ -30,17 +31,6 @@ pub fn Keywords.new(show: Show) -> Keywords {
   Keywords { searcher, meanings: vocabulary.values() }
 }
 
-// The kinds of character that run together into one number or word.
-type Run = digits | numerals | letters
-
-fn run_of(char: Char) -> Run? {
-  match char {
-    '0'..='9' => :digits
-    'a'..='z' => :letters
-    else => if "零一二两三四五六七八九十百千万".chars.has(char) { :numerals } else { none }
-  }
-}
-
 // A decimal point or a month joins two runs into one number, as in "1.5" and "1月2".
 table joins(left: Run?, mark: Char, right: Run?) -> Bool {
   some(:digits)             | '.'  | some(:digits)             => true
@@ -58,9 +48,6 @@ fn splits_a_word(text: Str, offset: Int) -> Bool {
     or (first_char(text[offset + after.utf8_size()..]) is some(later)
       and joins(run_of(before), after, run_of(later)))
 }
-
-pub fn first_char(text: Str) -> Char? { text.chars.first() }
-pub fn last_char(text: Str) -> Char? { text.last_bytes(4).chars.last() }
 
 // Returns each offset where the text has this word, other than inside a longer one. Both have been
 // folded.

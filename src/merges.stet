@@ -1,5 +1,5 @@
 // The wordings that count as another question on the same product.
-import ./questions { About, Subject }
+import ./subject { About, Subject }
 
 // Each leads straight to its question, however many merges that took.
 pub type Merges { targets: Map<Subject, About> = Map() }

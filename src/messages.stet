@@ -2,8 +2,9 @@
 import json { Json }
 import ./cards { Card, CardId }
 import ./position { Position }
-import ./questions { Comment, Subject }
+import ./questions { Comment }
 import ./screen { Row }
+import ./subject { Subject }
 
 pub type Event =
   | feature(Feature)

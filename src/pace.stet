@@ -1,6 +1,6 @@
 // Spaces replies out, so that they don't flood the chat.
-import ./questions { Subject }
 import ./show { Timing }
+import ./subject { Subject }
 
 pub type Pace {
   pub readonly timing: Timing,

@@ -1,11 +1,7 @@
 // Where a comment is cut into parts, each of which may ask its own question.
 import unicode
-import ./keywords { Passage, first_char, last_char }
-
-// Folding has left one width of each.
-fn is_stop(char: Char) -> Bool { char is '?' | '!' | ',' | ';' | '。' }
-
-fn is_chinese(char: Char) -> Bool { unicode.script(char) == :han }
+import ./chars { first_char, is_chinese, is_stop, last_char }
+import ./keywords { Passage }
 
 fn is_break_between(before: Str, after: Str) -> Bool {
   previous = last_char(before) else return false

@@ -1,50 +1,18 @@
 // Works out what a comment asks, and about which product.
 import json { Json }
 import unicode
-import ./keywords { Keywords, Mentions, Passage, last_char, word_starts }
+import ./chars { is_mark, last_char }
+import ./keywords { Keywords, Passage, word_starts }
 import ./parts { Original, parts_of, tail_of }
 import ./position { Position }
-import ./show { Show, fold, stock_topic }
+import ./show { Show, fold }
+import ./subject { About, Subject }
 import ./timeline { Timeline }
+import ./wording { about_of, spells }
 
 // `position_ms` is where the viewer's player was when the comment was typed.
 pub data Comment is Json { viewer: Viewer, position_ms: Position, text: Text }
 pub type Viewer = Text where not it.is_empty(), "can't be empty"
-
-// A question on none of the show's topics is known by its wording, so that unrelated ones don't
-// share a card. One that names several products is also known by those, in their order.
-pub type About = topic(Text) | wording(Text) | comparison(products: List<Text>, wording: Text)
-
-spec fn is_letter_or_number(char: Char) -> Bool {
-  unicode.is_letter(char)
-    or unicode.category(char) is :decimal_number | :letter_number | :other_number
-}
-
-spec fn letters_and_numbers(text: Str) -> [Char] {
-  text.char_list().filter(char => is_letter_or_number(char))
-}
-
-// Whether this has just the letters and numbers that the question has outside its keywords.
-spec fn About.spells(self, question: Mentions) -> Bool {
-  self is :wording(wording) | :comparison(_, wording)
-    and letters_and_numbers(wording) == letters_and_numbers(question.rest)
-}
-
-// Questions with the same subject share a card. `product` is none if none was in the picture.
-pub data Subject { product: Text?, about: About }
-
-pub fn Subject.topic(self) -> Text? {
-  claim every name: Text { (result == name) == (@about == :topic(name)) }
-
-  if @about is :topic(name) { name } else { none }
-}
-
-pub fn Subject.is_on_stock(self) -> Bool { @about is :topic(name) and name == stock_topic }
-
-// Returns the product whose stock this asks about, if it does.
-pub fn Subject.stock_product(self) -> Text? {
-  if @is_on_stock() { @product } else { none }
-}
 
 // One of a comment's questions. `part` has the words that ask it, as they were typed, if it's on no
 // topic and the comment is read in parts.
@@ -101,12 +69,12 @@ pub fn Classifier.questions(self, comment: Comment, timeline: Timeline) -> List<
   // and numbers. So questions share a card only if those match.
   spec questions = @questions_on_no_topic(@keywords.find(fold(comment.text)))
   claim every question in questions {
-    any asked in result { asked.subject.about.spells(question.mentions) }
+    any asked in result { spells(asked.subject.about, question.mentions) }
   }
 
   claim every asked in result {
     asked.subject.about is :topic(_)
-      or any question in questions { asked.subject.about.spells(question.mentions) }
+      or any question in questions { spells(asked.subject.about, question.mentions) }
   }
 
   text = fold(comment.text)
@@ -119,13 +87,13 @@ pub fn Classifier.questions(self, comment: Comment, timeline: Timeline) -> List<
   original = if has_parts { some(Original.new(comment.text, text)) } else { none }
   for at, question in others {
     invariant every done in questions[..at] {
-      any asked in all { asked.subject.about.spells(done.mentions) }
+      any asked in all { spells(asked.subject.about, done.mentions) }
     }
 
     own = question.mentions.products
     products = if own.is_empty() { named } else { own }
     part = original?.part(question)
-    all.append(ask_each(products, [about(question)], part, timeline, comment.position_ms))
+    all.append(ask_each(products, [about_of(question)], part, timeline, comment.position_ms))
   }
 
   all
@@ -200,69 +168,6 @@ fn ends_with_word(passage: Passage, word: Str) -> Bool {
 }
 
 fn without_last_marks(text: Str) -> Str { unicode.split_suffix_where(text, is_mark).0 }
-
-fn about(question: Passage) -> About {
-  claim result.spells(question.mentions)
-
-  wording = wording_of(question.mentions.rest, question.keyword_spaces())
-  if question.mentions.products.size > 1 {
-    :comparison(question.mentions.products, wording)
-  } else {
-    :wording(wording)
-  }
-}
-
-fn is_mark(char: Char) -> Bool { not unicode.is_letter(char) and not is_number(char) }
-
-// Some numbers aren't digits, such as 〇 and ❶.
-fn is_number(char: Char) -> Bool {
-  unicode.category(char) is :decimal_number | :letter_number | :other_number
-}
-
-// These count as letters, and include the formal and traditional ones.
-const chinese_numerals = "零一二两三四五六七八九十廿卅百千万亿壹贰叁肆伍陆柒捌玖拾佰仟兩貳參陸萬億"
-
-fn starts_number(char: Char) -> Bool { is_number(char) or chinese_numerals.chars.has(char) }
-
-// Folding has left one width of each.
-fn is_minus(char: Char) -> Bool { char is '-' | '−' | '–' | '—' | '➖' }
-
-// Keeps the letters and numbers, and the marks that belong to a number, as in "1-2岁" and "-5度". A
-// minus sign reaches its number across spaces and marks, but not across a keyword's space.
-fn wording_of(text: Str, keyword_spaces: Set<Int>) -> Text {
-  claim letters_and_numbers(result) == letters_and_numbers(text)
-
-  var wording = "", marks = "", follows_digit = false, follows_minus = false, at = 0
-  for char in text.chars {
-    invariant letters_and_numbers(wording) + letters_and_numbers(_rest) == letters_and_numbers(text)
-    invariant letters_and_numbers(marks).is_empty()
-
-    if keyword_spaces.has(at) { follows_minus = false }
-    at += char.utf8_size()
-    if is_mark(char) {
-      marks.push_char(char)
-      if is_minus(char) { follows_minus = true }
-      continue
-    }
-
-    spec kept = letters_and_numbers(wording)
-    is_digit = unicode.is_digit(char)
-    if is_digit and follows_digit {
-      wording.add(marks)
-    } else if follows_minus and starts_number(char) {
-      wording.push('-')
-    }
-
-    prove letters_and_numbers(wording) == kept
-    wording.push_char(char)
-    prove letters_and_numbers(wording) == kept + [char]
-    marks.clear()
-    follows_digit = is_digit
-    follows_minus = false
-  }
-
-  wording
-}
 
 fn ask_each(
   named: [Text],

@@ -2,7 +2,7 @@
 import json { Json }
 import unicode
 import ./cards { Card, CardId, Cards, Standing }
-import ./questions { Subject }
+import ./subject { Subject }
 
 // The host reads while talking, so the screen is redrawn at most this often, unless a card has
 // closed or expired.
