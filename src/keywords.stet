@@ -18,6 +18,7 @@ pub type Passage {
   pub readonly start: Size,  // its offset in the whole comment's folded text
   hits: List<Hit>,
   pub readonly mentions: Mentions,
+  keyword_spaces: List<Size>,  // the offset in `mentions.rest` of each hit's space
 }
   claim every id: Text {
     @mentions.products.has(id) == any hit in @hits { hit.meaning == :product(id) }
@@ -86,9 +87,11 @@ pub fn Keywords.find(self, text: Str) -> Passage {
 }
 
 fn Passage.of(text: Str, start: Size, take hits: List<Hit>) -> Passage {
-  var mentions = Mentions {}, covered = 0
+  var mentions = Mentions {}, keyword_spaces = List<Size>(), covered = 0
   for hit in hits {
-    mentions.rest.add("{text[covered..hit.start]} ")
+    mentions.rest.add(text[covered..hit.start])
+    keyword_spaces.push(mentions.rest.size)
+    mentions.rest.push(' ')
     covered = hit.end
     match hit.meaning {
       :product(id) => mentions.products.push_unique(id)
@@ -97,7 +100,7 @@ fn Passage.of(text: Str, start: Size, take hits: List<Hit>) -> Passage {
   }
 
   mentions.rest.add(text[covered..])
-  Passage { text, start, hits, mentions }
+  Passage { text, start, hits, mentions, keyword_spaces }
 }
 
 // Returns the keyword that the byte at this offset belongs to.
@@ -106,15 +109,9 @@ pub fn Passage.keyword_at(self, offset: Int) -> read Hit? {
   if hit.start <= offset { hit } else { none }
 }
 
-// Returns the offsets in `mentions.rest` of the spaces that stand for keywords.
-pub fn Passage.keyword_spaces(self) -> Set<Int> {
-  var spaces = Set<Int>(), lost = 0
-  for hit in @hits {
-    spaces.add(hit.start - lost)
-    lost += hit.end - hit.start - 1
-  }
-
-  spaces
+// Whether this offset in `mentions.rest` has a space that stands for a keyword.
+pub fn Passage.is_keyword_space(self, offset: Int) -> Bool {
+  @keyword_spaces.get(@keyword_spaces.partition_point(space => space < offset)) == offset
 }
 
 // Neither offset may be inside a keyword.

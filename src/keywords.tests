@@ -70,6 +70,13 @@ test "each byte of a keyword belongs to it, and no other does" {
     == [-1, -1, 2, 2, 2, 2, 6, 6, -1, -1]
 }
 
+test "the space that stands for a keyword is told from one that was typed" {
+  passage = Keywords.new(sample_show()).find("a 1号xl b")
+  expect passage.mentions.rest == "a    b"
+  expect List.filled_by(6, offset => passage.is_keyword_space(offset))
+    == [false, false, true, true, false, false]
+}
+
 // ## A plain model, which tries every keyword at every character
 
 // Whole keywords, parts of them, and characters of each size that may run into them.

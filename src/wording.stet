@@ -23,7 +23,7 @@ pub spec fn spells(about: About, passage: Mentions) -> Bool {
 pub fn about_of(passage: Passage) -> About {
   claim spells(result, passage.mentions)
 
-  wording = wording_of(passage.mentions.rest, passage.keyword_spaces())
+  wording = wording_of(passage)
   if passage.mentions.products.size > 1 {
     :comparison(passage.mentions.products, wording)
   } else {
@@ -33,15 +33,16 @@ pub fn about_of(passage: Passage) -> About {
 
 // Keeps the letters and numbers, and the marks that belong to a number, as in "1-2岁" and "-5度". A
 // minus sign reaches its number across spaces and marks, but not across a keyword's space.
-fn wording_of(text: Str, keyword_spaces: Set<Int>) -> Text {
-  claim letters_and_numbers(result) == letters_and_numbers(text)
+fn wording_of(passage: Passage) -> Text {
+  claim letters_and_numbers(result) == letters_and_numbers(passage.mentions.rest)
 
+  text = passage.mentions.rest
   var wording = "", marks = "", follows_digit = false, follows_minus = false, at = 0
   for char in text.chars {
     invariant letters_and_numbers(wording) + letters_and_numbers(_rest) == letters_and_numbers(text)
     invariant letters_and_numbers(marks).is_empty()
 
-    if keyword_spaces.has(at) { follows_minus = false }
+    if follows_minus and passage.is_keyword_space(at) { follows_minus = false }
     at += char.utf8_size()
     if is_mark(char) {
       marks.push_char(char)
