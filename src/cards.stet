@@ -1,5 +1,4 @@
 // The open question cards, and who asked each one.
-import ./questions { Asked, asks }
 import ./subject { Subject }
 
 pub type CardId = Int where it >= 1
@@ -16,8 +15,8 @@ pub type Card {
   // Each viewer's words on the subject, in the order that they first asked.
   pub readonly askers: Map<Text, Words>,
 
-  // The part of the first asker's comment that asked this, if it was one part among others.
-  part: Text?,
+  // The caption, if it isn't the first asker's whole comment, which is in `askers` already.
+  excerpt: Text?,
 
   // This is none while the card's product is on air.
   pub readonly expires_at: MonotonicTime?,
@@ -31,13 +30,7 @@ pub fn Card.is_expired(self, now: MonotonicTime) -> Bool {
 }
 
 // The words that the host is shown.
-pub fn Card.question(self) -> Str {
-  if @part is some(part) and @subject.about is not :topic(_) {
-    part
-  } else {
-    @askers.value_at(0).first
-  }
-}
+pub fn Card.caption(self) -> Str { @excerpt else @askers.value_at(0).first }
 
 spec fn Card.has_times(self, opened_at: MonotonicTime, expires_at: MonotonicTime?) -> Bool {
   @opened_at == opened_at and @expires_at == expires_at
@@ -124,20 +117,20 @@ pub spec fn Cards.words_of(self, subject: Subject, viewer: Text) -> [Text] {
   }
 }
 
-// Whether these are the cards from `before`, once the viewer has asked each question.
+// Whether these are the cards from `before`, once the viewer has asked about each of `asked`.
 pub spec fn Cards.has_gained(
   self,
   before: Cards,
-  questions: [Asked],
+  asked: [Subject],
   viewer: Text,
   words: Text,
 ) -> Bool {
   every subject: Subject {
-    joins = asks(questions, subject) and not before.has_asker(subject, viewer)
+    joins = asked.has(subject) and not before.has_asker(subject, viewer)
     @count(subject) == before.count(subject) + if joins { 1 } else { 0 }
       and every anyone: Text {
         said = before.words_of(subject, anyone)
-        is_kept = asks(questions, subject)
+        is_kept = asked.has(subject)
           and anyone == viewer
           and (joins or (subject.about is :topic(_) and not said.has(words)))
         @words_of(subject, anyone) == if is_kept { said + [words] } else { said }
@@ -150,17 +143,12 @@ pub spec fn Cards.has_gained(
   }
 }
 
-// `part`, `now` and `expires_at` are only for a new card, so asking again never restarts a card's
-// wait or keeps it open longer.
-pub fn Cards.ask(
-  edit self,
-  subject: Subject,
-  viewer: Text,
-  words: Text,
-  part: Str?,
-  now: MonotonicTime,
-  expires_at: MonotonicTime?,
-) {
+// What a card begins with. `part` is the part of its first asker's comment that asked it.
+pub data Opening { part: Str, at: MonotonicTime, expires_at: MonotonicTime? }
+
+// `opening` is only for a new card, so asking again never restarts a card's wait or keeps it open
+// longer.
+pub fn Cards.ask(edit self, subject: Subject, viewer: Text, words: Text, opening: Opening) {
   // The viewer is now on the card, and nobody else has joined or left any card.
   claim every other: Subject {
     every anyone: Text {
@@ -181,21 +169,22 @@ pub fn Cards.ask(
     }
 
   // Everyone keeps their words, and an open card keeps its number and its times.
-  claim @has_gained(old self, [Asked { subject }], viewer, words)
-  claim (old @open).has(subject) or @open[subject].has_times(now, expires_at)
+  claim @has_gained(old self, [subject], viewer, words)
+  claim (old @open).has(subject) or @open[subject].has_times(opening.at, opening.expires_at)
   claim every other: Subject {
     other == subject or identical(@open.get(other), (old @open).get(other))
   }
 
   if not @open.has(subject) {
+    is_shown_whole = subject.about is :topic(_) or opening.part == words
     @opened_on.push(subject)
     @open[subject] = Card {
       id: @opened_on.size,
       subject,
-      opened_at: now,
+      opened_at: opening.at,
       askers: Map(),
-      part,
-      expires_at,
+      excerpt: if is_shown_whole { none } else { opening.part },
+      expires_at: opening.expires_at,
     }
   }
 
@@ -259,6 +248,7 @@ pub fn Cards.merge(
 
   card = @open[from]
   @close(card.id)
+  opening = Opening { part: card.caption(), at: now, expires_at }
   viewers = card.askers.keys()
   for at, viewer in viewers {
     invariant @has_moved(old self, from, into, viewers[..at]) and @reuses_no_id(old self)
@@ -267,7 +257,7 @@ pub fn Cards.merge(
       (old @open).has(into) or open.has_times(now, expires_at)
     }
 
-    @ask(into, viewer, card.askers[viewer].first, card.part, now, expires_at)
+    @ask(into, viewer, card.askers[viewer].first, opening)
   }
 }
 

@@ -1,11 +1,11 @@
 // All that the worker knows about a show in progress. It uses no ports.
 import ./answers { Answers, can_save }
-import ./cards { Card, CardId, Cards }
+import ./cards { Card, CardId, Cards, Opening }
 import ./merges { Merges }
 import ./messages { Event, Feature, Handoff, Merge, Reply, View, are_handoffs_for }
 import ./pace { Pace }
 import ./position { Position }
-import ./questions { Asked, Classifier, Comment }
+import ./questions { Classifier, Comment }
 import ./refusal { Refusal }
 import ./screen { Screen }
 import ./show { Show }
@@ -194,7 +194,9 @@ pub fn Desk.handle(edit self, event: Event, now: MonotonicTime) {
 
   // A comment puts its viewer on each of its questions' cards, and on no other.
   claim if event is :comment(comment) {
-    @cards.has_gained(old @cards, (old self).questions_in(comment), comment.viewer, comment.text)
+    asked =
+      @classifier.questions(comment, @timeline).map(question => @merges.resolve(question.subject))
+    @cards.has_gained(old @cards, asked, comment.viewer, comment.text)
   }
 
   // A new card waits from now, and has `linger` left if its product is off air.
@@ -280,12 +282,14 @@ pub fn Desk.handle(edit self, event: Event, now: MonotonicTime) {
       @cards.follow(feature.product, now + @show.seconds.linger)
     }
     :comment(comment) => {
-      questions = @questions_in(comment)
-      for at, asked in questions {
-        invariant @cards.has_gained(old @cards, questions[..at], comment.viewer, comment.text)
+      questions = @classifier.questions(comment, @timeline)
+      spec asked = questions.map(question => @merges.resolve(question.subject))
+      for at, question in take questions {
+        invariant @cards.has_gained(old @cards, asked[..at], comment.viewer, comment.text)
 
-        deadline = @new_deadline(asked.subject, now)
-        @cards.ask(asked.subject, comment.viewer, comment.text, asked.part, now, deadline)
+        subject = @merges.resolve(question.subject)
+        opening = Opening { part: question.part, at: now, expires_at: @new_deadline(subject, now) }
+        @cards.ask(subject, comment.viewer, comment.text, opening)
       }
     }
     :answered(answered) => {
@@ -328,16 +332,6 @@ fn Desk.merge(edit self, merge: Merge, now: MonotonicTime) {
   @cards.merge(from, into, now, @new_deadline(into, now))
   @merges.add(from, into)
   @answers.withdraw(from)
-}
-
-fn Desk.questions_in(self, comment: Comment) -> List<Asked> {
-  from comment
-  spec found = @classifier.questions(comment, @timeline)
-  claim result.size == found.size
-    and every at, asked in found { result[at].subject == @merges.resolve(asked.subject) }
-
-  @classifier.questions(comment, @timeline)
-    .map(asked => Asked { ..asked, subject: @merges.resolve(asked.subject) })
 }
 
 // The question that a card's number stands for, whether or not the card is still open.

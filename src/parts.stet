@@ -44,14 +44,28 @@ fn is_only_stops(part: Passage) -> Bool {
   part.text.chars.all(char => is_stop(char) or char.is_space())
 }
 
+// Returns each of these passages of `folded` as it was typed in `text`.
+pub fn as_typed(passages: [Passage], text: Str, folded: Str) -> List<Str> {
+  from text
+  claim result.size == passages.size
+
+  // Finding the landmarks is slow, and most comments have no cut to look up.
+  if passages.all(passage => passage.text.size == folded.size) {
+    return List.filled(passages.size, text)
+  }
+
+  original = Original.new(text, folded)
+  List.filled_by(passages.size, at => original.part(passages[at]))
+}
+
 // Spaces aside, every cut comes just after one of these. Folding a character gives the same ones
 // wherever it stands, so they show where a cut falls in the comment as it was typed.
 fn is_landmark(char: Char) -> Bool { is_stop(char) or is_chinese(char) }
 
 // A comment as it was typed, with where each landmark ends in it and in its folded text.
-pub type Original { text: Str, typed_ends: List<Size>, folded_ends: List<Size>, folded_size: Size }
+type Original { text: Str, typed_ends: List<Size>, folded_ends: List<Size>, folded_size: Size }
 
-pub fn Original.new(text: Str, folded: Str) -> Original {
+fn Original.new(text: Str, folded: Str) -> Original {
   from text
 
   var typed_ends = List<Size>(), end: Size = 0
@@ -66,7 +80,7 @@ pub fn Original.new(text: Str, folded: Str) -> Original {
 }
 
 // Returns a part as it was typed, or a run of them. It may have spaces around it.
-pub fn Original.part(self, part: Passage) -> Str {
+fn Original.part(self, part: Passage) -> Str {
   from self
 
   end = part.start + part.text.size

@@ -4,8 +4,7 @@ import ./show { fold }
 
 fn typed_parts(keywords: Keywords, text: Str) -> List<Text> {
   folded = fold(text)
-  original = Original.new(text, folded)
-  parts_of(keywords.find(folded)).map(part => copy original.part(part))
+  as_typed(parts_of(keywords.find(folded)), text, folded).map(part => copy part)
 }
 
 expect typed_parts(Keywords.new(sample_show()), " ") == [" "]

@@ -3,7 +3,7 @@ import json { Json }
 import unicode
 import ./chars { is_mark, last_char }
 import ./keywords { Keywords, Passage, word_starts }
-import ./parts { Original, parts_of, tail_of }
+import ./parts { as_typed, parts_of, tail_of }
 import ./position { Position }
 import ./show { Show, fold }
 import ./subject { About, Subject }
@@ -14,12 +14,12 @@ import ./wording { about_of, spells }
 pub data Comment is Json { viewer: Viewer, position_ms: Position, text: Text }
 pub type Viewer = Text where not it.is_empty(), "can't be empty"
 
-// One of a comment's questions. `part` has the words that ask it, as they were typed, if it's on no
-// topic and the comment is read in parts.
-pub data Asked { subject: Subject, part: Str? = none }
+// One of a comment's questions, with the part of the comment that asks it, as that was typed. A
+// topic is asked by the whole comment.
+pub data Question { subject: Subject, part: Str }
 
-pub spec fn asks(questions: [Asked], subject: Subject) -> Bool {
-  any asked in questions { asked.subject == subject }
+spec fn asks(questions: [Question], subject: Subject) -> Bool {
+  any question in questions { question.subject == subject }
 }
 
 const usual_question_words: List<Text> = [
@@ -42,17 +42,17 @@ pub fn Classifier.new(show: Show) -> Classifier {
 
 // Returns a question for each topic of each product that the comment asks about, and then its
 // questions on no topic. Chatter has none.
-pub fn Classifier.questions(self, comment: Comment, timeline: Timeline) -> List<Asked> {
+pub fn Classifier.questions(self, comment: Comment, timeline: Timeline) -> List<Question> {
   from comment
 
   // Its products are those that it names, or else the one that its viewer was watching.
   spec found = @keywords.find(fold(comment.text)).mentions
   spec watched = timeline.product_at(comment.position_ms)
-  claim every asked in result {
+  claim every question in result {
     if found.products.is_empty() {
-      asked.subject.product == watched
+      question.subject.product == watched
     } else {
-      asked.subject.product is some(id) and found.products.has(id)
+      question.subject.product is some(id) and found.products.has(id)
     }
   }
 
@@ -65,70 +65,70 @@ pub fn Classifier.questions(self, comment: Comment, timeline: Timeline) -> List<
     }
   }
 
-  // Each question on no topic gets a subject, and any such subject has all of a question's letters
+  // Each passage on no topic gets a subject, and any such subject has all of a passage's letters
   // and numbers. So questions share a card only if those match.
-  spec questions = @questions_on_no_topic(@keywords.find(fold(comment.text)))
-  claim every question in questions {
-    any asked in result { spells(asked.subject.about, question.mentions) }
+  spec asking = @passages_on_no_topic(@keywords.find(fold(comment.text)))
+  claim every passage in asking {
+    any question in result { spells(question.subject.about, passage.mentions) }
   }
 
-  claim every asked in result {
-    asked.subject.about is :topic(_)
-      or any question in questions { spells(asked.subject.about, question.mentions) }
+  claim every question in result {
+    question.subject.about is :topic(_)
+      or any passage in asking { spells(question.subject.about, passage.mentions) }
   }
 
-  text = fold(comment.text)
-  whole = @keywords.find(text)
+  folded = fold(comment.text)
+  whole = @keywords.find(folded)
   named = whole.mentions.products
   topics = whole.mentions.topics.map(name => About.topic(name))
-  var all = ask_each(named, topics, none, timeline, comment.position_ms)
-  others = @questions_on_no_topic(whole)
-  has_parts = not topics.is_empty() and not others.is_empty()
-  original = if has_parts { some(Original.new(comment.text, text)) } else { none }
-  for at, question in others {
-    invariant every done in questions[..at] {
-      any asked in all { spells(asked.subject.about, done.mentions) }
+  var all = asked_by(comment.text, subjects_for(named, topics, timeline, comment.position_ms))
+  passages = @passages_on_no_topic(whole)
+  typed = as_typed(passages, comment.text, folded)
+  for at, passage in passages {
+    invariant every done in asking[..at] {
+      any question in all { spells(question.subject.about, done.mentions) }
     }
 
-    own = question.mentions.products
+    own = passage.mentions.products
     products = if own.is_empty() { named } else { own }
-    part = original?.part(question)
-    all.append(ask_each(products, [about_of(question)], part, timeline, comment.position_ms))
+    subjects = subjects_for(products, [about_of(passage)], timeline, comment.position_ms)
+    all.append(asked_by(typed[at], subjects))
   }
 
   all
 }
 
-// A comment with a topic is read in parts, and any other is one question or none.
-fn Classifier.questions_on_no_topic(self, whole: Passage) -> List<Passage> {
-  claim every question in result {
-    every id in question.mentions.products { whole.mentions.products.has(id) }
+// Returns the passages that ask something on no topic. A comment with a topic is read in parts, and
+// any other is read whole.
+fn Classifier.passages_on_no_topic(self, whole: Passage) -> List<Passage> {
+  claim every passage in result {
+    every id in passage.mentions.products { whole.mentions.products.has(id) }
   }
 
   if whole.mentions.topics.is_empty() {
-    return if @is_question(whole) { [whole] } else { [] }
+    return if @asks_anything(whole) { [whole] } else { [] }
   }
 
   parts = parts_of(whole)
-  var questions = parts.filter(part => part.mentions.topics.is_empty() and @is_own_question(part))
+  var asking = parts.filter(part => part.mentions.topics.is_empty() and @asks_by_itself(part))
 
   // Cutting can separate a question from its question word, as in "多少钱？起球！？".
   tail = tail_of(parts)
-  if tail.any(part => @has_own_words(part)) and not tail.any(part => @is_own_question(part)) {
+  if tail.any(part => @has_own_words(part)) and not tail.any(part => @asks_by_itself(part)) {
     joined = whole.between(whole.text.size - tail.sum(part => part.text.size), whole.text.size)
-    if @is_own_question(joined) { questions.push(joined) }
+    if @asks_by_itself(joined) { asking.push(joined) }
   }
 
-  questions
+  asking
 }
 
-fn Classifier.is_question(self, whole: Passage) -> Bool {
+fn Classifier.asks_anything(self, whole: Passage) -> Bool {
   not @question_words_in(whole).is_empty()
     and not (whole.mentions.products.is_empty() and whole.mentions.rest.chars.all(is_mark))
 }
 
 // A part has to say something of its own, or the "请问" in "请问，多少钱" would get a card.
-fn Classifier.is_own_question(self, part: Passage) -> Bool {
+fn Classifier.asks_by_itself(self, part: Passage) -> Bool {
   not @question_words_in(part).is_empty() and @has_own_words(part)
 }
 
@@ -169,50 +169,55 @@ fn ends_with_word(passage: Passage, word: Str) -> Bool {
 
 fn without_last_marks(text: Str) -> Str { unicode.split_suffix_where(text, is_mark).0 }
 
-fn ask_each(
+fn subjects_for(
   named: [Text],
   abouts: [About],
-  part: Str?,
   timeline: Timeline,
   position: Position,
-) -> List<Asked> {
-  from part
-
+) -> List<Subject> {
   // A question that names no product belongs to the one that the viewer was watching.
   claim if named.is_empty() {
     result.size == abouts.size
-      and every asked in result { asked.subject.product == timeline.product_at(position) }
+      and every subject in result { subject.product == timeline.product_at(position) }
   }
 
   // One that names products is never put down to another.
   claim if not named.is_empty() {
-    every asked in result { asked.subject.product is some(id) and named.has(id) }
+    every subject in result { subject.product is some(id) and named.has(id) }
   }
 
   // No question is made up, or dropped.
-  claim every asked in result { abouts.has(asked.subject.about) }
+  claim every subject in result { abouts.has(subject.about) }
   claim every about in abouts {
-    any asked in result { asked.subject.about == about }
+    any subject in result { subject.about == about }
   }
 
   claim every about in abouts {
     if named.is_empty() {
-      asks(result, Subject { product: timeline.product_at(position), about })
+      result.has(Subject { product: timeline.product_at(position), about })
     } else {
-      every id in named { asks(result, Subject { product: id, about }) }
+      every id in named { result.has(Subject { product: id, about }) }
     }
   }
 
-  var all = List<Asked>()
+  var subjects = List<Subject>()
   for about in abouts {
     if named.is_empty() {
-      all.push(Asked { subject: Subject { product: timeline.product_at(position), about }, part })
+      subjects.push(Subject { product: timeline.product_at(position), about })
     }
 
-    for id in named {
-      all.push(Asked { subject: Subject { product: id, about }, part })
-    }
+    for id in named { subjects.push(Subject { product: id, about }) }
   }
 
-  all
+  subjects
+}
+
+fn asked_by(part: Str, take subjects: List<Subject>) -> List<Question> {
+  claim every subject in old subjects { asks(result, subject) }
+  claim every question in result { (old subjects).has(question.subject) }
+
+  // `map` would copy each subject.
+  var questions = List<Question>()
+  for subject in take subjects { questions.push(Question { subject, part }) }
+  questions
 }

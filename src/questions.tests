@@ -7,7 +7,7 @@ fn Classifier.subjects(self, text: Str, position: Position = 0) -> List<Subject>
   timeline.feature("coat", 1000)
   timeline.feature("tea", 60_000)
   comment = Comment { viewer: "ann", position_ms: position, text }
-  @questions(comment, timeline).map(asked => asked.subject)
+  @questions(comment, timeline).map(question => question.subject)
 }
 
 fn subjects_at(position: Position, text: Str) -> List<Subject> {

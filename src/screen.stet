@@ -28,7 +28,7 @@ fn Row.of(card: Card) -> Row {
     card: card.id,
     product: card.subject.product,
     topic: card.subject.topic(),
-    question: unicode.truncate(one_line(card.question()), question_columns),
+    question: unicode.truncate(one_line(card.caption()), question_columns),
     askers: card.askers.size,
   }
 }
