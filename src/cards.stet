@@ -149,18 +149,9 @@ pub data Opening { part: Str, at: MonotonicTime, expires_at: MonotonicTime? }
 // `opening` is only for a new card, so asking again never restarts a card's wait or keeps it open
 // longer.
 pub fn Cards.ask(edit self, subject: Subject, viewer: Text, words: Text, opening: Opening) {
-  // The viewer is now on the card, and nobody else has joined or left any card.
-  claim every other: Subject {
-    every anyone: Text {
-      @has_asker(other, anyone)
-        == ((old self).has_asker(other, anyone) or (other == subject and anyone == viewer))
-    }
-  }
-
-  // A viewer counts once, however often they repeat themselves.
-  claim @count(subject)
-    == (old self).count(subject) + if (old self).has_asker(subject, viewer) { 0 } else { 1 }
-
+  // The viewer counts once, however often they repeat themselves, and nobody else joins or leaves
+  // any card. Everyone keeps their words, and an open card keeps its number and its times.
+  claim @has_gained(old self, [subject], viewer, words)
   claim @viewers(subject)
     == if (old self).has_asker(subject, viewer) {
       (old self).viewers(subject)
@@ -168,8 +159,6 @@ pub fn Cards.ask(edit self, subject: Subject, viewer: Text, words: Text, opening
       (old self).viewers(subject) + [viewer]
     }
 
-  // Everyone keeps their words, and an open card keeps its number and its times.
-  claim @has_gained(old self, [subject], viewer, words)
   claim (old @open).has(subject) or @open[subject].has_times(opening.at, opening.expires_at)
   claim every other: Subject {
     other == subject or identical(@open.get(other), (old @open).get(other))

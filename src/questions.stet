@@ -81,7 +81,9 @@ pub fn Classifier.questions(self, comment: Comment, timeline: Timeline) -> List<
   whole = @keywords.find(folded)
   named = whole.mentions.products
   topics = whole.mentions.topics.map(name => About.topic(name))
-  var all = asked_by(comment.text, subjects_for(named, topics, timeline, comment.position_ms))
+  on_topics = subjects_for(named, topics, timeline, comment.position_ms)
+  spec topic_subjects = on_topics
+  var all = asked_by(comment.text, on_topics)
   passages = @passages_on_no_topic(whole)
   typed = as_typed(passages, comment.text, folded)
   for at, passage in passages {
@@ -89,9 +91,24 @@ pub fn Classifier.questions(self, comment: Comment, timeline: Timeline) -> List<
       any question in all { spells(question.subject.about, done.mentions) }
     }
 
+    invariant every subject in topic_subjects { asks(all, subject) }
+    invariant every question in all {
+      if named.is_empty() {
+        question.subject.product == watched
+      } else {
+        question.subject.product is some(id) and named.has(id)
+      }
+    }
+
+    invariant every question in all {
+      question.subject.about is :topic(_)
+        or any done in asking { spells(question.subject.about, done.mentions) }
+    }
+
     own = passage.mentions.products
     products = if own.is_empty() { named } else { own }
     subjects = subjects_for(products, [about_of(passage)], timeline, comment.position_ms)
+    prove not subjects.is_empty() and spells(subjects[0].about, passage.mentions)
     all.append(asked_by(typed[at], subjects))
   }
 
@@ -188,10 +205,6 @@ fn subjects_for(
 
   // No question is made up, or dropped.
   claim every subject in result { abouts.has(subject.about) }
-  claim every about in abouts {
-    any subject in result { subject.about == about }
-  }
-
   claim every about in abouts {
     if named.is_empty() {
       result.has(Subject { product: timeline.product_at(position), about })
