@@ -1,10 +1,13 @@
-// Each question's answer, as the show file gives it or as it has been changed since.
+// Each subject's answer, as the show file gives it or as it has been changed since.
 import ./refusal { Refusal }
 import ./show { Show, stock_topic }
 import ./subject { Subject }
 
-// A withdrawn answer is kept as a blank or as none, so that the show file's doesn't come back.
+// A withdrawn answer is kept as none, so that the show file's doesn't come back.
 pub type Answers { changes: Map<Subject, Text?> = Map() }
+  claim every _, change in @changes {
+    if change is some(text) { not text.is_blank() }
+  }
 
 pub fn Answers.new() -> Answers { Answers {} }
 
@@ -12,15 +15,11 @@ pub fn Answers.get(self, subject: Subject, show: Show) -> Str? {
   // Wherever it came from, a blank is no answer.
   claim if result is some(text) { not text.is_blank() }
 
-  text = try @latest_text(subject, show)
-  if text.is_blank() { none } else { text }
-}
-
-fn Answers.latest_text(self, subject: Subject, show: Show) -> Str? {
   if @changes.get(subject) is some(change) { return try change }
   :topic(name) = subject.about else return none
   product = try show.product(try subject.product)
-  try product.facts.get(name)
+  fact = try product.facts.get(name)
+  if fact.is_blank() { none } else { fact }
 }
 
 pub fn Answers.withdraw(edit self, subject: Subject) { @changes[subject] = none }
@@ -55,5 +54,5 @@ pub fn Answers.set(edit self, subject: Subject, text: Text, show: Show) {
     if not show.topics.any(topic => topic.name == name) { fail Refusal.unknown_topic(name) }
   }
 
-  @changes[subject] = text
+  if text.is_blank() { @withdraw(subject) } else { @changes[subject] = text }
 }
