@@ -1,4 +1,5 @@
 // All that the worker knows about a show in progress. It uses no ports.
+import ./announcements { Announcements }
 import ./answers { Answers, can_save }
 import ./cards { Card, CardId, Cards, Opening }
 import ./merges { Merges }
@@ -20,7 +21,7 @@ pub type Desk {
   timeline: Timeline,
   cards: Cards,
   answers: Answers,
-  announcements: Set<Subject>,  // the questions whose answers are still to be announced, in order
+  announcements: Announcements,
   merges: Merges,
   screen: Screen,
   pace: Pace,
@@ -38,7 +39,7 @@ pub type Desk {
   claim @answers.are_all_allowed(@show)
 
   // Whatever is waiting to be announced has an answer to give, so it can't block the line.
-  claim every question in @announcements {
+  claim every question in @announcements.line() {
     question.about is :topic(_)
       and can_save(question, @show)
       and @answers.get(question, @show) is some(text)
@@ -102,7 +103,7 @@ pub fn Desk.new(take show: Show, has_stock_service: Bool = true) -> Desk {
     timeline: Timeline.new(),
     cards: Cards.new(),
     answers: Answers.new(),
-    announcements: Set(),
+    announcements: Announcements.new(),
     merges: Merges.new(),
     screen: Screen.new(),
   }
@@ -152,7 +153,7 @@ spec fn Desk.announced_by(self, event: Event) -> Subject? {
 
 // The announcements from `before` whose answers are still the same.
 spec fn Desk.still_announced(self, before: Desk) -> [Subject] {
-  before.announcements.keys()
+  before.announcements.line()
     .filter(question => @saved_answer(question) == before.saved_answer(question))
 }
 
@@ -235,7 +236,7 @@ pub fn Desk.handle(edit self, event: Event, now: MonotonicTime) {
   // goes last.
   claim if event is :fact(_) | :answered(_) {
     kept = @still_announced(old self)
-    @announcements.keys()
+    @announcements.line()
       == if (old self).announced_by(event) is some(question) and not kept.has(question) {
         kept + [question]
       } else {
@@ -247,7 +248,7 @@ pub fn Desk.handle(edit self, event: Event, now: MonotonicTime) {
 
   // Whatever happens, no text is waiting to be announced unless the studio asked for that very
   // text.
-  claim every question in @announcements {
+  claim every question in @announcements.line() {
     ((old @announcements).has(question)
         and @saved_answer(question) == (old self).saved_answer(question))
       or (event is :fact(fact)
@@ -294,32 +295,29 @@ pub fn Desk.handle(edit self, event: Event, now: MonotonicTime) {
     }
     :answered(answered) => {
       @cards.close(answered.card)
-      if answered.text is some(text) { @save(@question_of(answered.card), text) }
+      if answered.text is some(text) {
+        @save(@question_of(answered.card), text, is_announced: false)
+      }
     }
-    :fact(fact) => {
-      @save(fact.subject(), fact.text)
-      if fact.announce == true and not fact.text.is_blank() { @announcements.add(fact.subject()) }
-    }
+    :fact(fact) => @save(fact.subject(), fact.text, is_announced: fact.announce == true)
     :merge(merge) => @merge(merge, now)
   }
 }
 
 // An announcement is of one text, so it's dropped if that stops being the answer while it waits.
-fn Desk.save(edit self, question: Subject, text: Text) {
-  claim @announcements.keys() == @still_announced(old self)
+fn Desk.save(edit self, subject: Subject, text: Text, is_announced: Bool) {
+  proved require not is_announced or subject.about is :topic(_)
 
-  is_change = @saved_answer(question) != text
-  @answers.set(question, text, @show)
-  if is_change { remove_in_order(edit @announcements, question) }
-}
-
-fn remove_in_order(edit questions: Set<Subject>, question: Subject) {
-  claim questions.keys() == (old questions).keys().filter(other => other != question)
-  claim every other: Subject {
-    questions.has(other) == ((old questions).has(other) and other != question)
+  claim if succeeds {
+    kept = @still_announced(old self)
+    is_new = is_announced and not text.is_blank() and not kept.has(subject)
+    @announcements.line() == if is_new { kept + [subject] } else { kept }
   }
 
-  if questions.has(question) { questions.retain(other => other != question) }
+  is_change = @saved_answer(subject) != text
+  @answers.set(subject, text, @show)
+  if is_change { @announcements.remove(subject) }
+  if is_announced and not text.is_blank() { @announcements.add(subject) }
 }
 
 fn Desk.merge(edit self, merge: Merge, now: MonotonicTime) {
@@ -445,7 +443,7 @@ pub fn Desk.next_reply(self, now: MonotonicTime) -> Draft? {
 
   // The oldest announcement goes at the first turn that its question's gap allows. No other reply
   // is on a question that has one waiting.
-  spec oldest = @announcements.keys().first()
+  spec oldest = @announcements.line().first()
   claim if oldest is some(question)
       and @pace.has_slot(now)
       and not @pace.is_resting(question, now) {
@@ -485,8 +483,8 @@ pub fn Desk.next_reply(self, now: MonotonicTime) -> Draft? {
   }
 
   if not @pace.has_slot(now) { return none }
-  if @has_announcements() and not @pace.is_resting(@announcements.key_at(0), now) {
-    return @draft(@announcements.key_at(0), now)
+  if @announcements.oldest() is some(subject) and not @pace.is_resting(subject, now) {
+    return @draft(subject, now)
   }
 
   waiting = @awaiting_reply(now)
@@ -561,7 +559,7 @@ pub fn Desk.mark_sent(edit self, draft: Draft, now: MonotonicTime) {
 
   // Neither its card nor its announcement is left to be sent again, and all the others are kept.
   claim @cards.has_closed(old @cards, card => card.id == draft.reply.card)
-  claim @announcements.keys() == (old @announcements).keys().filter(other => other != draft.subject)
+  claim @announcements.line() == (old @announcements).line().filter(other => other != draft.subject)
   claim identical(self, Desk {
     ..old self,
     pace: @pace,
@@ -570,7 +568,7 @@ pub fn Desk.mark_sent(edit self, draft: Draft, now: MonotonicTime) {
   })
 
   @pace.record(draft.subject, now)
-  remove_in_order(edit @announcements, draft.subject)
+  @announcements.remove(draft.subject)
   if draft.reply.card is some(id) { @cards.close(id) }
 }
 
