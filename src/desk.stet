@@ -358,54 +358,73 @@ pub fn Desk.expire(edit self, now: MonotonicTime) -> List<Handoff> {
 // The studio may present a product that the show file lacks. Its questions are left to the host.
 pub fn Desk.has_product(self, id: Str) -> Bool { @show.product(id) is not none }
 
+// Where the worker gets an answer from.
+type Source = saved(text: Str) | stock(product: Str)
+
 // Only the show file's ids have been checked, so no other goes to the stock service.
-fn Desk.stock_product(self, subject: Subject) -> Text? {
-  if subject.stock_product() is some(id) and @has_product(id) { id } else { none }
+fn Desk.source_of(self, subject: Subject) -> Source? {
+  if subject.is_on_stock() and subject.product is some(id) and @has_product(id) {
+    return :stock(id)
+  }
+
+  :saved(try @saved_answer(subject))
 }
 
-fn Desk.needs_host(self, subject: Subject) -> Bool {
-  // The host gets whatever has no saved answer, and a working stock service can't answer.
-  claim result
-    == not (subject.product is some(id)
-      and @has_product(id)
-      and if subject.about == :topic("stock") {
-        @has_stock_service and not @stock.is_failing(id)
-      } else {
-        @saved_answer(subject) is not none
-      })
-
-  id = @stock_product(subject) else return @saved_answer(subject) is none
-  not @has_stock_service or @stock.is_failing(id)
+// Whether the subject has a saved answer, or a working stock service can give one.
+spec fn Desk.expects_answer(self, subject: Subject) -> Bool {
+  subject.product is some(id)
+    and @has_product(id)
+    and if subject.about == :topic("stock") {
+      @has_stock_service and not @stock.is_failing(id)
+    } else {
+      @saved_answer(subject) is not none
+    }
 }
 
-// Even a working service may never give a count that's fresh at the card's turn. So the host also
-// gets a stock card that has waited `stock_life`, though it can still get a reply.
-fn Desk.is_overdue(self, card: Card, now: MonotonicTime) -> Bool {
-  // Neither the service nor the other replies can put that off.
-  claim result
-    == (card.subject.about == :topic("stock")
-      and now >= card.opened_at + @show.seconds.stock_life
-      and now >= @pace.rest_end(card.subject) + @show.seconds.stock_life)
+// Neither the service nor the other replies can put this off.
+spec fn Desk.is_overdue(self, card: Card, now: MonotonicTime) -> Bool {
+  card.subject.about == :topic("stock")
+    and now >= card.opened_at + @show.seconds.stock_life
+    and now >= @pace.rest_end(card.subject) + @show.seconds.stock_life
+}
 
-  card.subject.is_on_stock()
-    and now >= max(card.opened_at, @pace.rest_end(card.subject)) + @show.seconds.stock_life
+// Who is expected to answer a card, as things stand. With `either`, the host sees a card that's
+// still waiting for its reply.
+type Responder = worker | host | either
+
+fn Desk.responder(self, card: Card, now: MonotonicTime) -> Responder {
+  claim (result == :host) == not @expects_answer(card.subject)
+  claim (result == :either) == (@expects_answer(card.subject) and @is_overdue(card, now))
+
+  match @source_of(card.subject) {
+    none => :host
+    some(:saved(_)) => :worker
+    some(:stock(id)) if not @has_stock_service or @stock.is_failing(id) => :host
+
+    // Even a working service may never give a count that's fresh at the card's turn.
+    some(:stock(_)) => {
+      waiting_since = max(card.opened_at, @pace.rest_end(card.subject))
+      if now >= waiting_since + @show.seconds.stock_life { :either } else { :worker }
+    }
+  }
 }
 
 fn Desk.answer(self, subject: Subject, now: MonotonicTime) -> Answer? {
-  if @stock_product(subject) is some(id) {
-    count = try @stock.fresh_count(id, now)
-    return Answer { words: count.words(), expires_at: count.expires_at }
+  match try @source_of(subject) {
+    :saved(text) => Answer { words: text, expires_at: none }
+    :stock(id) => {
+      count = try @stock.fresh_count(id, now)
+      Answer { words: count.words(), expires_at: count.expires_at }
+    }
   }
-
-  Answer { words: try @saved_answer(subject), expires_at: none }
 }
 
 fn Desk.saved_answer(self, subject: Subject) -> Str? { @answers.get(subject, @show) }
 
 pub fn Desk.has_announcements(self) -> Bool { not @announcements.is_empty() }
 
-pub fn Desk.has_replies_waiting(self) -> Bool {
-  @has_announcements() or @cards.open.any((subject, _) => not @needs_host(subject))
+pub fn Desk.has_replies_waiting(self, now: MonotonicTime) -> Bool {
+  @has_announcements() or @cards.open.any((_, card) => @responder(card, now) != :host)
 }
 
 spec fn Desk.knows_answer(self, subject: Subject, now: MonotonicTime) -> Bool {
@@ -487,7 +506,12 @@ pub fn Desk.next_reply(self, now: MonotonicTime) -> Draft? {
     return @draft(subject, now)
   }
 
-  waiting = @awaiting_reply(now)
+  // A card on an announced subject gets no reply of its own, or its askers would see that text
+  // twice.
+  waiting = @in_reply_order(
+    now,
+    subject => @source_of(subject) is not none and not @announcements.has(subject),
+  )
   for at, card in waiting {
     invariant every passed in waiting[..at] { not @knows_answer(passed.subject, now) }
 
@@ -497,9 +521,14 @@ pub fn Desk.next_reply(self, now: MonotonicTime) -> Draft? {
   none
 }
 
-fn Desk.awaiting_reply(self, now: MonotonicTime) -> List<read Card> {
+// Returns the cards on the wanted subjects, other than those that are resting.
+fn Desk.in_reply_order(
+  self,
+  now: MonotonicTime,
+  is_wanted: fn(Subject) -> Bool,
+) -> List<read Card> {
   claim every subject, _ in @cards.open {
-    if @may_get_reply(subject) and not @pace.is_resting(subject, now) {
+    if is_wanted(subject) and not @pace.is_resting(subject, now) {
       any card in result { card.subject == subject }
     }
   }
@@ -512,18 +541,8 @@ fn Desk.awaiting_reply(self, now: MonotonicTime) -> List<read Card> {
   @cards.ranked(
     :most_askers_first,
     @timeline.on_air(),
-    card => @may_get_reply(card.subject) and not @pace.is_resting(card.subject, now),
+    card => is_wanted(card.subject) and not @pace.is_resting(card.subject, now),
   )
-}
-
-// Most cards are on no topic and have no answer, and it would be slow to rank them all. A card on
-// an announced question gets no reply of its own, or its askers would see that text twice.
-fn Desk.may_get_reply(self, subject: Subject) -> Bool {
-  if subject.about is :topic(_) {
-    not @announcements.has(subject)
-  } else {
-    @saved_answer(subject) is not none
-  }
 }
 
 // A reply names its product, since each viewer may be watching a different one.
@@ -581,7 +600,8 @@ pub fn Desk.start_checks(edit self, now: MonotonicTime) -> List<Check> {
   claim identical(self, Desk { ..old self, stock: @stock })
 
   if not @has_stock_service { return [] }
-  products = @awaiting_reply(now).filter_map(card => @stock_product(card.subject))
+  products: List<Text> = @in_reply_order(now, subject => subject.is_on_stock())
+    .filter_map(card => if @source_of(card.subject) is some(:stock(id)) { copy id } else { none })
   products.filter_map(id => @stock.start_check(id, now))
 }
 
@@ -597,7 +617,7 @@ pub fn Desk.record_check(edit self, checked: Checked, now: MonotonicTime) {
 }
 
 spec fn Desk.is_for_host(self, card: Card, now: MonotonicTime) -> Bool {
-  not card.is_expired(now) and (@needs_host(card.subject) or @is_overdue(card, now))
+  not card.is_expired(now) and (not @expects_answer(card.subject) or @is_overdue(card, now))
 }
 
 // Whether the rows are the host's cards, in order, and leave one out only for want of room.
@@ -638,7 +658,7 @@ pub fn Desk.redraw(edit self, now: MonotonicTime) -> View? {
   ranked = @cards.ranked(
     :on_air_first,
     @timeline.on_air(),
-    card => not card.is_expired(now) and (@needs_host(card.subject) or @is_overdue(card, now)),
+    card => not card.is_expired(now) and @responder(card, now) != :worker,
   )
   View { cards: try @screen.draw(ranked.first_items(@show.screen_cards), now) }
 }

@@ -317,7 +317,7 @@ test "a fact that this product lacks is left to the host" {
   start = Clock.monotonic()
   var desk = desk_with_coat(start)
   desk.ask("ann", "水壶多少钱", start)
-  expect desk.send_reply(start) is none and not desk.has_replies_waiting()
+  expect desk.send_reply(start) is none and not desk.has_replies_waiting(start)
   expect desk.rows(start) == some(["水壶多少钱 1"])
 }
 
@@ -341,7 +341,7 @@ test "an open card goes to the host when its answer is withdrawn, and back when 
   var desk = desk_with_coat(start)
   desk.ask("ann", "多少钱", start)
   desk.handle(fact("coat", "price", each("", " \t\r\n", "\u{3000}\u{a0}", "\u{200b}")), start)
-  expect desk.send_reply(start) is none and not desk.has_replies_waiting()
+  expect desk.send_reply(start) is none and not desk.has_replies_waiting(start)
   expect desk.rows(start) == some(["多少钱 1"])
 
   desk.handle(fact("coat", "price", "359元"), start + 1s)
@@ -355,7 +355,7 @@ test "a blank in the show file is no answer either" {
   start = Clock.monotonic()
   var desk = Desk.new(show)
   desk.ask("ann", "1号多少钱", start)
-  expect desk.send_reply(start) is none and not desk.has_replies_waiting()
+  expect desk.send_reply(start) is none and not desk.has_replies_waiting(start)
   expect desk.rows(start) == some(["1号多少钱 1"])
 }
 
@@ -460,7 +460,7 @@ test "announcements go first and in order, at the usual pace, whichever product 
   expect desk.send_reply(start + 2s)?.ends_with("：包邮 0") == true
   expect desk.send_reply(start + 4s) == "羊毛大衣：359元 1"
   expect desk.send_reply(start + 6s) == "羊毛大衣：48小时内发货，全国包邮 2"
-  expect desk.send_reply(start + 1h) is none and not desk.has_replies_waiting()
+  expect desk.send_reply(start + 1h) is none and not desk.has_replies_waiting(start + 1h)
 }
 
 test "an announcement waits out its question's gap, and only later announcements wait with it" {
@@ -511,7 +511,7 @@ test "a waiting announcement lasts only while its text is the answer" {
   desk.handle(announcement("tea", "price", "99元"), start)
   desk.handle(change, start)
   expect [0s, 2s, 1h].filter_map(later => desk.send_reply(start + later)) == expected
-  expect not desk.has_replies_waiting()
+  expect not desk.has_replies_waiting(start + 1h)
 }
 
 test "an announcement has whichever card is open when it's written" {
@@ -656,7 +656,7 @@ test "a stock card that has waited stock_life stays before the host, and can sti
   desk.ask("ann bo", "有货吗", start + 5s)
   expect desk.rows(start + 9999ms) is none
   expect desk.rows(start + 10s) == some(["有货吗 2"])
-  expect desk.has_replies_waiting()
+  expect desk.has_replies_waiting(start + 10s)
 
   desk.check_stock(start + 10s, 1s, 7)
   expect desk.rows(start + 11s) is none

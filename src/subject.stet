@@ -15,8 +15,3 @@ pub fn Subject.topic(self) -> Text? {
 }
 
 pub fn Subject.is_on_stock(self) -> Bool { @about is :topic(name) and name == stock_topic }
-
-// Returns the product whose stock this asks about, if it does.
-pub fn Subject.stock_product(self) -> Text? {
-  if @is_on_stock() { @product } else { none }
-}

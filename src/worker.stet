@@ -58,7 +58,7 @@ fn serve(edit desk: Desk, edit feed: Feed, linger: Duration) {
 
   // The last replies keep their pace, for as long as any card would have lingered.
   closing_time = Clock.monotonic() + linger
-  while desk.has_replies_waiting()
+  while desk.has_replies_waiting(Clock.monotonic())
       and Clock.monotonic() < closing_time
       and tasks.sleep(tick) is :woke {
     publish(edit desk)

@@ -66,7 +66,7 @@ test "an announcement waits until it has been written, and is written once" {
     expect Stdout.write_unbuffered.calls.map(call => call.result == :done) == [false, true]
   }
 
-  expect not desk.has_replies_waiting() and desk.close().is_empty()
+  expect not desk.has_replies_waiting(Clock.monotonic()) and desk.close().is_empty()
 }
 
 test "a reply that's only partly written leaves its card open" {
