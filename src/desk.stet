@@ -41,10 +41,10 @@ pub type Desk {
   claim @answers.are_all_allowed(@show)
 
   // Whatever is waiting to be announced has an answer to give, so it can't block the line.
-  claim every question in @announcements.line() {
-    question.about is :topic(_)
-      and can_save(question, @show)
-      and @answers.get(question, @show) is some(text)
+  claim every subject in @announcements.line() {
+    subject.about is :topic(_)
+      and can_save(subject, @show)
+      and @answers.get(subject, @show) is some(text)
       and not text.is_blank()
   }
 

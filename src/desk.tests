@@ -35,7 +35,7 @@ fn Desk.send_reply(edit self, now: MonotonicTime) -> Text? {
 }
 
 fn Desk.rows(edit self, now: MonotonicTime) -> List<Text>? {
-  (try @redraw(now)).cards.map(row => "{row.question} {row.askers}")
+  (try @redraw(now)).cards.map(row => "{row.caption} {row.askers}")
 }
 
 fn Desk.expired_askers(edit self, now: MonotonicTime) -> List<List<Text>> {
@@ -182,9 +182,9 @@ test "whatever a viewer types, the host sees one short line, and support gets it
   var desk = desk_with_coat(start)
   desk.ask("ann", text, start)
 
-  question = (desk.redraw(start) else panic("the host is asked")).cards[0].question
-  expect not question.is_blank() and unicode.display_width(question) <= 40
-  expect not question.chars.any(char => char.is_unsafe_to_print())
+  caption = (desk.redraw(start) else panic("the host is asked")).cards[0].caption
+  expect not caption.is_blank() and unicode.display_width(caption) <= 40
+  expect not caption.chars.any(char => char.is_unsafe_to_print())
   expect desk.close()[0].askers[0].question == text
 }
 

@@ -1,7 +1,7 @@
-// The wordings that count as another question on the same product.
+// The wordings that count as another subject on the same product.
 import ./subject { About, Subject }
 
-// Each leads straight to its question, however many merges that took.
+// Each leads straight to its subject, however many merges that took.
 pub type Merges { targets: Map<Subject, About> = Map() }
   claim every merged, about in @targets {
     merged.about is not :topic(_) and not @targets.has(Subject { product: merged.product, about })
@@ -9,9 +9,9 @@ pub type Merges { targets: Map<Subject, About> = Map() }
 
 pub fn Merges.new() -> Merges { Merges {} }
 
-// Returns the question that this one counts as, which is itself unless it has been merged.
+// Returns the subject that this one counts as, which is itself unless it has been merged.
 pub fn Merges.resolve(self, take subject: Subject) -> Subject {
-  // No merge moves a question to another product, or off a topic.
+  // No merge moves a subject to another product, or off a topic.
   claim result.product == old subject.product
   claim if old subject.about is :topic(_) { result == old subject }
 

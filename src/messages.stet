@@ -19,7 +19,7 @@ pub Event is Json { tag = :member("type") }
 pub data Feature { product: Text?, position_ms: Position }
 
 // The host has answered this card on air. A `text` is saved as a fact's is, for the card's
-// question.
+// subject.
 pub data Answered { card: CardId, text: Text? = none }
 
 // The answer on this product and topic from now on. A blank text withdraws it. With `announce`,

@@ -251,7 +251,7 @@ fn Model.next_reply(self) -> Post? {
   none
 }
 
-// It counts from when the note opened or its question's gap ended, whichever is later.
+// It counts from when the note opened or its subject's gap ended, whichever is later.
 fn Model.seconds_waited(self, note: Note) -> Int {
   var since = note.opened
   for (sent, time) in @replies {
@@ -407,7 +407,7 @@ fn Studio.pass_a_second(edit self) {
       .map(note => note.item)
   for check in checks { @checks.push((check, second)) }
   if @desk.redraw(now) is some(view) {
-    @rows = view.cards.map(row => (row.card, row.askers, row.question))
+    @rows = view.cards.map(row => (row.card, row.askers, row.caption))
   }
 
   expect @rows == @model.screen().map(note => (note.id, note.people.size, note.row))

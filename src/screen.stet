@@ -9,9 +9,10 @@ import ./subject { Subject }
 const redraw_gap = 1s
 
 // A Chinese character takes two columns.
-const question_columns = 40
+const caption_columns = 40
 
-pub data Row is Json { card: CardId, product: Text?, topic: Text?, question: Text, askers: Int }
+pub data Row { card: CardId, product: Text?, topic: Text?, caption: Text, askers: Int }
+pub Row is Json { caption as "question" }
 
 pub spec fn Row.standing(self) -> Standing {
   Standing { product: @product, askers: @askers, id: @card }
@@ -28,7 +29,7 @@ fn Row.of(card: Card) -> Row {
     card: card.id,
     product: card.subject.product,
     topic: card.subject.topic(),
-    question: unicode.truncate(one_line(card.caption()), question_columns),
+    caption: unicode.truncate(one_line(card.caption()), caption_columns),
     askers: card.askers.size,
   }
 }

@@ -27,7 +27,7 @@ spec fn Desk.knows_answer(self, subject: Subject, now: MonotonicTime) -> Bool {
     }
 }
 
-// A card on an announced question waits for that announcement.
+// A card on an announced subject waits for that announcement.
 spec fn Desk.is_ready(self, subject: Subject, now: MonotonicTime) -> Bool {
   @knows_answer(subject, now)
     and not @pace.is_resting(subject, now)
@@ -40,7 +40,7 @@ pub fn Desk.next_reply(self, now: MonotonicTime) -> Draft? {
     @pace.has_slot(now) and not @pace.is_resting(draft.subject, now)
   }
 
-  // It answers its question's open card, and counts each asker once. Only an announcement may have
+  // It answers its subject's open card, and counts each asker once. Only an announcement may have
   // no card.
   claim if result is some(draft) {
     (@cards.open.has(draft.subject) or @announcements.has(draft.subject))
@@ -50,19 +50,17 @@ pub fn Desk.next_reply(self, now: MonotonicTime) -> Draft? {
       and draft.subject.topic() == draft.reply.topic
   }
 
-  // The oldest announcement goes at the first turn that its question's gap allows. No other reply
-  // is on a question that has one waiting.
+  // The oldest announcement goes at the first turn that its subject's gap allows. No other reply
+  // is on a subject that has one waiting.
   spec oldest = @announcements.line().first()
-  claim if oldest is some(question)
-      and @pace.has_slot(now)
-      and not @pace.is_resting(question, now) {
-    result is some(draft) and draft.subject == question
+  claim if oldest is some(subject) and @pace.has_slot(now) and not @pace.is_resting(subject, now) {
+    result is some(draft) and draft.subject == subject
   }
 
   claim if result is some(draft) and @announcements.has(draft.subject) { draft.subject == oldest }
 
   // A reply about stock gives that product's count, which has over a second left. Any other gives
-  // the answer that its own question has now, which is never blank.
+  // the answer that its own subject has now, which is never blank.
   claim if result is some(draft) {
     @show.product(draft.reply.product) is some(product)
       and if draft.reply.topic == "stock" {
