@@ -34,10 +34,13 @@ pub type Period = time.Seconds where it > 0s, "has to be more than 0"
 pub type StockLife = time.Seconds where it > stock.delivery_time, "has to be more than 1"
 
 pub data Timing is Json {
-  linger: Period = 30s,         // how long a card stays open while its product is off air
-  reply_gap: Period = 2s,       // the least time between two replies
-  repeat_gap: Period = 15s,     // the least time between two replies on one product and topic
-  stock_life: StockLife = 10s,  // how long a stock answer is good for, from when it was asked for
+  linger: Period = 30s,      // how long a card stays open while its product is off air
+  reply_gap: Period = 2s,    // the least time between two replies
+  repeat_gap: Period = 15s,  // the same, for two on one product and one topic or wording
+
+  // How long a stock answer is good for, from when it was asked for. It's also how long a stock
+  // card waits, beyond its `repeat_gap`, before the host sees it.
+  stock_life: StockLife = 10s,
 }
 
 pub type Mistake =
