@@ -25,6 +25,9 @@ Warehouse is Peers {
 with scenarios
 with Peers = Warehouse {}
 
+const readme: [u8] = embed "../README.md"
+const demo_feed: [u8] = embed "../demo/feed.jsonl"
+
 pub const empty_screen = `{"type":"screen","cards":[]}`
 
 pub const no_service_notice =
@@ -105,6 +108,15 @@ fn askers_served(worker: HostProcess) -> List<Int> {
 }
 
 // ## Starting
+
+test "the demo prints what README.md shows" {
+  without_stock_service(() => {
+    run = run_command("show.json", input: demo_feed)
+    expect run.exit_code == 0 and run.stderr == no_service_notice
+    block = run.stdout.lines().map(line => "    {line}\n").join("")
+    expect readme.contains("prints this:\n\n{block}\n")
+  })
+}
 
 test "a show file that's missing or wrong is refused" {
   with_studio(() => {
